@@ -1,0 +1,123 @@
+// Says how unfamiliar a word is after the one before it, as a cost in points. Costs are whole
+// numbers, so that their sums and comparisons are exact.
+//
+// It's a bigram model with Witten-Bell smoothing. Each word sets aside some weight for followers
+// that weren't counted, and shares that out by how common each word is on its own.
+
+import ./counts { Counts }
+import ./words
+
+// A cost that's this much higher means half as likely.
+const points_per_bit = 100.0
+
+// A position in Model.entries.
+pub type WordId = Size
+
+pub data Entry {
+  key: Text,
+  spelling: Text,  // The most common of the spellings that have this key.
+  cost: Int,  // Its cost when nothing is known about the word before it.
+  backoff: Int = 0,  // What's added to the cost of a next word that isn't among its followers.
+  followers: List<Follower> = [],  // In order of their ids.
+}
+
+pub data Follower { word: WordId, cost: Int }
+
+// The entries are in order of their keys, so nothing depends on the order of the counts.
+pub type Model {
+  pub readonly entries: List<Entry>,
+  pub readonly unknown_cost: Int,  // The cost of a word that was seen only once.
+  ids: Map<Text, WordId>,
+}
+
+data Tally { key: Text, spelling: Text, count: i128 }
+data PairCount { second: WordId, count: i128 }
+
+pub fn Model.new(counts: Counts) -> Model {
+  tallies = tally_by_key(counts)
+
+  // The extra 1 is the share of words that aren't in the vocabulary.
+  total = F64(tallies.sum(tally => tally.count) + 1)
+  var entries = tallies.map(tally => {
+    Entry { key: tally.key, spelling: tally.spelling, cost: points(F64(tally.count) / total) }
+  })
+
+  var ids = Map<Text, WordId>()
+  for id, entry in entries { ids[entry.key] = id }
+
+  for id, pairs in pairs_by_first_word(counts, ids) {
+    // If the pairs add up to less than the word's count, as they do when a service drops its rare
+    // ones, then the rest is also weight for followers that weren't counted.
+    paired = pairs.sum(pair => pair.count)
+    spare = F64(pairs.size + max(tallies[id].count - paired, 0))
+    weight = F64(paired) + spare
+    backoff = points(spare / weight)
+    followers = pairs.map(pair => {
+      share = F64(pair.count) + spare * F64(tallies[pair.second].count) / total
+
+      // Rounding mustn't make a counted pair cost more than it would have without its count.
+      cost = min(points(share / weight), backoff + entries[pair.second].cost)
+      Follower { word: pair.second, cost }
+    })
+
+    entries[id].backoff = backoff
+    entries[id].followers = followers
+  }
+
+  Model { entries, unknown_cost: points(1.0 / total), ids }
+}
+
+pub fn Model.id_of(self, key: Str) -> WordId? { try @ids.get(key) }
+
+// Returns the cost of a word after another. None stands for a word outside the vocabulary, or for
+// the start of the query.
+pub fn Model.cost(self, previous: WordId?, word: WordId?) -> Int {
+  alone = if word is some(id) { @entries[id].cost } else { @unknown_cost }
+  before = @entries[previous else return alone]
+  if word is some(id) and before.follower_cost(id) is some(cost) { return cost }
+  before.backoff + alone
+}
+
+fn Entry.follower_cost(self, word: WordId) -> Int? {
+  follower = try @followers.get(@followers.partition_point(each => each.word < word))
+  if follower.word == word { follower.cost } else { none }
+}
+
+// Merges the spellings that share a key. Of two that are equally common, it keeps the later in
+// code point order, which is the one in lower case.
+fn tally_by_key(counts: Counts) -> List<Tally> {
+  var spellings = counts.spellings.map((spelling, count) => {
+    Tally { key: words.key(spelling), spelling, count }
+  })
+
+  spellings.sort_by(each => (each.key[..], each.count, each.spelling[..]))
+  var tallies = List<Tally>()
+  for each in take spellings {
+    if edit tallies.last() is some(last) and last.key == each.key {
+      last.spelling = each.spelling
+      last.count += each.count
+    } else {
+      tallies.push(each)
+    }
+  }
+
+  tallies
+}
+
+// A service may have left its content's own typos out of the vocabulary, so a pair that names some
+// other word doesn't bring it back.
+fn pairs_by_first_word(counts: Counts, ids: Map<Text, WordId>) -> List<List<PairCount>> {
+  var lists = List.filled(ids.size, List<PairCount>())
+  for (first_key, second_key), count in counts.pairs {
+    if ids.get(first_key) is some(first) and ids.get(second_key) is some(second) {
+      lists[first].push(PairCount { second, count })
+    }
+  }
+
+  for edit pairs in lists { pairs.sort_by(pair => pair.second) }
+  lists
+}
+
+fn points(probability: F64) -> Int {
+  (-points_per_bit * probability.log2()).round().to_int() else panic("a probability is above 0")
+}

@@ -1,0 +1,59 @@
+fn model_of(word_counts: [(Str, Int)], pair_counts: [(Str, Str, Int)]) -> Model {
+  var counts = Counts()
+  for (word, count) in word_counts { counts.add_word(word, count) }
+  for (first, second, count) in pair_counts { counts.add_pair(first, second, count) }
+  Model(counts)
+}
+
+fn Model.cost_of(self, first: Str, second: Str) -> Int { @cost(@id_of(first), @id_of(second)) }
+
+test "costs match those worked out by hand" {
+  model = model_of([("of", 8), ("piece", 4), ("cake", 2), ("tea", 1)], [("piece", "of", 3)])
+  expect model.cost_of("", "of") == 100  // 8 in 16.
+  expect model.cost_of("", "tea") == 400
+  expect model.cost_of("", "xyz") == 400
+  expect model.cost_of("cake", "of") == 100  // Nothing is known about what follows "cake".
+
+  // "piece" sets aside 2 in 5, for its one follower and its one use that has no pair.
+  expect model.cost_of("piece", "of") == 32  // (3 + 2 * 8 / 16) in 5.
+  expect model.cost_of("piece", "cake") == 132 + 300
+  expect model.cost_of("piece", "xyz") == 132 + 400
+}
+
+test "spellings of one word are merged, and the most common is kept" {
+  model = model_of([("york", 1), ("York", 3), ("YORK", 2), ("new", 2), ("New", 2), ("a", 1)], [])
+  expect model.entries.map(entry => entry.spelling) == ["a", "new", "York"]
+  expect model.cost_of("", "york") == 100
+}
+
+test "a pair that names a word outside the vocabulary has no effect" {
+  with_pairs = model_of([("of", 8)], [("of", "caek", 9), ("caek", "of", 9)])
+  expect with_pairs == model_of([("of", 8)], [])
+}
+
+test "the largest counts don't overflow" {
+  most = Int.max_value()
+  model = model_of([("a", most), ("a", most), ("b", 1)], [("b", "a", most), ("b", "a", most)])
+  expect model.cost_of("b", "a") == 0 and model.cost_of("b", "b") == 12_800
+}
+
+type Name = a | b | c
+
+test "the chances of what comes next add up to 1, even if the counts disagree" (
+  word_counts: List<(Name, u16)>,
+  pair_counts: List<(Name, Name, u16)>,
+  previous: Name,
+) {
+  model = model_of(
+    word_counts.map(((word, count)) => (word.name, Int(count))),
+    pair_counts.map(((first, second, count)) => (first.name, second.name, Int(count))),
+  )
+
+  var total = chance(model.cost_of(previous.name, "unknown"))
+  for entry in model.entries { total += chance(model.cost_of(previous.name, entry.key)) }
+
+  // A cost is rounded by at most one point, which is 0.7%.
+  expect 0.993 <= total <= 1.007
+}
+
+fn chance(cost: Int) -> F64 { F64(0.5).pow(F64(cost) / 100.0) }
