@@ -37,6 +37,9 @@ pub fn key(word: Str) -> Text {
   if word.bytes.is_ascii() { word.lower_ascii() } else { unicode.name_key(word).replace("’", "'") }
 }
 
+// Whether a character is one that people misspell, unlike a digit or the dot in "node.js".
+pub fn is_spelled(c: Char) -> Bool { unicode.is_letter(c) or is_mark(c) or c == '\'' }
+
 // Returns the end of the word that has been read up to `from`.
 fn word_end(text: Str, from: Size) -> Size {
   var end = from

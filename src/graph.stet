@@ -1,0 +1,153 @@
+// Builds the graph of the ways to read a query.
+//
+// The query's words are laid end to end without their spaces, and each position between two letters
+// is a node. An edge reads a stretch of those letters as one word. So an edge that ends inside a
+// typed word splits it, one that passes the end of a typed word joins it to the next, and one whose
+// word has other letters respells them. A path from the first node to the last is a whole phrase.
+
+import unicode
+import ./model { Model, WordId }
+import ./options { Costs, Options, Protected }
+import ./trie { Edits, Match, Trie }
+import ./words { Word }
+
+// The shortest stretches that may take edits. A short one is near so many words that a correction
+// would be a guess, and all the more so when its ends are a guess too.
+const min_size_for_one_edit = 2
+const min_size_for_two_edits = 5
+const min_piece_size_for_an_edit = 4
+
+// The typed words from first to last, inclusive.
+pub data WordRange { first: Size, last: Size }
+
+pub type Reading =
+  | kept(Size)                   // The typed word at this index, as it is.
+  | replaced(WordId, WordRange)  // A vocabulary word, in place of letters from these typed words.
+
+// The cost is that of the edge's edits, or of spelling out its word if that's unknown.
+pub data Edge { to: Size, word: WordId?, cost: Int, reading: Reading }
+
+// `edges` has those that leave each node, and `as_typed` is the path that changes nothing.
+pub type Graph { pub readonly edges: List<List<Edge>>, pub readonly as_typed: List<Edge> }
+
+// Typed word i is letters[starts[i]..starts[i + 1]].
+type Layout { letters: List<Char>, starts: List<Size> }
+
+pub fn is_fixed(word: Word, protected: Protected) -> Bool {
+  word.is_quoted or protected.has_key(word.key)
+}
+
+// The trie has to hold the model's keys.
+pub fn Graph.new(typed: [Word], model: Model, trie: Trie, options: Options) -> Graph {
+  layout = Layout(typed)
+  var edges = List.filled(layout.letters.size + 1, List<Edge>()), as_typed = List<Edge>()
+  var is_reached = List.filled(edges.size, false), run_end = 0
+  for index, word in typed {
+    start = layout.starts[index]
+    kept = kept_edge(layout, index, model.id_of(word.key), options.costs)
+    as_typed.push(kept)
+    edges[start].push(kept)
+    if is_fixed(word, options.protected) { continue }
+
+    if index >= run_end {
+      run_end = end_of_run(typed, layout, index, options.protected)
+    }
+
+    is_reached[start] = true
+    for from in start..kept.to {
+      if not is_reached[from] { continue }
+      for found in candidates(layout, trie, from, index, run_end) {
+        edge = new_edge(layout, model, options.costs, from, index, run_end, found) else continue
+        is_reached[edge.to] = true
+        edges[from].push(edge)
+      }
+    }
+  }
+
+  Graph { edges, as_typed }
+}
+
+fn Layout.new(typed: [Word]) -> Layout {
+  var letters = List<Char>(), starts: List<Size> = [0]
+  for word in typed {
+    for c in word.key.chars { letters.push(c) }
+    starts.push(letters.size)
+  }
+
+  Layout { letters, starts }
+}
+
+fn Layout.word_size(self, index: Size) -> Int { @starts[index + 1] - @starts[index] }
+
+// A space is never added or removed here, since that would change a number.
+fn Layout.is_between_digits(self, at: Size) -> Bool {
+  unicode.is_digit(@letters[at - 1]) and unicode.is_digit(@letters[at])
+}
+
+fn kept_edge(layout: Layout, index: Size, word: WordId?, costs: Costs) -> Edge {
+  cost = if word is none { layout.word_size(index) * costs.unknown_letter } else { 0 }
+  Edge { to: layout.starts[index + 1], word, cost, reading: :kept(index) }
+}
+
+// Returns the index after the last word that the one at `first` could be joined with.
+fn end_of_run(typed: [Word], layout: Layout, first: Size, protected: Protected) -> Size {
+  for index in first + 1..typed.size {
+    if is_fixed(typed[index], protected) or not typed[index].follows_space { return index }
+    if layout.is_between_digits(layout.starts[index]) { return index }
+  }
+
+  typed.size
+}
+
+// Returns the vocabulary words that are near some letters that begin at `from`, in typed word
+// `first`. Only a whole typed word may take two edits, so that slower search is made just once.
+fn candidates(layout: Layout, trie: Trie, from: Size, first: Size, run_end: Size) -> List<Match> {
+  var found = trie.matches(layout.letters[from..layout.starts[run_end]], 1)
+  size = layout.word_size(first)
+  if from == layout.starts[first] and allowed_edits(size, true) == 2 {
+    for each in trie.matches(layout.letters[from..from + size], 2) {
+      if each.size == size and each.edits == 2 { found.push(each) }
+    }
+  }
+
+  found
+}
+
+// Returns the edge for a candidate, or none if it isn't allowed or would change nothing.
+fn new_edge(
+  layout: Layout,
+  model: Model,
+  costs: Costs,
+  from: Size,
+  first: Size,
+  run_end: Size,
+  found: Match,
+) -> Edge? {
+  to = from + found.size
+  ends = layout.starts[first + 1..run_end + 1]
+  joins = ends.find_where(end => end >= to) else panic("a candidate ends inside its run")
+  last = first + joins
+  is_split = to < ends[joins]
+  if is_split and layout.is_between_digits(to) { return none }
+
+  is_whole_word = from == layout.starts[first] and joins == 0 and not is_split
+  if found.edits == 0 and is_whole_word { return none }
+  if found.edits > allowed_edits(found.size, is_whole_word) { return none }
+  if found.edits > 0 {
+    // Otherwise a join and an edit could drop the "b" from "plan b".
+    for index in first..=last {
+      if layout.word_size(index) == 1 { return none }
+    }
+
+    if not layout.letters[from..to].all(words.is_spelled) { return none }
+    if not model.entries[found.word].key.chars.all(words.is_spelled) { return none }
+  }
+
+  cost = found.edits * costs.edit + joins * costs.join + Int(is_split) * costs.split
+  Edge { to, word: found.word, cost, reading: :replaced(found.word, WordRange { first, last }) }
+}
+
+fn allowed_edits(size: Int, is_whole_word: Bool) -> Edits {
+  if not is_whole_word { return Int(size >= min_piece_size_for_an_edit) }
+  Int(size >= min_size_for_one_edit) + Int(size >= min_size_for_two_edits)
+}

@@ -1,0 +1,34 @@
+// What a caller can choose for each query. Margins and costs are in points, and 100 points mean
+// twice as likely.
+
+import ./words
+
+pub type Margin = Int where it >= 0
+pub type RewriteCount = Int where it >= 1
+
+// No change is free, so a word is never replaced by itself.
+pub type Cost = u32 where it >= 1
+
+pub data Options {
+  margin: Margin = 300,  // How much a rewrite has to gain over the query to be offered.
+  max_rewrites: RewriteCount = 5,
+  protected: Protected = Protected([]),
+  costs: Costs = Costs {},
+}
+
+pub data Costs {
+  edit: Cost = 800,           // Adding, dropping or replacing a letter, or swapping two neighbors.
+  split: Cost = 700,          // Adding a space.
+  join: Cost = 700,           // Removing a space.
+  unknown_letter: u32 = 250,  // Each letter of a word that's kept, and isn't in the vocabulary.
+}
+
+// Words that are never changed, in whatever case they're typed.
+pub type Protected { keys: Set<Text> }
+
+// An entry such as "wi-fi" or "Le Creuset" protects each of its words, wherever that word appears.
+pub fn Protected.new(entries: [Str]) -> Protected {
+  Protected { keys: Set.of(entries.flat_map(entry => words.scan(entry).map(word => word.key))) }
+}
+
+pub fn Protected.has_key(self, key: Str) -> Bool { @keys.has(key) }
