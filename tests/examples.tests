@@ -1,0 +1,103 @@
+// These use the package as a caller would.
+
+import wholequery { Change, Corrector, Costs, Counts, Options, Protected }
+
+const content = """
+  a piece of cake
+  a piece of paper
+  a piece of chocolate cake
+  world peace treaty
+  chocolate cake recipe
+  flights from New York
+  flights to London
+  order form template
+  keyboard for PS 5
+  café au lait
+  don't panic
+  новый год
+  """
+
+fn corrector() -> Corrector {
+  var counts = Counts()
+  for line in content.lines() {
+    for _ in 0..100 { counts.add_text(line) }
+  }
+
+  Corrector(counts)
+}
+
+fn best(query: Str, options: Options = Options {}) -> Text? {
+  (try corrector().correct(query, options).rewrites().first()).text
+}
+
+test "a wrong word and a missing space are fixed together" {
+  :did_you_mean(rewrites) = corrector().correct("peace ofcake") else panic("there's a rewrite")
+  expect rewrites.map(rewrite => rewrite.text) == ["peace of cake", "piece of cake", "peace cake"]
+  expect rewrites[1].changes == [
+    Change { start: 0, end: 5, words: ["piece"] },
+    Change { start: 6, end: 12, words: ["of", "cake"] },
+  ]
+
+  expect wholequery.apply("peace ofcake", rewrites[1].changes[..1]) == "piece ofcake"
+}
+
+test "each kind of mistake is fixed" {
+  expect best("chocolte cake recpie") == "chocolate cake recipe"
+  expect best("flights form new york") == "flights from new york"
+  expect best("order from template") == "order form template"
+  expect best("apieceofcake") == "a piece of cake"
+  expect best("key board") == "keyboard"
+  expect best("chocolat ecake") == "chocolate cake"
+  expect best("choco lote caekrecipe") == "chocolate cake recipe"
+  expect best("keyboard for ps5") == "keyboard for PS 5"
+  expect best("dont panic") == "don't panic"
+  expect best("cafe au lait") == "café au lait"
+  expect best("новыйгот") is none and best("новйыгод") == "новый год"
+}
+
+test "a new word is spelled as in the content, and the rest stays as it was typed" {
+  expect best("  FLIGHTS,\tfrom  newyork?! ") == "  FLIGHTS,\tfrom  New York?! "
+}
+
+test "a query that's right, empty or beyond help is left alone" {
+  query = each("a piece of cake", "WORLD PEACE", "Don’t panic", "", " ?! ", "kubernetes", "ps 4")
+  expect corrector().correct(query) == :leave_alone
+}
+
+test "with no vocabulary, every query is left alone" (query: Text) {
+  expect Corrector(Counts()).correct(query) == :leave_alone
+}
+
+test "a quoted word stays, and still helps to fix its neighbors" {
+  expect best(`"chocolte" recpie`) == `"chocolte" recipe`
+  expect best(`recpie "chocolte caek`) == `recipe "chocolte caek`
+  expect best(`"flights" form "new york"`) == `"flights" from "new york"`
+  expect best(`"key board"`) is none and best(`key "board"`) is none
+}
+
+test "a protected word isn't respelled, split or joined" {
+  options = Options { protected: Protected(["Chocolte", "ofcake", "board"]) }
+  expect best("CHOCOLTE recpie", options) == "CHOCOLTE recipe"
+  expect best("piece ofcake", options) is none and best("key board", options) is none
+}
+
+test "a rewrite is offered up to a margin of exactly its gain" {
+  gain = corrector().correct("recpie").rewrites()[0].gain
+  expect best("recpie", Options { margin: gain }) == "recipe"
+  expect best("recpie", Options { margin: each(gain + 1, Int.max_value()) }) is none
+}
+
+test "a tie isn't offered, even with no margin" {
+  gain = corrector().correct("recpie").rewrites()[0].gain
+  tying_cost = Costs {}.edit + u32(gain)
+  expect best("recpie", Options { margin: 0, costs: Costs { edit: tying_cost } }) is none
+  expect best("recpie", Options { margin: 0, costs: Costs { edit: tying_cost - 1 } }) == "recipe"
+}
+
+test "no more rewrites are listed than were asked for" {
+  count = each(1, 2, 3)
+  all = corrector().correct("chocolte recpie", Options { max_rewrites: Int.max_value() })
+  expect all.rewrites().size == 3
+  first_few = corrector().correct("chocolte recpie", Options { max_rewrites: count })
+  expect first_few.rewrites() == all.rewrites()[..count]
+}
