@@ -15,16 +15,13 @@ import ./src/search
 import ./src/trie { Trie }
 import ./src/words
 
-pub type Cost = options.Cost
-
-pub type RewriteCount = options.RewriteCount
-
-pub type Margin = options.Margin
-
 pub type Counts = counts.Counts
 pub type CountError = counts.CountError
 pub type Options = options.Options
+pub type Margin = options.Margin
+pub type RewriteCount = options.RewriteCount
 pub type Costs = options.Costs
+pub type Cost = options.Cost
 pub type Protected = options.Protected
 pub type Change = changes.Change
 pub type MisplacedChange = changes.MisplacedChange

@@ -133,17 +133,17 @@ fn new_edge(
   is_whole_word = from == layout.starts[first] and joins == 0 and not is_split
   if found.edits == 0 and is_whole_word { return none }
   if found.edits > allowed_edits(found.size, is_whole_word) { return none }
+  var cost = joins * costs.join + Int(is_split) * costs.split
   if found.edits > 0 {
     // Otherwise a join and an edit could drop the "b" from "plan b".
     for index in first..=last {
       if layout.word_size(index) == 1 { return none }
     }
 
-    if not layout.letters[from..to].all(words.is_spelled) { return none }
-    if not model.entries[found.word].key.chars.all(words.is_spelled) { return none }
+    key = model.entries[found.word].key
+    cost += try respelling_cost(layout.letters[from..to], key, found.edits, costs)
   }
 
-  cost = found.edits * costs.edit + joins * costs.join + Int(is_split) * costs.split
   Edge { to, word: found.word, cost, reading: :replaced(found.word, WordRange { first, last }) }
 }
 
@@ -151,3 +151,23 @@ fn allowed_edits(size: Int, is_whole_word: Bool) -> Edits {
   if not is_whole_word { return Int(size >= min_piece_size_for_an_edit) }
   Int(size >= min_size_for_one_edit) + Int(size >= min_size_for_two_edits)
 }
+
+// Returns none if either has a digit or a symbol, since those have to match exactly.
+fn respelling_cost(letters: [Char], key: Str, edits: Edits, costs: Costs) -> Int? {
+  if not letters.all(words.is_spelled) or not key.chars.all(words.is_spelled) { return none }
+  by_edits = edits * costs.edit
+  if differ_only_in_vowels(letters, key) { min(by_edits, costs.vowels) } else { by_edits }
+}
+
+// Words such as "peace" and "piece" often sound alike, so they're easily mistaken for each other.
+fn differ_only_in_vowels(letters: [Char], key: Str) -> Bool {
+  var rest = key
+  for letter in letters {
+    other = rest.next_char() else return false
+    if letter != other and not (is_vowel(letter) and is_vowel(other)) { return false }
+  }
+
+  rest.is_empty()
+}
+
+fn is_vowel(c: Char) -> Bool { c is 'a' | 'e' | 'i' | 'o' | 'u' }

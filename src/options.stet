@@ -10,16 +10,17 @@ pub type RewriteCount = Int where it >= 1
 pub type Cost = u32 where it >= 1
 
 pub data Options {
-  margin: Margin = 300,  // How much a rewrite has to gain over the query to be offered.
+  margin: Margin = 200,  // How much a rewrite has to gain over the query to be offered.
   max_rewrites: RewriteCount = 5,
   protected: Protected = Protected([]),
   costs: Costs = Costs {},
 }
 
 pub data Costs {
-  edit: Cost = 800,           // Adding, dropping or replacing a letter, or swapping two neighbors.
-  split: Cost = 700,          // Adding a space.
-  join: Cost = 700,           // Removing a space.
+  edit: Cost = 900,           // Adding, dropping or replacing a letter, or swapping two neighbors.
+  vowels: Cost = 400,         // All of a word's edits, if they only put one vowel for another.
+  split: Cost = 400,          // Adding a space.
+  join: Cost = 500,           // Removing a space.
   unknown_letter: u32 = 250,  // Each letter of a word that's kept, and isn't in the vocabulary.
 }
 

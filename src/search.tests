@@ -36,8 +36,8 @@ test "phrases that keep different unknown words are both listed" {
 
 test "a phrase may cost exactly the limit" {
   // "cake" is 1 in 2, and takes an edit.
-  expect phrases_of("cake", "caek", 900, 9) == [("cake", 900)]
-  expect phrases_of("cake", "caek", 899, 9).is_empty()
+  expect phrases_of("cake", "caek", 1000, 9) == [("cake", 1000)]
+  expect phrases_of("cake", "caek", 999, 9).is_empty()
 }
 
 test "a query with no words has no phrases" { expect best("cake", " ? ", 9).is_empty() }

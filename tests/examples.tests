@@ -32,13 +32,13 @@ fn best(query: Str, options: Options = Options {}) -> Text? {
 
 test "a wrong word and a missing space are fixed together" {
   :did_you_mean(rewrites) = corrector().correct("peace ofcake") else panic("there's a rewrite")
-  expect rewrites.map(rewrite => rewrite.text) == ["peace of cake", "piece of cake", "peace cake"]
-  expect rewrites[1].changes == [
+  expect rewrites.map(rewrite => rewrite.text) == ["piece of cake", "peace of cake", "peace cake"]
+  expect rewrites[0].changes == [
     Change { start: 0, end: 5, words: ["piece"] },
     Change { start: 6, end: 12, words: ["of", "cake"] },
   ]
 
-  expect wholequery.apply("peace ofcake", rewrites[1].changes[..1]) == "piece ofcake"
+  expect wholequery.apply("peace ofcake", rewrites[0].changes[..1]) == "piece ofcake"
 }
 
 test "each kind of mistake is fixed" {
