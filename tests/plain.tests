@@ -1,0 +1,142 @@
+// A slow, plain corrector to test the package against. It follows README.md's rules by trying every
+// way to read a query, and calls nothing of the package's. It only knows lower-case ASCII.
+
+pub data Content { words: Map<Text, Int>, pairs: Map<(Text, Text), Int> }
+pub data Prices { edit: Int, vowels: Int, split: Int, join: Int, unknown_letter: Int }
+
+// `can_join` says that only whitespace separates it from the word before.
+pub data Typed { text: Text, is_fixed: Bool, can_join: Bool }
+
+// One letter of the query, which is at `offset` in typed word number `word`.
+data Letter { byte: u8, word: Int, offset: Int }
+
+// Returns how much each phrase gains over the query, by its cheapest reading.
+pub fn gains(content: Content, prices: Prices, typed: [Typed]) -> Map<List<Text>, Int> {
+  var letters = List<Letter>()
+  for word, each in typed {
+    for offset, byte in each.text.bytes { letters.push(Letter { byte, word, offset }) }
+  }
+
+  // Item n has the ways to read the first n letters, each with the least that its edits cost.
+  var readings = List.filled(letters.size + 1, Map<List<Text>, Int>())
+  readings[0][List<Text>()] = 0
+  for to in 1..=letters.size {
+    var here = Map<List<Text>, Int>()
+    for from in 0..to {
+      next = letters.get(to)?.byte
+      for (word, price) in words_for(content, prices, typed, letters[from..to], next) {
+        for phrase, so_far in readings[from] {
+          edit least = here.get_or_insert(phrase + [word], so_far + price)
+          least = min(least, so_far + price)
+        }
+      }
+    }
+
+    readings[to] = here
+  }
+
+  original = phrase_cost(content, prices, typed.map(each => each.text))
+  Map.of_pairs(readings[letters.size].map((phrase, edits) => {
+    (phrase, original - phrase_cost(content, prices, phrase) - edits)
+  }))
+}
+
+// Returns each word that a stretch of letters may be read as, with its price.
+fn words_for(
+  content: Content,
+  prices: Prices,
+  typed: [Typed],
+  stretch: [Letter],
+  next: u8?,
+) -> List<(Text, Int)> {
+  first = stretch[0]
+  last = stretch[stretch.size - 1]
+  bytes = stretch.map(letter => letter.byte)
+  touched = typed[first.word..last.word + 1]
+  is_split = last.offset + 1 < typed[last.word].text.size
+  is_whole = first.offset == 0 and touched.size == 1 and not is_split
+  var found = List<(Text, Int)>()
+  if is_whole { found.push((touched[0].text, 0)) }
+
+  if touched.any(each => each.is_fixed) or touched[1..].any(each => not each.can_join) {
+    return found
+  }
+
+  if is_split and last.byte.is_digit() and next is some(byte) and byte.is_digit() { return found }
+  for i in 1..stretch.size {
+    if stretch[i].offset == 0 and bytes[i - 1].is_digit() and bytes[i].is_digit() { return found }
+  }
+
+  spaces = (touched.size - 1) * prices.join + (if is_split { prices.split } else { 0 })
+  may_edit = touched.all(each => each.text.size > 1) and bytes.all(byte => byte.is_letter())
+  for word, _ in content.words {
+    allowed = if may_edit and word.bytes.all(byte => byte.is_letter()) {
+      edit_limit(is_whole, bytes.size)
+    } else {
+      0
+    }
+
+    for edits in 0..=allowed {
+      if not is_within(bytes, word.bytes, edits) { continue }
+      found.push((word, spaces + edits * prices.edit))
+      if without_vowels(bytes) == without_vowels(word.bytes) {
+        found.push((word, spaces + prices.vowels))
+      }
+    }
+  }
+
+  found
+}
+
+table edit_limit(is_whole: Bool, size: Int) -> Int {
+  true  | 0..=1 => 0
+  true  | 2..=4 => 1
+  true  | _     => 2
+  false | 0..=3 => 0
+  false | _     => 1
+}
+
+fn without_vowels(word: [u8]) -> List<u8> {
+  word.map(byte => if "aeiou".has(byte) { '*' } else { byte })
+}
+
+fn is_within(a: [u8], b: [u8], edits: Int) -> Bool {
+  if a.is_empty() or b.is_empty() { return a.size + b.size <= edits }
+  if a[0] == b[0] and is_within(a[1..], b[1..], edits) { return true }
+  if edits == 0 { return false }
+  is_swap = a.size > 1 and b.size > 1 and a[0] == b[1] and a[1] == b[0]
+  (is_swap and is_within(a[2..], b[2..], edits - 1))
+    or is_within(a[1..], b[1..], edits - 1)
+    or is_within(a[1..], b, edits - 1)
+    or is_within(a, b[1..], edits - 1)
+}
+
+fn phrase_cost(content: Content, prices: Prices, phrase: [Text]) -> Int {
+  var cost = 0
+  for i, word in phrase {
+    cost += word_cost(content, if i == 0 { "" } else { phrase[i - 1] }, word)
+    if not content.words.has(word) { cost += word.size * prices.unknown_letter }
+  }
+
+  cost
+}
+
+fn word_cost(content: Content, previous: Str, word: Str) -> Int {
+  total = F64(content.words.values().sum() + 1)
+  count = F64(content.words.get(word) else 1)
+  previous_count = content.words.get(previous) else return points(count / total)
+  var followers = Map<Text, Int>()
+  for (first, second), times in content.pairs {
+    if first == previous and content.words.has(second) { followers[second] = times }
+  }
+
+  paired = followers.values().sum()
+  spare = F64(followers.size + max(previous_count - paired, 0))
+  unseen = points(spare / (F64(paired) + spare)) + points(count / total)
+  times = followers.get(word) else return unseen
+  min(unseen, points((F64(times) + spare * count / total) / (F64(paired) + spare)))
+}
+
+fn points(chance: F64) -> Int {
+  (-100.0 * chance.log2()).round().to_int() else panic("not finite")
+}

@@ -1,0 +1,145 @@
+// Compares the package with the plain corrector, on small random worlds whose words are so alike
+// that most queries can be read in many ways.
+
+import random { Rng }
+import wholequery { Corrector, Costs, Counts, Options, Protected }
+import ./plain { Content, Prices, Typed }
+
+data World { content: Content, query: Text, typed: List<Typed>, options: Options }
+
+fn pick<T: Copy>(edit rng: Rng, items: [T]) -> T { items[rng.below(items.size)] }
+
+fn random_word(edit rng: Rng) -> Text {
+  var word = ""
+  for _ in 0..rng.between(1, 6) {
+    word.push_char(pick(edit rng, "aaaaaaeeebbbbbbbb1".char_list()))
+  }
+
+  word
+}
+
+// Some pairs name a word that isn't in the vocabulary, and their counts needn't fit the words'.
+fn random_content(edit rng: Rng) -> Content {
+  var content = Content { words: Map(), pairs: Map() }
+  for _ in 0..10 {
+    content.words[random_word(edit rng)] = pick(edit rng, [1, 1, 7, 500])
+  }
+
+  names = content.words.keys() + [random_word(edit rng)]
+  for _ in 0..rng.below(30) {
+    pair = (pick(edit rng, names), pick(edit rng, names))
+    content.pairs[pair] = pick(edit rng, [1, 1, 7, 500])
+  }
+
+  content
+}
+
+// Returns a known word or two run together, perhaps with a wrong letter or with its end cut off.
+fn mistyped(edit rng: Rng, known: [Text]) -> Text {
+  var text = pick(edit rng, known)
+  if rng.chance(0.3) { text.add(pick(edit rng, known)) }
+  at = rng.below(text.size)
+  match rng.below(4) {
+    0 | 1 => text.replace_range(at, at + 1, pick(edit rng, ["a", "e", "b", "ab"]))
+    2 => text.truncate(at + 1)
+    else => {}
+  }
+
+  text
+}
+
+fn random_world(edit rng: Rng) -> World {
+  content = random_content(edit rng)
+  known = content.words.keys()
+  protected = pick(edit rng, known)
+  var query = "", typed = List<Typed>(), is_quoted = false
+  while query.size < 13 {
+    gap = pick(edit rng, [" ", " ", " ", " ", " ", " ", "\t ", ", ", "-", " \""])
+    if gap.has('"') { is_quoted = not is_quoted }
+    text = mistyped(edit rng, known)
+    query.add(gap + text)
+    typed.push(Typed { text, is_fixed: is_quoted or text == protected, can_join: gap.is_blank() })
+  }
+
+  prices: [u32] = [1, 100, 100, 400, 900]
+  costs = Costs {
+    edit: pick(edit rng, prices),
+    vowels: pick(edit rng, prices),
+    split: pick(edit rng, prices),
+    join: pick(edit rng, prices),
+    unknown_letter: pick(edit rng, [0, 250]),
+  }
+
+  options = Options {
+    margin: pick(edit rng, [0, 0, 200, 700]),
+    max_rewrites: pick(edit rng, [1, 3, 8, 10_000]),
+    protected: Protected([protected]),
+    costs,
+  }
+
+  World { content, query, typed, options }
+}
+
+fn corrector_of(content: Content) -> Corrector {
+  var counts = Counts()
+  for word, count in content.words { counts.add_word(word, count) }
+  for (first, second), count in content.pairs { counts.add_pair(first, second, count) }
+  Corrector(counts)
+}
+
+fn words_of(text: Str) -> List<Text> {
+  text.split_in(ascii_set(" \t,-\"")).filter(word => not word.is_empty()).map(word => "{word}")
+}
+
+// Returns how many rewrites were offered.
+fn compare(world: World) -> Int {
+  Costs { edit: by_edit, vowels, split, join, unknown_letter } = world.options.costs
+  prices = Prices { edit: by_edit, vowels, split, join, unknown_letter }
+  gains = plain.gains(world.content, prices, world.typed)
+  winning = gains.values().filter(gain => gain > 0 and gain >= world.options.margin)
+  expected = winning.sorted().reversed()
+
+  advice = corrector_of(world.content).correct(world.query, world.options)
+  rewrites = advice.rewrites()
+  expect rewrites.map(rewrite => rewrite.gain) == expected.first_items(world.options.max_rewrites)
+  expect (advice is :leave_alone) == expected.is_empty()
+  expect Set.of(rewrites.map(rewrite => words_of(rewrite.text))).size == rewrites.size
+  for rewrite in rewrites {
+    expect gains.get(words_of(rewrite.text)) == rewrite.gain
+    var text = copy world.query
+    for change in reverse rewrite.changes {
+      expect change.words.all(word => world.content.words.has(word))
+      expect words_of(text[change.start..change.end]) != change.words
+      text.replace_range(change.start, change.end, change.replacement())
+    }
+
+    expect text == rewrite.text
+  }
+
+  rewrites.size
+}
+
+test "it offers the same rewrites as the plain corrector" (seed: u32) {
+  set_time_limit(120s)
+  var rng = random.new(seed)
+  _ = compare(random_world(edit rng))
+}
+
+test "it agrees on 500 fixed worlds, and many of those have several rewrites" {
+  set_time_limit(120s)
+  var rng = random.new(1), with_several = 0
+  for _ in 0..500 { with_several += Int(compare(random_world(edit rng)) > 1) }
+  expect with_several > 150
+}
+
+test "the order of the counts makes no difference" (seed: u32) {
+  var rng = random.new(seed)
+  world = random_world(edit rng)
+  backward = Content {
+    words: Map.of_pairs(world.content.words.map((word, count) => (word, count)).reversed()),
+    pairs: Map.of_pairs(world.content.pairs.map((pair, count) => (pair, count)).reversed()),
+  }
+
+  expect corrector_of(backward).correct(world.query, world.options)
+    == corrector_of(world.content).correct(world.query, world.options)
+}
