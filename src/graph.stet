@@ -17,6 +17,10 @@ const min_size_for_one_edit = 2
 const min_size_for_two_edits = 5
 const min_piece_size_for_an_edit = 4
 
+// Few real words are longer than this, so each further letter of an unknown one costs double.
+// Otherwise a long phrase with no spaces would pass for one new word.
+const long_word_size = 12
+
 // The typed words from first to last, inclusive.
 pub data WordRange { first: Size, last: Size }
 
@@ -85,7 +89,13 @@ fn Layout.is_between_digits(self, at: Size) -> Bool {
 }
 
 fn kept_edge(layout: Layout, index: Size, word: WordId?, costs: Costs) -> Edge {
-  cost = if word is none { layout.word_size(index) * costs.unknown_letter } else { 0 }
+  size = layout.word_size(index)
+  cost = if word is none {
+    (size + max(size - long_word_size, 0)) * costs.unknown_letter
+  } else {
+    0
+  }
+
   Edge { to: layout.starts[index + 1], word, cost, reading: :kept(index) }
 }
 

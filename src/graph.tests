@@ -33,6 +33,11 @@ test "the path as typed pays for the letters of unknown words" {
     == [(2, some(0), 0), (6, none, 4000)]
 }
 
+test "an unknown word's letters cost double after the twelfth" {
+  (graph, _) = graph_of("of", "abcdefghijkl abcdefghijklmn")
+  expect graph.as_typed.map(edge => edge.cost) == [12_000, 16_000]
+}
+
 test "a word is respelled by as many edits as its size allows" {
   expect new_edges("a", "b") == ""
   expect new_edges("of", "fo") == "0-2 of 1"

@@ -115,7 +115,10 @@ fn phrase_cost(content: Content, prices: Prices, phrase: [Text]) -> Int {
   var cost = 0
   for i, word in phrase {
     cost += word_cost(content, if i == 0 { "" } else { phrase[i - 1] }, word)
-    if not content.words.has(word) { cost += word.size * prices.unknown_letter }
+    if content.words.has(word) { continue }
+    for place in 1..=word.size {
+      cost += prices.unknown_letter * (if place > 12 { 2 } else { 1 })
+    }
   }
 
   cost
