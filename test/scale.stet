@@ -1,0 +1,108 @@
+// Runs the package at a large service's size, checks its answers, and prints how long it took. The
+// made-up words are packed more closely than a real language's, so each query has many readings.
+
+import random { Rng }
+import wholequery { Corrector, Counts }
+
+const word_count = 500_000
+const phrase_count = 1_000_000
+const query_count = 300
+
+data CheckFailed { what: Text }
+
+fn main() {
+  var rng = random.new(1)
+  vocabulary = made_up_words(edit rng)
+  phrases = List.filled_by(phrase_count, _ => made_up_phrase(edit rng, vocabulary))
+  corrector = build(vocabulary, phrases)
+
+  right = phrases[..query_count]
+  damaged = right.map(phrase => damage(edit rng, phrase))
+  check_queries(corrector, "right queries", right, right, 97)
+  check_queries(corrector, "damaged queries", damaged, right, 90)
+
+  check_is_rewritten(corrector, "1,000 damaged words", damaged[..250].join(" "))
+  check_is_rewritten(
+    corrector,
+    "1,000 words with no spaces",
+    right[..250].join("").replace(" ", ""),
+  )
+  check_is_rewritten(corrector, "2,000 stray spaces", "b a k e ".repeat(500))
+}
+
+fn build(vocabulary: [Text], phrases: [Text]) -> Corrector {
+  start = Clock.monotonic()
+  var counts = Counts()
+  for word in vocabulary { counts.add_word(word, 1) }
+  for phrase in phrases { counts.add_text(phrase) }
+  counted = Clock.monotonic()
+  corrector = Corrector(counts)
+  Console.print("{counts.spellings.size} words and {counts.pairs.size} pairs")
+  Console.print("counted in {counted - start}, and built in {Clock.monotonic() - counted}")
+  corrector
+}
+
+fn check_queries(
+  corrector: Corrector,
+  what: Str,
+  queries: [Text],
+  meant: [Text],
+  min_percent: Int,
+) {
+  start = Clock.monotonic()
+  var hits = 0
+  for i, query in queries {
+    advice = corrector.correct(query)
+    hits += Int((advice.rewrites().first()?.text else query) == meant[i])
+  }
+
+  each_took = (Clock.monotonic() - start) / queries.size
+  Console.print("{what}: {hits} of {queries.size} came out as meant, in {each_took} each")
+  if hits * 100 < min_percent * queries.size { fail CheckFailed { what } }
+}
+
+fn check_is_rewritten(corrector: Corrector, what: Str, query: Str) {
+  start = Clock.monotonic()
+  advice = corrector.correct(query)
+  Console.print("{what}: {query.size} bytes in {Clock.monotonic() - start}")
+  if advice is :leave_alone { fail CheckFailed { what } }
+}
+
+// The words come out in order of size, so that the short ones can be the common ones.
+fn made_up_words(edit rng: Rng) -> List<Text> {
+  var words = Set<Text>()
+  while words.size < word_count {
+    var word = ""
+    for i in 0..rng.between(2, 12) {
+      letters = if (i % 2 == 0) == rng.chance(0.85) { "bcdfghjklmnprstvwz" } else { "aeiou" }
+      word.push_char(Char(letters[rng.below(letters.size)]))
+    }
+
+    words.add(word)
+  }
+
+  words.keys().sorted_by(word => word.size)
+}
+
+// A word's chance falls with its rank, roughly by Zipf's law.
+fn made_up_phrase(edit rng: Rng, vocabulary: [Text]) -> Text {
+  List
+    .filled_by(4, _ => {
+      rank = F64(vocabulary.size).pow(rng.float().sqrt()).to_int() else panic("a rank is finite")
+      vocabulary[rank - 1]
+    })
+    .join(" ")
+}
+
+// Swaps the last two letters of the longest word, and drops one of the spaces.
+fn damage(edit rng: Rng, phrase: Str) -> Text {
+  var words = phrase.words().map(word => word.char_list())
+  edit longest = words[words.find_max_by(word => word.size) else panic("a phrase has words")]
+  longest.swap(longest.size - 2, longest.size - 1)
+  unspaced = rng.below(words.size - 1)
+  for i in 0..words.size - 1 {
+    if i != unspaced { words[i].push(' ') }
+  }
+
+  words.map(word => Text.from_chars(word)).join("")
+}
