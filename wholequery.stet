@@ -43,6 +43,14 @@ pub fn Corrector.new(counts: Counts) -> Corrector {
 }
 
 pub fn Corrector.correct(self, query: Str, options: Options = Options {}) -> Advice {
+  claim every rewrite in result.rewrites() { rewrite.gain >= options.margin and rewrite.gain > 0 }
+  claim every rewrite in result.rewrites() {
+    rewrite.text.bytes == changes.applied(query, rewrite.changes)
+  }
+
+  claim result.rewrites().size <= options.max_rewrites
+  claim (result is :leave_alone) == result.rewrites().is_empty()
+
   typed = words.scan(query)
   graph = Graph(typed, @model, @trie, options)
   typed_cost = search.path_cost(graph.as_typed, @model)

@@ -19,8 +19,15 @@ pub fn Change.replacement(self) -> Text { @words.join(" ") }
 
 // Returns the query with each change made, and all else as it was.
 pub fn apply(query: Str, changes: [Change]) -> Text fails MisplacedChange {
+  claim succeeds == every index in 0..changes.size { fits(query, changes, index) }
+  claim if succeeds { result.bytes == applied(query, changes) }
+
   var text = "", copied = 0
   for index, change in changes {
+    invariant copied == end_of(changes[..index]) and query.is_boundary(copied)
+    invariant every earlier in 0..index { fits(query, changes, earlier) }
+    invariant text.bytes == applied_up_to_last(query, changes[..index])
+
     if query.slice(change.start, change.end) is none { fail MisplacedChange { index } }
     text.add(query.slice(copied, change.start) else fail MisplacedChange { index })
     text.add(change.replacement())
@@ -48,4 +55,31 @@ pub fn of_path(edges: [Edge], typed: [Word], model: Model) -> List<Change> {
   }
 
   changes
+}
+
+// The query once the changes are made, as the claims describe it.
+pub spec fn applied(query: Str, changes: [Change]) -> [u8] {
+  applied_up_to_last(query, changes) + between(query, end_of(changes), query.size)
+}
+
+spec fn applied_up_to_last(query: Str, changes: [Change]) -> [u8] {
+  last = changes.last() else return []
+  earlier = changes[..changes.size - 1]
+  applied_up_to_last(query, earlier)
+    + between(query, end_of(earlier), last.start)
+    + last.replacement().bytes
+}
+
+// Whether a change lies between characters of the query, and after the change before it.
+pub spec fn fits(query: Str, changes: [Change], index: Int) -> Bool {
+  0 <= index < changes.size
+    and end_of(changes[..index]) <= changes[index].start <= changes[index].end <= query.size
+    and query.is_boundary(changes[index].start)
+    and query.is_boundary(changes[index].end)
+}
+
+spec fn end_of(changes: [Change]) -> Size { changes.last()?.end else 0 }
+
+spec fn between(query: Str, start: Int, end: Int) -> [u8] {
+  if 0 <= start <= end <= query.size { query.bytes[start..end] } else { [] }
 }

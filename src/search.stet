@@ -25,6 +25,9 @@ pub fn best_phrases(
   max_cost: Int,
   count: Int,
 ) -> List<Phrase> {
+  claim every phrase in result { phrase.cost <= max_cost }
+  claim result.size <= max(count, 0)
+
   exits = exits_by_node(graph, model)
   var frontier = Frontier { max_cost }, taken = List<Step>(), phrases = List<Phrase>()
 
@@ -41,7 +44,7 @@ pub fn best_phrases(
     taken.push(step)
     history_of.push(history)
     if step.edge.to == exits.size - 1 {
-      phrases.push(Phrase { edges: path_to(taken, taken.size - 1), cost: step.cost })
+      phrases.push(Phrase { edges: path_to(taken, taken.size - 1), cost: step.total })
     } else {
       frontier.extend(taken.size - 1, step.edge.word, step.cost, exits[step.edge.to], model)
     }
@@ -80,6 +83,7 @@ fn cheapest(exits: [Exit], previous: WordId?, model: Model) -> Int? {
 
 // The steps that the search may take next.
 type Frontier { max_cost: Int, steps: Heap<Step> = Heap(), pushed: Size = 0 }
+  claim every step in @steps.items() { step.total <= @max_cost }
 
 fn Frontier.extend(
   edit self,
