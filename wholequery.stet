@@ -37,6 +37,8 @@ pub data Rewrite { text: Text, changes: List<Change>, gain: Int }
 pub type Corrector { model: Model, trie: Trie }
 
 pub fn Corrector.new(counts: Counts) -> Corrector {
+  claim every entry in result.model.entries { counts.spellings.has(entry.spelling) }
+
   model = Model(counts)
   trie = Trie(model.entries.map(entry => entry.key[..]))
   Corrector { model, trie }
@@ -46,6 +48,22 @@ pub fn Corrector.correct(self, query: Str, options: Options = Options {}) -> Adv
   claim every rewrite in result.rewrites() { rewrite.gain >= options.margin and rewrite.gain > 0 }
   claim every rewrite in result.rewrites() {
     rewrite.text.bytes == changes.applied(query, rewrite.changes)
+  }
+
+  claim every rewrite in result.rewrites() {
+    every change in rewrite.changes {
+      every word in words.scan(query) {
+        if word.is_quoted or options.protected.has_key(word.key) {
+          change.avoids(word.start, word.end)
+        }
+      }
+    }
+  }
+
+  claim every rewrite in result.rewrites() {
+    every change in rewrite.changes {
+      every word in change.words { @model.has_spelling(word) }
+    }
   }
 
   claim result.rewrites().size <= options.max_rewrites
@@ -59,7 +77,7 @@ pub fn Corrector.correct(self, query: Str, options: Options = Options {}) -> Adv
   max_cost = typed_cost - max(options.margin, 1)
   var rewrites = List<Rewrite>()
   for phrase in search.best_phrases(graph, typed, @model, max_cost, options.max_rewrites) {
-    made = changes.of_path(phrase.edges, typed, @model)
+    made = changes.of_path(phrase.edges, typed, @model, proof_only(graph.fixed))
     text = apply(query, made) catch _ { panic("a path's changes are in order") }
     rewrites.push(Rewrite { text, changes: made, gain: typed_cost - phrase.cost })
   }

@@ -39,23 +39,43 @@ pub fn apply(query: Str, changes: [Change]) -> Text fails MisplacedChange {
 }
 
 // A change covers whole typed words, so edges that share a typed word go into the same one.
-pub fn of_path(edges: [Edge], typed: [Word], model: Model) -> List<Change> {
+pub fn of_path(
+  edges: [Edge],
+  typed: [Word],
+  model: Model,
+  fixed: ProofOnly<List<Bool>>,
+) -> List<Change> {
+  proved require fixed.size == typed.size and words.are_in_order(typed)
+  proved require every edge in edges { edge.spares(fixed) }
+  claim every change in result {
+    every i, word in typed {
+      if fixed[i] { change.avoids(word.start, word.end) }
+    }
+  }
+
+  claim every change in result {
+    every word in change.words { model.has_spelling(word) }
+  }
+
   var changes = List<Change>()
   for edge in edges {
     :replaced(id, range) = edge.reading else continue
-    var start = typed[range.first].start, words = List<Text>()
+    var start = typed[range.first].start, spellings = List<Text>()
     if changes.last()?.end == typed[range.first].end {
       shared = changes.remove(changes.size - 1)
       start = shared.start
-      words = shared.words
+      spellings = shared.words
     }
 
-    words.push(model.entries[id].spelling)
-    changes.push(Change { start, end: typed[range.last].end, words })
+    spellings.push(model.entries[id].spelling)
+    changes.push(Change { start, end: typed[range.last].end, words: spellings })
   }
 
   changes
 }
+
+// Whether the change leaves the bytes from start to end alone.
+pub spec fn Change.avoids(self, start: Int, end: Int) -> Bool { @end <= start or end <= @start }
 
 // The query once the changes are made, as the claims describe it.
 pub spec fn applied(query: Str, changes: [Change]) -> [u8] {

@@ -24,6 +24,8 @@ pub fn Counts.new() -> Counts { Counts {} }
 
 // Adds to a word's count. A word is in the vocabulary once its count is above 0.
 pub fn Counts.add_word(edit self, word: Str, count: Int) fails CountError {
+  claim every spelling, _ in @spellings { (old @spellings).has(spelling) or spelling == word }
+
   check_word(word)
   check_count(count)
   if count > 0 { @spellings.get_or_insert(word, 0) += count }
@@ -32,6 +34,8 @@ pub fn Counts.add_word(edit self, word: Str, count: Int) fails CountError {
 // Adds to the number of times that `second` came right after `first`. This doesn't count the words
 // themselves, and a pair has no effect unless both are in the vocabulary.
 pub fn Counts.add_pair(edit self, first: Str, second: Str, count: Int) fails CountError {
+  claim identical(@spellings, old @spellings)
+
   check_word(first)
   check_word(second)
   check_count(count)

@@ -7,7 +7,7 @@
 
 import unicode
 import ./model { Model, WordId }
-import ./options { Costs, Options, Protected }
+import ./options { Costs, Options }
 import ./trie { Edits, Match, Trie }
 import ./words { Word }
 
@@ -32,35 +32,63 @@ pub type Reading =
 pub data Edge { to: Size, word: WordId?, cost: Int, reading: Reading }
 
 // `edges` has those that leave each node, and `as_typed` is the path that changes nothing.
-pub type Graph { pub readonly edges: List<List<Edge>>, pub readonly as_typed: List<Edge> }
+// `fixed` says of each typed word whether it's quoted or protected.
+pub type Graph {
+  pub readonly edges: List<List<Edge>>,
+  pub readonly as_typed: List<Edge>,
+  pub readonly fixed: List<Bool>,
+}
+  claim every leaving in @edges {
+    every edge in leaving { edge.spares(@fixed) }
+  }
+
+// Whether the edge leaves every fixed word as it was typed.
+pub spec fn Edge.spares(self, fixed: [Bool]) -> Bool {
+  :replaced(_, range) = @reading else return true
+  range.first <= range.last < fixed.size and every i in range.first..=range.last { not fixed[i] }
+}
 
 // Typed word i is letters[starts[i]..starts[i + 1]].
 type Layout { letters: List<Char>, starts: List<Size> }
 
-pub fn is_fixed(word: Word, protected: Protected) -> Bool {
-  word.is_quoted or protected.has_key(word.key)
-}
-
 // The trie has to hold the model's keys.
 pub fn Graph.new(typed: [Word], model: Model, trie: Trie, options: Options) -> Graph {
+  claim result.fixed.size == typed.size
+  claim every i, word in typed {
+    result.fixed[i] == (word.is_quoted or options.protected.has_key(word.key))
+  }
+
+  fixed = typed.map(word => word.is_quoted or options.protected.has_key(word.key))
   layout = Layout(typed)
   var edges = List.filled(layout.letters.size + 1, List<Edge>()), as_typed = List<Edge>()
   var is_reached = List.filled(edges.size, false), run_end = 0
   for index, word in typed {
+    invariant every leaving in edges {
+      every edge in leaving { edge.spares(fixed) }
+    }
+
+    invariant run_end <= fixed.size and every i in index..run_end { not fixed[i] }
+
     start = layout.starts[index]
     kept = kept_edge(layout, index, model.id_of(word.key), options.costs)
     as_typed.push(kept)
     edges[start].push(kept)
-    if is_fixed(word, options.protected) { continue }
+    if fixed[index] { continue }
 
-    if index >= run_end {
-      run_end = end_of_run(typed, layout, index, options.protected)
-    }
+    if index >= run_end { run_end = end_of_run(typed, fixed, layout, index) }
 
     is_reached[start] = true
     for from in start..kept.to {
+      invariant every leaving in edges {
+        every edge in leaving { edge.spares(fixed) }
+      }
+
       if not is_reached[from] { continue }
       for found in candidates(layout, trie, from, index, run_end) {
+        invariant every leaving in edges {
+          every edge in leaving { edge.spares(fixed) }
+        }
+
         edge = new_edge(layout, model, options.costs, from, index, run_end, found) else continue
         is_reached[edge.to] = true
         edges[from].push(edge)
@@ -68,7 +96,7 @@ pub fn Graph.new(typed: [Word], model: Model, trie: Trie, options: Options) -> G
     }
   }
 
-  Graph { edges, as_typed }
+  Graph { edges, as_typed, fixed }
 }
 
 fn Layout.new(typed: [Word]) -> Layout {
@@ -100,9 +128,12 @@ fn kept_edge(layout: Layout, index: Size, word: WordId?, costs: Costs) -> Edge {
 }
 
 // Returns the index after the last word that the one at `first` could be joined with.
-fn end_of_run(typed: [Word], layout: Layout, first: Size, protected: Protected) -> Size {
+fn end_of_run(typed: [Word], fixed: [Bool], layout: Layout, first: Size) -> Size {
+  require first < typed.size, fixed.size == typed.size
+  claim first < result <= typed.size and every i in first + 1..result { not fixed[i] }
+
   for index in first + 1..typed.size {
-    if is_fixed(typed[index], protected) or not typed[index].follows_space { return index }
+    if fixed[index] or not typed[index].follows_space { return index }
     if layout.is_between_digits(layout.starts[index]) { return index }
   }
 
@@ -133,6 +164,10 @@ fn new_edge(
   run_end: Size,
   found: Match,
 ) -> Edge? {
+  claim if result is some(edge) {
+    edge.reading is :replaced(_, range) and first == range.first <= range.last < run_end
+  }
+
   to = from + found.size
   ends = layout.starts[first + 1..run_end + 1]
   joins = ends.find_where(end => end >= to) else panic("a candidate ends inside its run")

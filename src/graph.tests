@@ -1,4 +1,5 @@
 import ./counts { Counts }
+import ./options { Protected }
 
 // With these, each digit of a cost counts one kind of change.
 const countable_costs = Costs { edit: 1, split: 10, join: 100, unknown_letter: 1000 }

@@ -34,6 +34,8 @@ data Tally { key: Text, spelling: Text, count: i128 }
 data PairCount { second: WordId, count: i128 }
 
 pub fn Model.new(counts: Counts) -> Model {
+  claim every entry in result.entries { counts.spellings.has(entry.spelling) }
+
   tallies = tally_by_key(counts)
 
   // The extra 1 is the share of words that aren't in the vocabulary.
@@ -67,6 +69,10 @@ pub fn Model.new(counts: Counts) -> Model {
   Model { entries, unknown_cost: points(1.0 / total), ids }
 }
 
+pub spec fn Model.has_spelling(self, word: Text) -> Bool {
+  any entry in @entries { entry.spelling == word }
+}
+
 pub fn Model.id_of(self, key: Str) -> WordId? { try @ids.get(key) }
 
 // Returns the cost of a word after another. None stands for a word outside the vocabulary, or for
@@ -86,6 +92,8 @@ fn Entry.follower_cost(self, word: WordId) -> Int? {
 // Merges the spellings that share a key. Of two that are equally common, it keeps the later in
 // code point order, which is the one in lower case.
 fn tally_by_key(counts: Counts) -> List<Tally> {
+  claim every tally in result { counts.spellings.has(tally.spelling) }
+
   var spellings = counts.spellings.map((spelling, count) => {
     Tally { key: words.key(spelling), spelling, count }
   })

@@ -26,6 +26,10 @@ pub fn best_phrases(
   count: Int,
 ) -> List<Phrase> {
   claim every phrase in result { phrase.cost <= max_cost }
+  claim every phrase in result {
+    every edge in phrase.edges { edge.spares(graph.fixed) }
+  }
+
   claim result.size <= max(count, 0)
 
   exits = exits_by_node(graph, model)
@@ -37,6 +41,12 @@ pub fn best_phrases(
 
   frontier.extend(none, none, 0, exits[0], model)
   while phrases.size < count and frontier.steps.pop(goes_first) is some(step) {
+    invariant every each in frontier.steps.items() { each.edge.spares(graph.fixed) }
+    invariant every each in taken { each.edge.spares(graph.fixed) }
+    invariant every phrase in phrases {
+      every edge in phrase.edges { edge.spares(graph.fixed) }
+    }
+
     before = if step.parent is some(parent) { history_of[parent] } else { 0 }
     history = histories.get_or_insert((before, key_of(step.edge, typed, model)), histories.size + 1)
     if not seen.add((step.edge.to, history)) { continue }
@@ -65,6 +75,10 @@ pub fn path_cost(edges: [Edge], model: Model) -> Int {
 }
 
 fn exits_by_node(graph: Graph, model: Model) -> List<List<Exit>> {
+  claim every leaving in result {
+    every exit in leaving { exit.edge.spares(graph.fixed) }
+  }
+
   var exits = List.filled(graph.edges.size, List<Exit>())
   for node, edges in reverse graph.edges {
     exits[node] = edges.filter_map(edge => {
@@ -93,6 +107,10 @@ fn Frontier.extend(
   exits: [Exit],
   model: Model,
 ) {
+  claim every step in @steps.items() {
+    (old @steps.items()).has(step) or any exit in exits { step.edge == exit.edge }
+  }
+
   for exit in exits {
     cost = cost_so_far + model.cost(previous, exit.edge.word) + exit.edge.cost
     total = cost + exit.rest
@@ -116,6 +134,10 @@ fn key_of(edge: Edge, typed: [Word], model: Model) -> Str {
 }
 
 fn path_to(steps: [Step], last: Size) -> List<Edge> {
+  claim every edge in result {
+    any step in steps { edge == step.edge }
+  }
+
   var edges: List<Edge> = [steps[last].edge], at = last
   while steps[at].parent is some(parent) {
     edges.push(steps[parent].edge)

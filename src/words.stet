@@ -7,9 +7,13 @@ import unicode
 pub data Word { start: Size, end: Size, key: Text, is_quoted: Bool, follows_space: Bool }
 
 pub fn scan(text: Str) -> List<Word> {
+  claim are_in_order(result)
+
   var found = List<Word>(), at = 0, follows_space = false
   var open_quote: Char? = none
   while char_at(text, at) is some(c) {
+    invariant are_in_order(found) and every word in found { word.end <= at }
+
     if starts_word(c) {
       end = word_end(text, at + c.utf8_size())
       is_quoted = open_quote is not none
@@ -24,6 +28,12 @@ pub fn scan(text: Str) -> List<Word> {
   }
 
   found
+}
+
+pub spec fn are_in_order(found: [Word]) -> Bool {
+  every i, word in found {
+    word.start < word.end and every j in 0..i { found[j].end <= word.start }
+  }
 }
 
 // Whether the text is a single word, with nothing around it.
@@ -42,6 +52,8 @@ pub fn is_spelled(c: Char) -> Bool { unicode.is_letter(c) or is_mark(c) or c == 
 
 // Returns the end of the word that has been read up to `from`.
 fn word_end(text: Str, from: Size) -> Size {
+  claim result >= from
+
   var end = from
   while char_at(text, end) is some(c) {
     next = end + c.utf8_size()
