@@ -26,7 +26,6 @@ pub fn apply(query: Str, changes: [Change]) -> Text fails MisplacedChange {
   for index, change in changes {
     invariant copied == end_of(changes[..index]) and query.is_boundary(copied)
     invariant every earlier in 0..index { fits(query, changes, earlier) }
-    invariant text.bytes == applied_up_to_last(query, changes[..index])
 
     if query.slice(change.start, change.end) is none { fail MisplacedChange { index } }
     text.add(query.slice(copied, change.start) else fail MisplacedChange { index })

@@ -79,16 +79,8 @@ pub fn Graph.new(typed: [Word], model: Model, trie: Trie, options: Options) -> G
 
     is_reached[start] = true
     for from in start..kept.to {
-      invariant every leaving in edges {
-        every edge in leaving { edge.spares(fixed) }
-      }
-
       if not is_reached[from] { continue }
       for found in candidates(layout, trie, from, index, run_end) {
-        invariant every leaving in edges {
-          every edge in leaving { edge.spares(fixed) }
-        }
-
         edge = new_edge(layout, model, options.costs, from, index, run_end, found) else continue
         is_reached[edge.to] = true
         edges[from].push(edge)

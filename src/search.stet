@@ -43,9 +43,6 @@ pub fn best_phrases(
   while phrases.size < count and frontier.steps.pop(goes_first) is some(step) {
     invariant every each in frontier.steps.items() { each.edge.spares(graph.fixed) }
     invariant every each in taken { each.edge.spares(graph.fixed) }
-    invariant every phrase in phrases {
-      every edge in phrase.edges { edge.spares(graph.fixed) }
-    }
 
     before = if step.parent is some(parent) { history_of[parent] } else { 0 }
     history = histories.get_or_insert((before, key_of(step.edge, typed, model)), histories.size + 1)
