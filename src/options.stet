@@ -32,4 +32,7 @@ pub fn Protected.new(entries: [Str]) -> Protected {
   Protected { keys: Set.of(entries.flat_map(entry => words.scan(entry).map(word => word.key))) }
 }
 
-pub fn Protected.has_key(self, key: Str) -> Bool { @keys.has(key) }
+// "Acme's" and "l'Acme" are single words, and changing either could change the name inside it.
+pub fn Protected.has_key(self, key: Str) -> Bool {
+  @keys.has(key) or key.split('\'').any(part => @keys.has(part))
+}

@@ -81,6 +81,25 @@ test "a protected word isn't respelled, split or joined" {
   expect best("piece ofcake", options) is none and best("key board", options) is none
 }
 
+test "a protected word is still protected beside an apostrophe" {
+  query = each("chocolat's", "l’chocolate")
+  expect best(query) is not none
+  expect best(query, Options { protected: Protected(["chocolat", "chocolate"]) }) is none
+}
+
+test "whatever surrounds them, a quote and a protected word survive in every rewrite" (
+  before: Text,
+  after: Text,
+) {
+  // With changes this cheap, nearly anything that can be changed is.
+  costs = Costs { edit: 1, vowels: 1, split: 1, join: 1 }
+  options = Options { margin: 0, max_rewrites: 20, protected: Protected(["Caek"]), costs }
+  query = "recpie \"choco late\" {before} CAEK {after}"
+  rewrites = corrector().correct(query, options).rewrites().map(rewrite => rewrite.text)
+  expect not rewrites.is_empty()
+  expect rewrites.all(text => text.contains(` "choco late" `) and text.contains(" CAEK "))
+}
+
 test "a rewrite is offered up to a margin of exactly its gain" {
   gain = corrector().correct("recpie").rewrites()[0].gain
   expect best("recpie", Options { margin: gain }) == "recipe"
