@@ -20,3 +20,19 @@
 5. The best rewrite comes first, none is listed twice, and no better one is left out.
 
 ## Other rules that a user would notice
+- A word is a run of letters, digits and accents. An apostrophe, a dot, `_` or `@` inside it is part
+  of it. Anything else, including a hyphen, separates words and is never changed.
+- Words match whatever their case, however an accent was typed, and with either kind of apostrophe.
+  So case alone is never corrected, but a missing accent is an edit.
+- A new word is spelled the way that the service supplied most often, whatever case was typed. If
+  two spellings tie, lower case wins.
+- Two words count as neighbors even with punctuation between them, in content and in queries.
+- Quoted and protected words still count as their neighbors' context.
+- A protected entry of several words protects each of them, wherever it appears. Protecting "Acme"
+  protects "Acme's" too.
+- Quotes are the only query syntax. The words in `site:foo` or `-foo` are corrected like any others,
+  unless they're protected.
+- A change covers whole typed words, and puts one space between its new words.
+- A count of 0 adds nothing, and repeated counts add up. Their order makes no difference to the
+  advice, even among rewrites that tie.
+- A word that's outside the vocabulary may stay in a rewrite, as it was typed.

@@ -1,3 +1,95 @@
 # wholequery
-A Stet package that offers a did-you-mean for a whole search query. SPEC.md says what it's for, and
-NOTES.md lists the rules that it keeps.
+A Stet package that offers a did-you-mean for a whole search query. It uses neighboring words to fix
+misspellings, wrong real words, missing spaces and stray spaces together, so that `peace ofcake`
+becomes `piece of cake`. It learns from your own content's counts of words and adjacent pairs.
+
+Add it to your project with `stet add PATH/TO/THIS/FOLDER search/wholequery`, and then:
+
+```stet
+import search/wholequery { Corrector, Counts, Options, Protected }
+
+fn main() {
+  var counts = Counts()
+  for (word, count) in [("the", 8000), ("of", 900), ("piece", 400), ("peace", 300)] {
+    counts.add_word(word, count)
+  }
+
+  counts.add_word("talks", 250)
+  counts.add_word("cake", 200)
+  counts.add_pair("piece", "of", 380)
+  counts.add_pair("of", "cake", 90)
+  counts.add_pair("peace", "talks", 240)
+
+  // Build this once, and use it for every query.
+  corrector = Corrector(counts)
+  options = Options { margin: 300, max_rewrites: 1, protected: Protected(["Acme"]) }
+
+  query = "peace ofcake"
+  match corrector.correct(query, options) {
+    :leave_alone => Console.print("No suggestions")
+    :did_you_mean(rewrites) => for rewrite in rewrites {
+      Console.print("Did you mean: {rewrite.text}")
+      for change in rewrite.changes {
+        Console.print("  {query[change.start..change.end]} -> {change.replacement()}")
+      }
+    }
+  }
+}
+```
+```text
+Did you mean: piece of cake
+  peace -> piece
+  ofcake -> of cake
+```
+To try queries on a small recipe site, run `stet run demo/main.stet -- "choco late caek"`.
+
+## Calls
+| Call | What it does |
+|-|-|
+| `counts.add_word(word, count)` | Adds to a word's count, which puts it in the vocabulary. |
+| `counts.add_pair(first, second, count)` | Adds to a pair's count. It's only used if both words are in the vocabulary. |
+| `counts.add_text(text)` | Counts the words and pairs in one title or sentence. |
+| `corrector.correct(query, options)` | Returns `:leave_alone`, or `:did_you_mean` with rewrites, best first. Each has its `text`, `changes` and `gain`. |
+| `wholequery.apply(query, changes)` | Makes some or all of a rewrite's changes. A change's `start` and `end` are byte offsets in the query. |
+
+`add_word` and `add_pair` fail on a negative count, and on anything but a single word, such as
+`e-mail`, which is two. Pass those to `add_text`, or catch the failure and skip them.
+
+## Scores and options
+A phrase costs points for each word, by how unlikely it is after the word before, and for each edit.
+100 points mean twice as likely. A rewrite's `gain` is how much less it costs than the query.
+
+| Option | Default | Meaning |
+|-|-|-|
+| `margin` | 200 | The least gain that's offered. Raise it for fewer, surer suggestions. |
+| `max_rewrites` | 5 | The most that are listed. |
+| `protected` | none | Words that never change. Nor do those in double quotes. |
+| `costs.edit` | 900 | Adding, dropping or replacing a letter, or swapping two neighbors. |
+| `costs.vowels` | 400 | The most that a word's edits cost if they only exchange a, e, i, o and u. |
+| `costs.split`, `costs.join` | 400, 500 | Adding a space, and removing one. |
+| `costs.unknown_letter` | 250 | Each letter of a kept word that isn't in the vocabulary, doubled after the twelfth. Lower it if people often search for words that your content lacks. |
+
+- A word of 2 to 4 letters may take one edit, and a longer one two. A piece that comes from a split
+  or a join may take one if it has 4 letters or more, and includes no typed word of one letter.
+- Words are only joined across whitespace, and no space is added or removed between two digits.
+- A word with a digit, a dot, `_` or `@` in it is never the source or the result of a respelling.
+
+With 500,000 words and 2.9 million pairs, counting and building took 5 seconds and 800 MB, and a
+query of four words took 4 ms. With 7,500 words, a short query took 0.3 ms. Time grows in step with
+a query's length, by about a second for 5 KB with the large vocabulary, so limit what you accept
+from strangers.
+
+## What's proved
+For every query, vocabulary and choice of options:
+- A rewrite's gain is above 0 and at least the margin. That the gain is worked out rightly is only
+  tested.
+- No change overlaps a word that was found to be quoted or protected. Finding the words, the quotes
+  and the matches with the protected list is only tested.
+- Every word that a change brings in is one of the counted words, spelled exactly as it was there.
+- A rewrite's text is the query with its changes made, and nothing else touched. That the changes
+  are in order and lie between characters is checked on every call.
+- No more rewrites are listed than were asked for, and a `:did_you_mean` always has one.
+
+It's only tested that the best rewrites are found, in order and with none repeated. Those tests
+compare the package with a plain corrector that tries every reading. That each call ends without a
+panic is also only tested.
