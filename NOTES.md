@@ -8,9 +8,11 @@
 - **What is the margin measured in?** We chose points, where 100 points mean twice as likely. A
   rewrite that gains exactly the margin is offered, but a tie with the original never is, even with
   a margin of 0.
-- **What is a quote?** We chose double quotes (straight or curly), guillemets and corner brackets.
-  Single quotes can't be told from apostrophes, so they protect nothing. A quote that's never closed
-  protects the rest of the query, even if it was meant as an inch mark.
+- **What is a quote?** We chose double quotes (straight or curly), guillemets (double or single) and
+  corner brackets. Single quotes can't be told from apostrophes, so they protect nothing. A quote
+  that's never closed protects the rest of the query, even if it was meant as an inch mark.
+- **Does a curly mark close a straight one?** We chose no, which protects more. So "pan" is safe in
+  `"5” pan"`, but nothing is corrected in `"cake” recpie`.
 
 ## Rules that must always hold
 1. I'm only offered a rewrite that beats what I typed by the service's margin.
@@ -27,6 +29,8 @@
 - A new word is spelled the way that the service supplied most often, whatever case was typed. If
   two spellings tie, lower case wins.
 - Two words count as neighbors even with punctuation between them, in content and in queries.
+- Quotes nest. A mark that can open a quote never closes one if it has a word right after it and none
+  right before, so `5" pan "chocolte"` keeps "chocolte".
 - Quoted and protected words still count as their neighbors' context.
 - A protected entry of several words protects each of them, wherever it appears. Protecting "Acme"
   protects "Acme's" too.

@@ -1,6 +1,8 @@
 // Finds the words in a query or in a service's content, and says which of them are in quotes.
 
 import unicode
+import ./chars
+import ./quotes { Quote }
 
 // The word is text[start..end]. `follows_space` says that there's an earlier word, and that only
 // whitespace lies between the two.
@@ -10,18 +12,18 @@ pub fn scan(text: Str) -> List<Word> {
   claim are_in_order(result)
 
   var found = List<Word>(), at = 0, follows_space = false
-  var open_quote: Char? = none
-  while char_at(text, at) is some(c) {
+  var open_quote: Quote? = none
+  while chars.at(text, at) is some(c) {
     invariant are_in_order(found) and every word in found { word.end <= at }
 
-    if starts_word(c) {
+    if chars.starts_word(c) {
       end = word_end(text, at + c.utf8_size())
       is_quoted = open_quote is not none
       found.push(Word { start: at, end, key: key(text[at..end]), is_quoted, follows_space })
       follows_space = true
       at = end
     } else {
-      open_quote = quote_after(open_quote, c)
+      open_quote = quotes.after(open_quote, c, text, at)
       follows_space = follows_space and c.is_space()
       at += c.utf8_size()
     }
@@ -38,7 +40,7 @@ pub spec fn are_in_order(found: [Word]) -> Bool {
 
 // Whether the text is a single word, with nothing around it.
 pub fn is_word(text: Str) -> Bool {
-  char_at(text, 0) is some(c) and starts_word(c) and word_end(text, 0) == text.size
+  chars.at(text, 0) is some(c) and chars.starts_word(c) and word_end(text, 0) == text.size
 }
 
 // Two spellings are the same word if they have the same key. It ignores case, how an accent was
@@ -48,56 +50,20 @@ pub fn key(word: Str) -> Text {
 }
 
 // Whether a character is one that people misspell, unlike a digit or the dot in "node.js".
-pub fn is_spelled(c: Char) -> Bool { unicode.is_letter(c) or is_mark(c) or c == '\'' }
+pub fn is_spelled(c: Char) -> Bool { unicode.is_letter(c) or chars.is_accent(c) or c == '\'' }
 
 // Returns the end of the word that has been read up to `from`.
 fn word_end(text: Str, from: Size) -> Size {
   claim result >= from
 
   var end = from
-  while char_at(text, end) is some(c) {
+  while chars.at(text, end) is some(c) {
     next = end + c.utf8_size()
-    is_link = is_connector(c) and char_at(text, next) is some(after) and starts_word(after)
-    if not (starts_word(c) or is_mark(c) or is_link) { break }
+    is_link =
+      chars.is_connector(c) and chars.at(text, next) is some(after) and chars.starts_word(after)
+    if not (chars.starts_word(c) or chars.is_accent(c) or is_link) { break }
     end = next
   }
 
   end
-}
-
-fn char_at(text: Str, at: Size) -> Char? { text.bytes.decode_char(at)?.0 }
-
-fn starts_word(c: Char) -> Bool { unicode.is_letter(c) or unicode.is_digit(c) }
-
-fn is_mark(c: Char) -> Bool {
-  unicode.category(c) is :nonspacing_mark | :spacing_mark | :enclosing_mark
-}
-
-// These are part of a word when they're inside it, as in "don't", "node.js" or an e-mail address.
-// The last two are the invisible joiners of Persian and the Indic scripts.
-fn is_connector(c: Char) -> Bool { c is '\'' | '’' | '.' | '_' | '@' | '\u{200c}' | '\u{200d}' }
-
-// Returns the mark of the quote that's open after c. A quote is only closed by a mark that goes
-// with its own, so one of another kind can be nested inside it.
-fn quote_after(open_quote: Char?, c: Char) -> Char? {
-  match open_quote {
-    some(opening) => if closing_marks(opening).chars.any(mark => mark == c) {
-      none
-    } else {
-      opening
-    }
-    none => if closing_marks(c).is_empty() { none } else { c }
-  }
-}
-
-table closing_marks(opening: Char) -> Str {
-  '"'        => "\""
-  '\u{ff02}' => "\u{ff02}"
-  '“' or '”' => "”"
-  '„'        => "“”"
-  '«'        => "»"
-  '»'        => "«»"
-  '「'       => "」"
-  '『'       => "』"
-  else       => ""
 }

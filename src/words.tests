@@ -15,15 +15,37 @@ fn quoted(text: Str) -> Text {
 }
 
 test quoted {
-  `a "b c" d "e" f`                 => "b|c|e"
-  `a"b"c`                           => "b"
-  `a "b c`                          => "b|c"
-  `a "" b`                          => ""
-  `a 'b' c`                         => ""
-  "a “b” c „d“ e ”f” g"             => "b|d|f"
-  "a « b » c »d« e"                 => "b|d"
-  "a「b」c『d』e\u{ff02}f\u{ff02}g" => "b|d|f"
-  `a “b "c" d” e`                   => "b|c|d"
+  `a "b c" d "e" f`                  => "b|c|e"
+  `a"b"c`                            => "b"
+  `a "b c`                           => "b|c"
+  `a "" b`                           => ""
+  `a 'b' c`                          => ""
+  "a “b” c „d“ e ”f” g"              => "b|d|f"
+  "a « b » c »d« e"                  => "b|d"
+  "a「b」c『d』e\u{ff02}f\u{ff02}g"  => "b|d|f"
+  `a “b "c" d” e`                    => "b|c|d"
+  "a ‹b› c ›d‹ e \u{201f}f” g ⹂h“ i" => "b|d|f|h"
+  "a｢b｣c﹁d﹂e﹃f﹄g\u{301d}h\u{301e}i\u{301d}j\u{301f}k" => "b|d|f|h|j"
+  "a」b"                             => ""
+}
+
+test "a quote may hold another of its own kind" {
+  text =
+    each(`a "b "c" d" e`, "a “b “c” d” e", "a « b « c » d » e", "a「b「c」d」e", "a “b „c” d” e")
+  expect quoted(text) == "b|c|d"
+}
+
+test "a mark of another kind closes nothing" {
+  expect quoted(each(`a “5" pan” b`, `a "5” pan" b`, `a «5" pan» b`)) == "5|pan"
+}
+
+test "a stray mark doesn't turn a later quote inside out" {
+  expect quoted(`"a” b "c d"`) == "a|b|c|d"
+  expect quoted(`5" a ("b c")`) == "a|b|c"
+}
+
+test "a mark that follows a word closes its quote, even if another word comes next" {
+  expect not quoted("\"{each("a", "é", "e\u{301}", "中", "𐐨")}\"b").has('b')
 }
 
 test "only whitespace makes a word follow a space" {

@@ -75,6 +75,13 @@ test "a quoted word stays, and still helps to fix its neighbors" {
   expect best(`"key board"`) is none and best(`key "board"`) is none
 }
 
+test "a word stays in each kind of quote, whatever stray marks came before it" {
+  before = each("", `"cake” recipe `, `“cake" recipe `, `5" cake `, "cake» ", "cake” (", "「cake ")
+  quote =
+    each(`"chocolte"`, "“chocolte”", "\u{201f}chocolte”", "‹chocolte›", "«chocolte»", "｢chocolte｣")
+  expect best("recpie {before}{quote}") == "recipe {before}{quote}"
+}
+
 test "a protected word isn't respelled, split or joined" {
   options = Options { protected: Protected(["Chocolte", "ofcake", "board"]) }
   expect best("CHOCOLTE recpie", options) == "CHOCOLTE recipe"

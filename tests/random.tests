@@ -52,13 +52,17 @@ fn random_world(edit rng: Rng) -> World {
   content = random_content(edit rng)
   known = content.words.keys()
   protected = pick(edit rng, known)
-  var query = "", typed = List<Typed>(), is_quoted = false
+  var query = "", typed = List<Typed>(), open_quotes = 0
   while query.size < 13 {
-    gap = pick(edit rng, [" ", " ", " ", " ", " ", " ", "\t ", ", ", "-", " \""])
-    if gap.has('"') { is_quoted = not is_quoted }
+    gap = if rng.chance(0.7) { " " } else { pick(edit rng, ["\t ", ", ", "-", " \"", "\" "]) }
+    if gap.has('"') {
+      open_quotes += if gap.ends_with("\"") or open_quotes == 0 { 1 } else { -1 }
+    }
+
     text = mistyped(edit rng, known)
     query.add(gap + text)
-    typed.push(Typed { text, is_fixed: is_quoted or text == protected, can_join: gap.is_blank() })
+    is_fixed = open_quotes > 0 or text == protected
+    typed.push(Typed { text, is_fixed, can_join: gap.is_blank() })
   }
 
   prices: [u32] = [1, 100, 100, 400, 900]

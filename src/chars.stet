@@ -1,0 +1,21 @@
+// Reads a text's characters by their byte offsets, and says which of them make up words.
+
+import unicode
+
+// Returns none unless a character starts at this offset.
+pub fn at(text: Str, offset: Int) -> Char? { text.bytes.decode_char(offset)?.0 }
+
+// Returns the character that ends at this offset, which has to be between characters.
+pub fn before(text: Str, offset: Size) -> Char? {
+  at(text, offset - 1) else at(text, offset - 2) else at(text, offset - 3) else at(text, offset - 4)
+}
+
+pub fn starts_word(c: Char) -> Bool { unicode.is_letter(c) or unicode.is_digit(c) }
+
+pub fn is_accent(c: Char) -> Bool {
+  unicode.category(c) is :nonspacing_mark | :spacing_mark | :enclosing_mark
+}
+
+// These are part of a word when they're inside it, as in "don't", "node.js" or an e-mail address.
+// The last two are the invisible joiners of Persian and the Indic scripts.
+pub fn is_connector(c: Char) -> Bool { c is '\'' | '’' | '.' | '_' | '@' | '\u{200c}' | '\u{200d}' }
