@@ -3,7 +3,27 @@
 import unicode
 
 // Returns none unless a character starts at this offset.
-pub fn at(text: Str, offset: Int) -> Char? { text.bytes.decode_char(offset)?.0 }
+pub fn at(text: Str, offset: Int) -> Char? {
+  claim (result is not none) == (offset < text.size and text.is_boundary(offset))
+  claim if result is some(c) {
+    text.is_boundary(offset + c.utf8_size())
+      and every inside in offset + 1..offset + c.utf8_size() { not text.is_boundary(inside) }
+  }
+
+  proof whole_character(text, offset)
+  text.bytes.decode_char(offset)?.0
+}
+
+proof fn whole_character(text: Str, offset: Int) {
+  claim if offset < text.size and text.is_boundary(offset) {
+    utf8_whole(text, offset) and text.is_boundary(offset + utf8_width(text[offset]))
+  }
+
+  if offset < text.size and text.is_boundary(offset) {
+    utf8_part(text, offset, text.size)
+    utf8_rest(text.bytes[offset..])
+  }
+}
 
 // Returns the character that ends at this offset, which has to be between characters.
 pub fn before(text: Str, offset: Size) -> Char? {

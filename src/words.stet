@@ -10,11 +10,31 @@ pub data Word { start: Size, end: Size, key: Text, is_quoted: Bool, follows_spac
 
 pub fn scan(text: Str) -> List<Word> {
   claim are_in_order(result)
+  claim every word in result { word.is_in(text) and not word.key.is_empty() }
+  claim every i in 1..result.size {
+    if result[i].follows_space { is_blank(text, result[i - 1].end, result[i].start) }
+  }
+
+  // No letter or digit is passed over.
+  claim covers_letters(result, text, text.size)
+  claim every word in result { word.key == key(text[word.start..word.end]) }
+  claim never panics
+  claim terminates
 
   var found = List<Word>(), at = 0, follows_space = false
   var open_quote: Quote? = none
   while chars.at(text, at) is some(c) {
     invariant are_in_order(found) and every word in found { word.end <= at }
+    invariant text.is_boundary(at)
+    invariant every word in found { word.is_in(text) and not word.key.is_empty() }
+    invariant every i in 1..found.size {
+      if found[i].follows_space { is_blank(text, found[i - 1].end, found[i].start) }
+    }
+
+    invariant if follows_space { found.last() is some(last) and is_blank(text, last.end, at) }
+    invariant covers_letters(found, text, at)
+    invariant every word in found { word.key == key(text[word.start..word.end]) }
+    invariant if open_quote is some(quote) { quote.depth <= at }
 
     if chars.starts_word(c) {
       end = word_end(text, at + c.utf8_size())
@@ -38,6 +58,41 @@ pub spec fn are_in_order(found: [Word]) -> Bool {
   }
 }
 
+// Whether the word starts with a letter or a digit, and runs for as long as a word can.
+pub spec fn Word.is_in(self, text: Str) -> Bool {
+  @start < @end
+    and text.is_boundary(@start)
+    and text.is_boundary(@end)
+    and chars.at(text, @start) is some(first)
+    and chars.starts_word(first)
+    and (every at in @start..@end { not text.is_boundary(at) or is_part_of_word(text, at) })
+    and not is_part_of_word(text, @end)
+}
+
+// Whether a word that has reached this offset takes in the character there.
+pub spec fn is_part_of_word(text: Str, at: Size) -> Bool {
+  c = chars.at(text, at) else return false
+  if chars.starts_word(c) or chars.is_accent(c) { return true }
+  chars.is_connector(c)
+    and chars.at(text, at + c.utf8_size()) is some(next)
+    and chars.starts_word(next)
+}
+
+pub spec fn is_blank(text: Str, start: Size, end: Size) -> Bool {
+  every at in start..end {
+    if chars.at(text, at) is some(c) { c.is_space() }
+  }
+}
+
+// Whether each letter and digit before `end` is in one of the words.
+pub spec fn covers_letters(found: [Word], text: Str, end: Size) -> Bool {
+  every at in 0..end {
+    if chars.at(text, at) is some(c) and chars.starts_word(c) {
+      any word in found { word.start <= at < word.end }
+    }
+  }
+}
+
 // Whether the text is a single word, with nothing around it.
 pub fn is_word(text: Str) -> Bool {
   chars.at(text, 0) is some(c) and chars.starts_word(c) and word_end(text, 0) == text.size
@@ -46,7 +101,13 @@ pub fn is_word(text: Str) -> Bool {
 // Two spellings are the same word if they have the same key. It ignores case, how an accent was
 // typed, and whether an apostrophe is straight or curly.
 pub fn key(word: Str) -> Text {
-  if word.bytes.is_ascii() { word.lower_ascii() } else { unicode.name_key(word).replace("’", "'") }
+  claim word.is_empty() or not result.is_empty()
+
+  if word.bytes.is_ascii() { return word.lower_ascii() }
+  folded = unicode.name_key(word).replace("’", "'")
+
+  // No word folds to nothing today. If one ever did, the search would go round it forever.
+  if folded.is_empty() { word } else { folded }
 }
 
 // Whether a character is one that people misspell, unlike a digit or the dot in "node.js".
@@ -54,10 +115,15 @@ pub fn is_spelled(c: Char) -> Bool { unicode.is_letter(c) or chars.is_accent(c) 
 
 // Returns the end of the word that has been read up to `from`.
 fn word_end(text: Str, from: Size) -> Size {
-  claim result >= from
+  proved require text.is_boundary(from)
+  claim result >= from and text.is_boundary(result) and not is_part_of_word(text, result)
+  claim every at in from..result { not text.is_boundary(at) or is_part_of_word(text, at) }
 
   var end = from
   while chars.at(text, end) is some(c) {
+    invariant from <= end and text.is_boundary(end)
+    invariant every at in from..end { not text.is_boundary(at) or is_part_of_word(text, at) }
+
     next = end + c.utf8_size()
     is_link =
       chars.is_connector(c) and chars.at(text, next) is some(after) and chars.starts_word(after)
