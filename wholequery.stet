@@ -11,6 +11,7 @@ import ./src/counts
 import ./src/graph { Graph }
 import ./src/model { Model }
 import ./src/options
+import ./src/quotes
 import ./src/search
 import ./src/trie { Trie }
 import ./src/words
@@ -53,7 +54,7 @@ pub fn Corrector.correct(self, query: Str, options: Options = Options {}) -> Adv
   claim every rewrite in result.rewrites() {
     every change in rewrite.changes {
       every word in words.scan(query) {
-        if word.is_quoted or options.protected.has_key(word.key) {
+        if quotes.is_quoted(query, word.start) or options.protected.has_key(word.key) {
           change.avoids(word.start, word.end)
         }
       }

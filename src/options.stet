@@ -29,10 +29,16 @@ pub type Protected { keys: Set<Text> }
 
 // An entry such as "wi-fi" or "Le Creuset" protects each of its words, wherever that word appears.
 pub fn Protected.new(entries: [Str]) -> Protected {
+  claim every entry in entries {
+    every word in words.scan(entry) { result.has_key(word.key) }
+  }
+
   Protected { keys: Set.of(entries.flat_map(entry => words.scan(entry).map(word => word.key))) }
 }
 
 // "Acme's" and "l'Acme" are single words, and changing either could change the name inside it.
 pub fn Protected.has_key(self, key: Str) -> Bool {
+  claim result == (@keys.has(key) or any part in key.split('\'') { @keys.has(part) })
+
   @keys.has(key) or key.split('\'').any(part => @keys.has(part))
 }

@@ -9,6 +9,12 @@ pub data Quote { mark: Char, depth: Size }
 
 // Returns the quote that's open after c, which is the character at this offset.
 pub fn after(open: Quote?, c: Char, text: Str, at: Size) -> Quote? {
+  proved require chars.at(text, at) == c
+  proved require agrees(open, nesting_at(text, at))
+  claim agrees(result, nesting_at(text, at + 1))
+  claim never panics
+
+  proof tables_match_pairs(open?.mark else c, c)
   can_open = usual_closing(c) is not none
   quote = open else return if can_open { Quote { mark: c, depth: 1 } } else { none }
   if closes(quote.mark, c) and not (can_open and leads_word(c, text, at)) {
@@ -52,4 +58,110 @@ table closes(opening: Char, c: Char) -> Bool {
   '›'                      | '‹'        => true
   '\u{301d}'               | '\u{301f}' => true
   _                        | _          => usual_closing(opening) == c
+}
+
+// The rule, as the claims describe it. It has its own list of marks, so that a slip in the tables
+// above can't change it too.
+
+// Whether the byte at this offset is inside a quote.
+pub spec fn is_quoted(text: Str, at: Size) -> Bool { nesting_at(text, at).depth > 0 }
+
+// `mark` opened the outermost quote, and means nothing if the depth is 0.
+pub spec data Nesting { mark: Char, depth: Int }
+
+pub spec fn nesting_at(text: Str, at: Size) -> Nesting {
+  claim 0 <= result.depth <= at
+  claim result.depth == 0 or is_opening(result.mark)
+
+  if at == 0 { return Nesting { mark: ' ', depth: 0 } }
+  outer = nesting_at(text, at - 1)
+  c = chars.at(text, at - 1) else return outer
+  if outer.depth == 0 {
+    return if is_opening(c) { Nesting { mark: c, depth: 1 } } else { outer }
+  }
+
+  if is_pair(outer.mark, c) and not plainly_opens(text, at - 1) {
+    return Nesting { ..outer, depth: outer.depth - 1 }
+  }
+
+  if are_one_kind(outer.mark, c) { Nesting { ..outer, depth: outer.depth + 1 } } else { outer }
+}
+
+pub spec fn agrees(open: Quote?, nesting: Nesting) -> Bool {
+  quote = open else return nesting.depth == 0
+  quote.mark == nesting.mark and quote.depth == nesting.depth > 0
+}
+
+// Whether there's an opening mark here, with a word right after it and none right before.
+pub spec fn plainly_opens(text: Str, at: Size) -> Bool {
+  chars.at(text, at) is some(c)
+    and is_opening(c)
+    and chars.at(text, at + c.utf8_size()) is some(next)
+    and chars.starts_word(next)
+    and not (chars.before(text, at) is some(last)
+      and (chars.starts_word(last) or chars.is_accent(last)))
+}
+
+// Whether there's a mark that opens or closes quotes anywhere from start to end.
+pub spec fn has_mark(text: Str, start: Size, end: Size) -> Bool {
+  any at in start..end { chars.at(text, at) is some(c) and is_mark(c) }
+}
+
+pub spec fn is_mark(c: Char) -> Bool {
+  is_opening(c) or c is '」' | '』' | '｣' | '﹂' | '﹄' | '\u{301e}' | '\u{301f}'
+}
+
+spec fn is_opening(c: Char) -> Bool {
+  c is '"' | '\u{ff02}' | '“' | '”' | '„' | '\u{201f}' | '⹂' | '«' | '»' | '‹' | '›'
+    or c is '「' | '『' | '｢' | '﹁' | '﹃' | '\u{301d}'
+}
+
+spec fn are_one_kind(a: Char, b: Char) -> Bool {
+  any closing: Char { is_pair(a, closing) and is_pair(b, closing) }
+}
+
+spec fn is_pair(opening: Char, closing: Char) -> Bool {
+  match opening {
+    '"' | '\u{ff02}' => closing == opening
+    '“' | '”' => closing == '”'
+    '„' | '\u{201f}' | '⹂' => closing is '“' | '”'
+    '«' => closing == '»'
+    '»' => closing is '«' | '»'
+    '‹' => closing == '›'
+    '›' => closing is '‹' | '›'
+    '「' => closing == '」'
+    '『' => closing == '』'
+    '｢' => closing == '｣'
+    '﹁' => closing == '﹂'
+    '﹃' => closing == '﹄'
+    '\u{301d}' => closing is '\u{301e}' | '\u{301f}'
+    else => false
+  }
+}
+
+proof fn tables_match_pairs(opening: Char, c: Char) {
+  claim (usual_closing(c) is not none) == is_opening(c)
+  claim closes(opening, c) == is_pair(opening, c)
+  claim if is_opening(opening) {
+    (usual_closing(c) == usual_closing(opening)) == are_one_kind(opening, c)
+  }
+
+  prove if usual_closing(c) is some(closing) { is_pair(c, closing) }
+  prove if usual_closing(opening) is some(closing) { is_pair(opening, closing) }
+}
+
+// Only a mark opens or closes a quote.
+pub proof fn only_marks_count(text: Str, start: Size, end: Size) {
+  require start <= end, not has_mark(text, start, end)
+  claim nesting_at(text, end) == nesting_at(text, start)
+
+  if start < end { only_marks_count(text, start, end - 1) }
+}
+
+// Whatever stray marks came earlier, one that plainly opens a quote protects all up to the next.
+pub proof fn plain_opening_quotes(text: Str, opening: Size, at: Size) {
+  require opening < at, plainly_opens(text, opening), not has_mark(text, opening + 1, at)
+  claim is_quoted(text, at)
+
+  only_marks_count(text, opening + 1, at)
 }

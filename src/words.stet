@@ -18,6 +18,7 @@ pub fn scan(text: Str) -> List<Word> {
   // No letter or digit is passed over.
   claim covers_letters(result, text, text.size)
   claim every word in result { word.key == key(text[word.start..word.end]) }
+  claim every word in result { word.is_quoted == quotes.is_quoted(text, word.start) }
   claim never panics
   claim terminates
 
@@ -34,16 +35,20 @@ pub fn scan(text: Str) -> List<Word> {
     invariant if follows_space { found.last() is some(last) and is_blank(text, last.end, at) }
     invariant covers_letters(found, text, at)
     invariant every word in found { word.key == key(text[word.start..word.end]) }
-    invariant if open_quote is some(quote) { quote.depth <= at }
+    invariant every word in found { word.is_quoted == quotes.is_quoted(text, word.start) }
+    invariant quotes.agrees(open_quote, quotes.nesting_at(text, at))
 
     if chars.starts_word(c) {
       end = word_end(text, at + c.utf8_size())
+      proof word_has_no_mark(text, at, end)
+      proof quotes.only_marks_count(text, at, end)
       is_quoted = open_quote is not none
       found.push(Word { start: at, end, key: key(text[at..end]), is_quoted, follows_space })
       follows_space = true
       at = end
     } else {
       open_quote = quotes.after(open_quote, c, text, at)
+      proof quotes.only_marks_count(text, at + 1, at + c.utf8_size())
       follows_space = follows_space and c.is_space()
       at += c.utf8_size()
     }
@@ -132,4 +137,9 @@ fn word_end(text: Str, from: Size) -> Size {
   }
 
   end
+}
+
+proof fn word_has_no_mark(text: Str, start: Size, end: Size) {
+  require every at in start..end { not text.is_boundary(at) or is_part_of_word(text, at) }
+  claim not quotes.has_mark(text, start, end)
 }
