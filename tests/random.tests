@@ -2,12 +2,20 @@
 // that most queries can be read in many ways.
 
 import random { Rng }
-import wholequery { Corrector, Costs, Counts, Options, Protected }
+import wholequery { Change, Corrector, Costs, Counts, Options, Protected }
 import ./plain { Content, Prices, Typed }
+import ./writing { Gaps, Script, pick }
 
-data World { content: Content, query: Text, typed: List<Typed>, options: Options }
-
-fn pick<T: Copy>(edit rng: Rng, items: [T]) -> T { items[rng.below(items.size)] }
+// `content` and `typed` are in the plain corrector's ASCII. `spans` has each word's bytes in the
+// query.
+data World {
+  script: Script,
+  content: Content,
+  query: Text,
+  typed: List<Typed>,
+  spans: List<(Size, Size)>,
+  options: Options,
+}
 
 fn random_word(edit rng: Rng) -> Text {
   var word = ""
@@ -52,17 +60,15 @@ fn random_world(edit rng: Rng) -> World {
   content = random_content(edit rng)
   known = content.words.keys()
   protected = pick(edit rng, known)
-  var query = "", typed = List<Typed>(), open_quotes = 0
-  while query.size < 13 {
-    gap = if rng.chance(0.7) { " " } else { pick(edit rng, ["\t ", ", ", "-", " \"", "\" "]) }
-    if gap.has('"') {
-      open_quotes += if gap.ends_with("\"") or open_quotes == 0 { 1 } else { -1 }
-    }
-
+  script = pick(edit rng, writing.scripts)
+  var query = "", typed = List<Typed>(), spans = List<(Size, Size)>(), gaps = Gaps {}
+  while typed.sum(each => each.text.size + 1) < 13 {
+    (gap, can_join) = gaps.next(edit rng)
     text = mistyped(edit rng, known)
-    query.add(gap + text)
-    is_fixed = open_quotes > 0 or text == protected
-    typed.push(Typed { text, is_fixed, can_join: gap.is_blank() })
+    start = query.size + gap.size
+    query.add(gap + script.typed(edit rng, text))
+    spans.push((start, query.size))
+    typed.push(Typed { text, is_fixed: gaps.open_quotes > 0 or text == protected, can_join })
   }
 
   prices: [u32] = [1, 100, 100, 400, 900]
@@ -77,22 +83,37 @@ fn random_world(edit rng: Rng) -> World {
   options = Options {
     margin: pick(edit rng, [0, 0, 200, 700]),
     max_rewrites: pick(edit rng, [1, 3, 8, 10_000]),
-    protected: Protected([protected]),
+    protected: Protected([script.typed(edit rng, protected)]),
     costs,
   }
 
-  World { content, query, typed, options }
+  World { script, content, query, typed, spans, options }
 }
 
-fn corrector_of(content: Content) -> Corrector {
+fn corrector_of(content: Content, script: Script) -> Corrector {
   var counts = Counts()
-  for word, count in content.words { counts.add_word(word, count) }
-  for (first, second), count in content.pairs { counts.add_pair(first, second, count) }
+  for word, count in content.words { counts.add_word(script.spelled(word), count) }
+  for (first, second), count in content.pairs {
+    counts.add_pair(script.spelled(first), script.spelled(second), count)
+  }
+
   Corrector(counts)
 }
 
-fn words_of(text: Str) -> List<Text> {
-  text.split_in(ascii_set(" \t,-\"")).filter(word => not word.is_empty()).map(word => "{word}")
+fn World.words_of(self, text: Str) -> List<Text> {
+  ascii = @script.plain(text).bytes.map(b => if b.is_letter() or b.is_digit() { b } else { ' ' })
+  ascii.utf8_lossy().words().map(word => "{word}")
+}
+
+fn World.check_change(self, change: Change) {
+  expect not change.words.is_empty()
+  expect change.words.all(word => @content.words.any((known, _) => @script.spelled(known) == word))
+  expect @words_of(@query[change.start..change.end]) != @words_of(change.replacement())
+
+  first = @spans.find_where(span => span.0 == change.start) else panic("it starts with a word")
+  last = @spans.find_where(span => span.1 == change.end) else panic("it ends with a word")
+  expect @typed[first..last + 1].all(each => not each.is_fixed)
+  expect @typed[first + 1..last + 1].all(each => each.can_join)
 }
 
 // Returns how many rewrites were offered.
@@ -103,17 +124,16 @@ fn compare(world: World) -> Int {
   winning = gains.values().filter(gain => gain > 0 and gain >= world.options.margin)
   expected = winning.sorted().reversed()
 
-  advice = corrector_of(world.content).correct(world.query, world.options)
+  advice = corrector_of(world.content, world.script).correct(world.query, world.options)
   rewrites = advice.rewrites()
   expect rewrites.map(rewrite => rewrite.gain) == expected.first_items(world.options.max_rewrites)
   expect (advice is :leave_alone) == expected.is_empty()
-  expect Set.of(rewrites.map(rewrite => words_of(rewrite.text))).size == rewrites.size
+  expect Set.of(rewrites.map(rewrite => world.words_of(rewrite.text))).size == rewrites.size
   for rewrite in rewrites {
-    expect gains.get(words_of(rewrite.text)) == rewrite.gain
+    expect gains.get(world.words_of(rewrite.text)) == rewrite.gain
     var text = copy world.query
     for change in reverse rewrite.changes {
-      expect change.words.all(word => world.content.words.has(word))
-      expect words_of(text[change.start..change.end]) != change.words
+      world.check_change(change)
       text.replace_range(change.start, change.end, change.replacement())
     }
 
@@ -144,6 +164,6 @@ test "the order of the counts makes no difference" (seed: u32) {
     pairs: Map.of_pairs(world.content.pairs.map((pair, count) => (pair, count)).reversed()),
   }
 
-  expect corrector_of(backward).correct(world.query, world.options)
-    == corrector_of(world.content).correct(world.query, world.options)
+  expect corrector_of(backward, world.script).correct(world.query, world.options)
+    == corrector_of(world.content, world.script).correct(world.query, world.options)
 }

@@ -1,0 +1,95 @@
+// Writes the plain corrector's ASCII words as people would: in other scripts, in either case, with
+// accents typed in either way, and among all kinds of quotes. It calls nothing of the package's.
+
+import random { Rng }
+
+pub fn pick<T: Copy>(edit rng: Rng, items: [T]) -> T { items[rng.below(items.size)] }
+
+// The ways to type what stands for "b", and what stands for "1". The content uses the first way.
+pub data Script { consonants: List<Text>, digit: Text }
+
+pub const scripts: List<Script> = [
+  Script { consonants: ["b", "B"], digit: "1" },
+  Script { consonants: ["ç", "Ç", "c\u{327}", "C\u{327}"], digit: "1" },
+  Script { consonants: ["ж", "Ж"], digit: "\u{967}" },
+  Script { consonants: ["中"], digit: "1" },
+  Script { consonants: ["\u{10428}", "\u{10400}"], digit: "\u{ff11}" },
+]
+
+pub fn Script.spelled(self, word: Str) -> Text {
+  word.replace("b", @consonants[0]).replace("1", @digit)
+}
+
+pub fn Script.typed(self, edit rng: Rng, word: Str) -> Text {
+  var text = ""
+  for c in word.chars {
+    match c {
+      'b' => text.add(pick(edit rng, @consonants))
+      '1' => text.add(@digit)
+      else => text.add(if rng.chance(0.2) { "{c}".upper_ascii() } else { "{c}" })
+    }
+  }
+
+  text
+}
+
+// Returns a text with its words as the plain corrector knows them.
+pub fn Script.plain(self, text: Str) -> Text {
+  var ascii = text.replace(@digit, "1")
+  for consonant in @consonants { ascii = ascii.replace(consonant, "b") }
+  ascii.lower_ascii()
+}
+
+// Each list has the marks of one kind of quote, and each pair's first mark opens it.
+const quote_kinds: List<List<(Text, Text)>> = [
+  [("\"", "\"")],
+  [("\u{ff02}", "\u{ff02}")],
+  [("“", "”"), ("”", "”"), ("„", "“"), ("„", "”"), ("\u{201f}", "”"), ("⹂", "“")],
+  [("«", "»"), ("»", "«"), ("»", "»")],
+  [("‹", "›"), ("›", "‹"), ("›", "›")],
+  [("「", "」")],
+  [("『", "』")],
+  [("｢", "｣")],
+  [("﹁", "﹂")],
+  [("﹃", "﹄")],
+  [("\u{301d}", "\u{301e}"), ("\u{301d}", "\u{301f}")],
+]
+
+// Chooses what goes between words, and knows which quotes it has left open.
+pub data Gaps { kind: Size = 0, marks: (Text, Text) = ("", ""), open_quotes: Int = 0 }
+
+// Returns the gap, and whether it's only whitespace.
+pub fn Gaps.next(edit self, edit rng: Rng) -> (Text, Bool) {
+  if @open_quotes > 0 and rng.chance(0.6) { return (@inside_quote(edit rng), false) }
+  if rng.chance(0.75) {
+    return (pick(edit rng, [" ", " ", "\t ", "\u{a0}", "\u{3000}"]), true)
+  }
+
+  if @open_quotes > 0 or rng.chance(0.6) {
+    return (pick(edit rng, [", ", "-", " '", "’ ", ". ", "…", " 🍰 "]), false)
+  }
+
+  @kind = rng.below(quote_kinds.size)
+  @marks = pick(edit rng, quote_kinds[@kind])
+  @open_quotes = 1
+  (pick(edit rng, ["", " "]) + @marks.0 + pick(edit rng, ["", " "]), false)
+}
+
+// Closes a quote, opens another inside it, or strays into a mark of some other kind.
+fn Gaps.inside_quote(edit self, edit rng: Rng) -> Text {
+  match rng.below(4) {
+    0 => {
+      @open_quotes += 1
+      pick(edit rng, [" ", " ("]) + @marks.0
+    }
+    1 => {
+      other = (@kind + 1 + rng.below(quote_kinds.size - 1)) % quote_kinds.size
+      (opening, closing) = pick(edit rng, quote_kinds[other])
+      pick(edit rng, [" {opening}", "{closing} "])
+    }
+    else => {
+      @open_quotes -= 1
+      pick(edit rng, ["{@marks.1}", "{@marks.1} ", "!{@marks.1} "])
+    }
+  }
+}
