@@ -10,24 +10,39 @@ import ./words
 // A cost that's this much higher means half as likely.
 const points_per_bit = 100.0
 
+// The cost of one chance. The least chance that an i128 of counts can give is 1 in 2^128.
+pub type Points = Int where 0 <= it <= most_points
+
+pub const most_points = 12_800
+
 // A position in Model.entries.
 pub type WordId = Size
 
 pub data Entry {
   key: Text,
   spelling: Text,  // The most common of the spellings that have this key.
-  cost: Int,  // Its cost when nothing is known about the word before it.
-  backoff: Int = 0,  // What's added to the cost of a next word that isn't among its followers.
+  cost: Points,  // Its cost when nothing is known about the word before it.
+  backoff: Points = 0,  // What's added to the cost of a next word that isn't among its followers.
   followers: List<Follower> = [],  // In order of their ids.
 }
 
-pub data Follower { word: WordId, cost: Int }
+pub data Follower { word: WordId, cost: Points }
 
 // The entries are in order of their keys, so nothing depends on the order of the counts.
 pub type Model {
   pub readonly entries: List<Entry>,
-  pub readonly unknown_cost: Int,  // The cost of a word that was seen only once.
+  pub readonly unknown_cost: Points,  // The cost of a word that was seen only once.
   ids: Map<Text, WordId>,
+}
+  claim every key, id in @ids { id < @entries.size and @entries[id].key == key }
+  claim every id, entry in @entries { @ids.get(entry.key) == id }
+  claim every entry in @entries { entry.key == words.key(entry.spelling) }
+  claim every entry in @entries { are_sorted(entry.followers) }
+
+spec fn are_sorted(followers: [Follower]) -> Bool {
+  every j in 0..followers.size {
+    every i in 0..j { followers[i].word <= followers[j].word }
+  }
 }
 
 data Tally { key: Text, spelling: Text, count: i128 }
@@ -45,9 +60,21 @@ pub fn Model.new(counts: Counts) -> Model {
   })
 
   var ids = Map<Text, WordId>()
-  for id, entry in entries { ids[entry.key] = id }
+  for id, entry in entries {
+    invariant every key, known in ids { known < id and entries[known].key == key }
+    invariant every earlier in 0..id { ids.get(entries[earlier].key) == earlier }
+
+    ids[entry.key] = id
+  }
 
   for id, pairs in pairs_by_first_word(counts, ids) {
+    invariant entries.size == tallies.size
+    invariant every i, entry in entries {
+      entry.key == tallies[i].key and entry.spelling == tallies[i].spelling
+    }
+
+    invariant every entry in entries { are_sorted(entry.followers) }
+
     // If the pairs add up to less than the word's count, as they do when a service drops its rare
     // ones, then the rest is also weight for followers that weren't counted.
     paired = pairs.sum(pair => pair.count)
@@ -73,18 +100,44 @@ pub spec fn Model.has_spelling(self, word: Text) -> Bool {
   any entry in @entries { entry.spelling == word }
 }
 
-pub fn Model.id_of(self, key: Str) -> WordId? { try @ids.get(key) }
+pub spec fn Model.knows(self, word: WordId?) -> Bool {
+  if word is some(id) { id < @entries.size }
+}
+
+pub fn Model.id_of(self, key: Str) -> WordId? {
+  claim if result is some(id) { id < @entries.size and @entries[id].key == key }
+  claim every id, entry in @entries {
+    if entry.key == key { result == id }
+  }
+
+  try @ids.get(key)
+}
 
 // Returns the cost of a word after another. None stands for a word outside the vocabulary, or for
 // the start of the query.
 pub fn Model.cost(self, previous: WordId?, word: WordId?) -> Int {
+  claim result == @cost_after(previous, word)
+
   alone = if word is some(id) { @entries[id].cost } else { @unknown_cost }
   before = @entries[previous else return alone]
   if word is some(id) and before.follower_cost(id) is some(cost) { return cost }
   before.backoff + alone
 }
 
+// The same cost, as the claims describe it.
+pub spec fn Model.cost_after(self, previous: WordId?, word: WordId?) -> Int {
+  claim 0 <= result <= 2 * most_points
+
+  alone = @entries.get(word else -1)?.cost else @unknown_cost
+  before = @entries.get(previous else -1) else return alone
+  before.followers.first_where(follower => follower.word == word)?.cost
+    else (before.backoff + alone)
+}
+
 fn Entry.follower_cost(self, word: WordId) -> Int? {
+  proved require are_sorted(@followers)
+  claim result == @followers.first_where(follower => follower.word == word)?.cost
+
   follower = try @followers.get(@followers.partition_point(each => each.word < word))
   if follower.word == word { follower.cost } else { none }
 }
@@ -93,14 +146,26 @@ fn Entry.follower_cost(self, word: WordId) -> Int? {
 // code point order, which is the one in lower case.
 fn tally_by_key(counts: Counts) -> List<Tally> {
   claim every tally in result { counts.spellings.has(tally.spelling) }
+  claim every tally in result { tally.key == words.key(tally.spelling) }
+  claim every j in 0..result.size {
+    every i in 0..j { result[i].key < result[j].key }
+  }
 
   var spellings = counts.spellings.map((spelling, count) => {
     Tally { key: words.key(spelling), spelling, count }
   })
 
   spellings.sort_by(each => (each.key[..], each.count, each.spelling[..]))
+  spec sorted = spellings
   var tallies = List<Tally>()
-  for each in take spellings {
+  for at, each in take spellings {
+    invariant every tally in tallies { tally.key == words.key(tally.spelling) }
+    invariant every j in 0..tallies.size {
+      every i in 0..j { tallies[i].key < tallies[j].key }
+    }
+
+    invariant if at == 0 { tallies.is_empty() } else { tallies.last()?.key == sorted[at - 1].key }
+
     if edit tallies.last() is some(last) and last.key == each.key {
       last.spelling = each.spelling
       last.count += each.count
@@ -115,6 +180,12 @@ fn tally_by_key(counts: Counts) -> List<Tally> {
 // A service may have left its content's own typos out of the vocabulary, so a pair that names some
 // other word doesn't bring it back.
 fn pairs_by_first_word(counts: Counts, ids: Map<Text, WordId>) -> List<List<PairCount>> {
+  claim every pairs in result {
+    every j in 0..pairs.size {
+      every i in 0..j { pairs[i].second <= pairs[j].second }
+    }
+  }
+
   var lists = List.filled(ids.size, List<PairCount>())
   for (first_key, second_key), count in counts.pairs {
     if ids.get(first_key) is some(first) and ids.get(second_key) is some(second) {
@@ -126,6 +197,7 @@ fn pairs_by_first_word(counts: Counts, ids: Map<Text, WordId>) -> List<List<Pair
   lists
 }
 
-fn points(probability: F64) -> Int {
-  (-points_per_bit * probability.log2()).round().to_int() else panic("a probability is above 0")
+fn points(probability: F64) -> Points {
+  (-points_per_bit * probability.log2()).round().to_int(0, most_points)
+    else panic("a probability is from 1 in 2^128 to 1")
 }
