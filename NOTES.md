@@ -39,4 +39,5 @@
 - A change covers whole typed words, and puts one space between its new words.
 - A count of 0 adds nothing, and repeated counts add up. Their order makes no difference to the
   advice, even among rewrites that tie.
+- A query whose words come to more than 100 MB is left alone, since its cost could overflow.
 - A word that's outside the vocabulary may stay in a rewrite, as it was typed.

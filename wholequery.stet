@@ -8,7 +8,7 @@ pub module
 
 import ./src/changes
 import ./src/counts
-import ./src/graph { Graph }
+import ./src/graph { Graph, is_too_long }
 import ./src/model { Model }
 import ./src/options
 import ./src/quotes
@@ -36,6 +36,7 @@ pub data Rewrite { text: Text, changes: List<Change>, gain: Int }
 
 // It never changes once it's built, and doesn't need its Counts any more.
 pub type Corrector { model: Model, trie: Trie }
+  claim @trie.word_count == @model.entries.size
 
 pub fn Corrector.new(counts: Counts) -> Corrector {
   claim every entry in result.model.entries { counts.spellings.has(entry.spelling) }
@@ -71,6 +72,7 @@ pub fn Corrector.correct(self, query: Str, options: Options = Options {}) -> Adv
   claim (result is :leave_alone) == result.rewrites().is_empty()
 
   typed = words.scan(query)
+  if is_too_long(typed) { return :leave_alone }
   graph = Graph(typed, @model, @trie, options)
   typed_cost = search.path_cost(graph.as_typed, @model)
 

@@ -8,6 +8,7 @@
 import unicode
 import ./model { Model, WordId }
 import ./options { Costs, Options }
+import ./prices
 import ./trie { Edits, Match, Trie }
 import ./words { Word }
 
@@ -20,6 +21,11 @@ const min_piece_size_for_an_edit = 4
 // Few real words are longer than this, so each further letter of an unknown one costs double.
 // Otherwise a long phrase with no spaces would pass for one new word.
 const long_word_size = 12
+
+// With the highest prices, a letter can cost up to most_per_letter, and so a phrase much longer
+// than this could cost more than an Int holds.
+pub const most_bytes = 100_000_000
+pub const most_per_letter = 1 << 34
 
 // The typed words from first to last, inclusive.
 pub data WordRange { first: Size, last: Size }
@@ -37,6 +43,7 @@ pub type Graph {
   pub readonly edges: List<List<Edge>>,
   pub readonly as_typed: List<Edge>,
   pub readonly fixed: List<Bool>,
+  pub readonly layout: Layout,
 }
   claim every leaving in @edges {
     every edge in leaving { edge.spares(@fixed) }
@@ -49,10 +56,38 @@ pub spec fn Edge.spares(self, fixed: [Bool]) -> Bool {
 }
 
 // Typed word i is letters[starts[i]..starts[i + 1]].
-type Layout { letters: List<Char>, starts: List<Size> }
+pub type Layout { pub readonly letters: List<Char>, pub readonly starts: List<Size> }
+  claim @starts.size > 0 and @starts[0] == 0 and @starts[@starts.size - 1] == @letters.size
+  claim @letters.size <= most_bytes
+  claim are_spaced(@starts)
+
+pub fn is_too_long(typed: [Word]) -> Bool {
+  claim result == (typed.sum(word => word.key.size) > most_bytes)
+  claim never panics
+
+  var bytes = 0
+  for i, word in typed {
+    invariant bytes == typed[..i].sum(each => each.key.size) and 0 <= bytes <= most_bytes
+
+    bytes += word.key.size
+    if bytes > most_bytes { return true }
+  }
+
+  false
+}
 
 // The trie has to hold the model's keys.
 pub fn Graph.new(typed: [Word], model: Model, trie: Trie, options: Options) -> Graph {
+  proved require trie.word_count == model.entries.size
+  proved require not is_too_long(typed) and every word in typed { not word.key.is_empty() }
+  claim result.is_of(typed, model, options)
+  claim result.as_typed.size == typed.size and every i, edge in result.as_typed {
+    edge.reading == :kept(i)
+      and edge.is_sound(result.layout.starts[i], result.layout, typed, model, options)
+  }
+
+  claim never panics
+  claim terminates
   claim result.fixed.size == typed.size
   claim every i, word in typed {
     result.fixed[i] == (word.is_quoted or options.protected.has_key(word.key))
@@ -68,9 +103,19 @@ pub fn Graph.new(typed: [Word], model: Model, trie: Trie, options: Options) -> G
     }
 
     invariant run_end <= fixed.size and every i in index..run_end { not fixed[i] }
+    invariant every i in index + 1..run_end { typed[i].follows_space }
+    invariant edges.size == layout.letters.size + 1 and is_reached.size == edges.size
+    invariant every node, leaving in edges {
+      every edge in leaving { edge.is_sound(node, layout, typed, model, options) }
+    }
+
+    invariant as_typed.size == index and every i, edge in as_typed {
+      edge.reading == :kept(i) and edge.is_sound(layout.starts[i], layout, typed, model, options)
+    }
 
     start = layout.starts[index]
     kept = kept_edge(layout, index, model.id_of(word.key), options.costs)
+    prove kept.is_sound(start, layout, typed, model, options)
     as_typed.push(kept)
     edges[start].push(kept)
     if fixed[index] { continue }
@@ -82,19 +127,30 @@ pub fn Graph.new(typed: [Word], model: Model, trie: Trie, options: Options) -> G
       if not is_reached[from] { continue }
       for found in candidates(layout, trie, from, index, run_end) {
         edge = new_edge(layout, model, options.costs, from, index, run_end, found) else continue
+        prove edge.is_sound(from, layout, typed, model, options)
         is_reached[edge.to] = true
         edges[from].push(edge)
       }
     }
   }
 
-  Graph { edges, as_typed, fixed }
+  Graph { edges, as_typed, fixed, layout }
 }
 
 fn Layout.new(typed: [Word]) -> Layout {
+  proved require not is_too_long(typed) and every word in typed { not word.key.is_empty() }
+  claim result.lays_out(typed)
+
   var letters = List<Char>(), starts: List<Size> = [0]
-  for word in typed {
-    for c in word.key.chars { letters.push(c) }
+  for index, word in typed {
+    invariant starts.size == index + 1 and starts[0] == 0 and starts[index] == letters.size
+    invariant are_spaced(starts) and letters.size <= typed[..index].sum(each => each.key.size)
+    invariant every i in 0..index {
+      starts[i] <= starts[i + 1] <= letters.size
+        and letters[starts[i]..starts[i + 1]] == typed[i].key.chars.remaining()
+    }
+
+    letters.extend(word.key.char_list())
     starts.push(letters.size)
   }
 
@@ -109,6 +165,14 @@ fn Layout.is_between_digits(self, at: Size) -> Bool {
 }
 
 fn kept_edge(layout: Layout, index: Size, word: WordId?, costs: Costs) -> Edge {
+  proved require index + 1 < layout.starts.size
+  claim result.reading == :kept(index)
+    and result.word == word
+    and result.to == layout.starts[index + 1]
+  claim result.cost
+    == if word is none { prices.unknown_word(result.to - layout.starts[index], costs) } else { 0 }
+  claim 0 <= result.cost <= (result.to - layout.starts[index]) * most_per_letter
+
   size = layout.word_size(index)
   cost = if word is none {
     (size + max(size - long_word_size, 0)) * costs.unknown_letter
@@ -123,6 +187,7 @@ fn kept_edge(layout: Layout, index: Size, word: WordId?, costs: Costs) -> Edge {
 fn end_of_run(typed: [Word], fixed: [Bool], layout: Layout, first: Size) -> Size {
   require first < typed.size, fixed.size == typed.size
   claim first < result <= typed.size and every i in first + 1..result { not fixed[i] }
+  claim every i in first + 1..result { typed[i].follows_space }
 
   for index in first + 1..typed.size {
     if fixed[index] or not typed[index].follows_space { return index }
@@ -135,6 +200,15 @@ fn end_of_run(typed: [Word], fixed: [Bool], layout: Layout, first: Size) -> Size
 // Returns the vocabulary words that are near some letters that begin at `from`, in typed word
 // `first`. Only a whole typed word may take two edits, so that slower search is made just once.
 fn candidates(layout: Layout, trie: Trie, from: Size, first: Size, run_end: Size) -> List<Match> {
+  proved require first < run_end < layout.starts.size
+    and layout.starts[first] <= from < layout.starts[first + 1]
+  claim every each in result {
+    each.word < trie.word_count and 0 < each.size <= layout.starts[run_end] - from
+  }
+
+  claim never panics
+  claim terminates
+
   var found = trie.matches(layout.letters[from..layout.starts[run_end]], 1)
   size = layout.word_size(first)
   if from == layout.starts[first] and allowed_edits(size, true) == 2 {
@@ -156,9 +230,21 @@ fn new_edge(
   run_end: Size,
   found: Match,
 ) -> Edge? {
+  proved require first < run_end < layout.starts.size
+    and layout.starts[first] <= from < layout.starts[first + 1]
+  proved require found.word < model.entries.size and 0 < found.size <= layout.starts[run_end] - from
   claim if result is some(edge) {
-    edge.reading is :replaced(_, range) and first == range.first <= range.last < run_end
+    edge.reading is :replaced(id, range)
+      and first == range.first <= range.last < run_end
+      and id == found.word
+      and edge.word == id
   }
+
+  claim if result is some(edge) { edge.lies_at(from, layout.starts) }
+  claim if result is some(edge) { edge.is_priced(from, layout, model, costs) }
+  claim if result is some(edge) { 0 <= edge.cost <= (edge.to - from) * most_per_letter }
+  claim never panics
+  claim terminates
 
   to = from + found.size
   ends = layout.starts[first + 1..run_end + 1]
@@ -191,6 +277,10 @@ fn allowed_edits(size: Int, is_whole_word: Bool) -> Edits {
 
 // Returns none if either has a digit or a symbol, since those have to match exactly.
 fn respelling_cost(letters: [Char], key: Str, edits: Edits, costs: Costs) -> Int? {
+  claim if result is some(cost) {
+    cost == prices.respelling(letters, key.chars.remaining(), edits, costs)
+  }
+
   if not letters.all(words.is_spelled) or not key.chars.all(words.is_spelled) { return none }
   by_edits = edits * costs.edit
   if differ_only_in_vowels(letters, key) { min(by_edits, costs.vowels) } else { by_edits }
@@ -198,13 +288,103 @@ fn respelling_cost(letters: [Char], key: Str, edits: Edits, costs: Costs) -> Int
 
 // Words such as "peace" and "piece" often sound alike, so they're easily mistaken for each other.
 fn differ_only_in_vowels(letters: [Char], key: Str) -> Bool {
-  var rest = key
-  for letter in letters {
-    other = rest.next_char() else return false
+  claim result == prices.only_vowels_differ(letters, key.chars.remaining())
+
+  var rest = key.chars
+  for i, letter in letters {
+    invariant i <= key.chars.remaining().size and rest.remaining() == key.chars.remaining()[i..]
+    invariant prices.only_vowels_differ(letters[..i], key.chars.remaining()[..i])
+
+    other = rest.next() else return false
     if letter != other and not (is_vowel(letter) and is_vowel(other)) { return false }
   }
 
-  rest.is_empty()
+  rest.next() is none
 }
 
 fn is_vowel(c: Char) -> Bool { c is 'a' | 'e' | 'i' | 'o' | 'u' }
+
+// What the claims say of a graph.
+
+// Whether each word has a letter.
+spec fn are_spaced(starts: [Size]) -> Bool {
+  every j in 0..starts.size {
+    every i in 0..j { starts[j] - starts[i] >= j - i }
+  }
+}
+
+pub spec fn Layout.lays_out(self, typed: [Word]) -> Bool {
+  @starts.size == typed.size + 1 and every i, word in typed {
+    @starts[i] <= @starts[i + 1] <= @letters.size
+      and @letters[@starts[i]..@starts[i + 1]] == word.key.chars.remaining()
+  }
+}
+
+// Whether an edge that leaves this node reads the letters of the typed words that it names.
+pub spec fn Edge.lies_at(self, from: Size, starts: [Size]) -> Bool {
+  match @reading {
+    :kept(i) => i + 1 < starts.size and from == starts[i] and @to == starts[i + 1] and from < @to
+    :replaced(_, range) => range.first <= range.last
+      and range.last + 1 < starts.size
+      and from < @to
+      and starts[range.first] <= from < starts[range.first + 1]
+      and starts[range.last] < @to <= starts[range.last + 1]
+  }
+}
+
+// Whether the edge's word is the one that it reads, and the typed words that it replaces are free
+// to change and have only whitespace between them.
+pub spec fn Edge.is_allowed(self, typed: [Word], model: Model, options: Options) -> Bool {
+  match @reading {
+    :kept(i) => i < typed.size and @word == model.find(typed[i].key)
+    :replaced(id, range) => @word == id
+      and id < model.entries.size
+      and range.first <= range.last < typed.size
+      and (every i in range.first..=range.last { not is_fixed(typed[i], options) })
+      and every i in range.first + 1..=range.last { typed[i].follows_space }
+  }
+}
+
+pub spec fn is_fixed(word: Word, options: Options) -> Bool {
+  word.is_quoted or options.protected.has_key(word.key)
+}
+
+// Whether the edge costs what README.md says, for some number of edits.
+pub spec fn Edge.is_priced(self, from: Size, layout: Layout, model: Model, costs: Costs) -> Bool {
+  :replaced(id, range) = @reading else {
+    return @cost == if @word is none { prices.unknown_word(@to - from, costs) } else { 0 }
+  }
+
+  entry = model.entries.get(id) else return false
+  if not from <= @to <= layout.letters.size { return false }
+  spaces = (range.last - range.first) * costs.join
+    + (if layout.starts.get(range.last + 1) == @to { 0 } else { costs.split })
+  any edits in 0..=2 {
+    @cost
+      == spaces
+        + prices.respelling(layout.letters[from..@to], entry.key.chars.remaining(), edits, costs)
+  }
+}
+
+// Whether the graph is of these words, and each of its edges keeps the rules.
+pub spec fn Graph.is_of(self, typed: [Word], model: Model, options: Options) -> Bool {
+  @layout.lays_out(typed)
+    and @edges.size == @layout.letters.size + 1
+    and every from, leaving in @edges {
+      every edge in leaving { edge.is_sound(from, @layout, typed, model, options) }
+    }
+}
+
+pub spec fn Edge.is_sound(
+  self,
+  from: Size,
+  layout: Layout,
+  typed: [Word],
+  model: Model,
+  options: Options,
+) -> Bool {
+  @lies_at(from, layout.starts)
+    and @is_allowed(typed, model, options)
+    and @is_priced(from, layout, model, options.costs)
+    and 0 <= @cost <= (@to - from) * most_per_letter
+}

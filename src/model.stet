@@ -104,11 +104,14 @@ pub spec fn Model.knows(self, word: WordId?) -> Bool {
   if word is some(id) { id < @entries.size }
 }
 
+pub spec fn Model.find(self, key: Str) -> WordId? {
+  claim @knows(result)
+
+  try @entries.find_where(entry => entry.key == key)
+}
+
 pub fn Model.id_of(self, key: Str) -> WordId? {
-  claim if result is some(id) { id < @entries.size and @entries[id].key == key }
-  claim every id, entry in @entries {
-    if entry.key == key { result == id }
-  }
+  claim result == @find(key)
 
   try @ids.get(key)
 }

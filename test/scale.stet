@@ -28,6 +28,12 @@ fn main() {
     right[..250].join("").replace(" ", ""),
   )
   check_is_rewritten(corrector, "2,000 stray spaces", "b a k e ".repeat(500))
+
+  // Its cost could overflow, at the highest prices.
+  too_long = "{damaged[0]} {"z".repeat(100_000_000)}"
+  if corrector.correct(too_long) is not :leave_alone {
+    fail CheckFailed { what: "100 MB of words" }
+  }
 }
 
 fn build(vocabulary: [Text], phrases: [Text]) -> Corrector {

@@ -127,3 +127,10 @@ test "no more rewrites are listed than were asked for" {
   first_few = corrector().correct("chocolte recpie", Options { max_rewrites: count })
   expect first_few.rewrites() == all.rewrites()[..count]
 }
+
+test "the highest prices don't overflow, even on a long query" {
+  most = u32.max_value()
+  costs = Costs { edit: most, vowels: most, split: most, join: most, unknown_letter: most }
+  rewrites = corrector().correct("recpie, ".repeat(500), Options { costs }).rewrites()
+  expect rewrites[0].text == "recipe, ".repeat(500) and rewrites[0].gain > 2500 * Int(most)
+}

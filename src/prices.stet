@@ -1,0 +1,18 @@
+// What words and edits cost by README.md, for the claims to hold the code to. None of it is built.
+
+import ./options { Costs }
+
+pub spec fn unknown_word(letter_count: Int, costs: Costs) -> Int {
+  (if letter_count <= 12 { letter_count } else { 2 * letter_count - 12 }) * costs.unknown_letter
+}
+
+pub spec fn respelling(typed: [Char], meant: [Char], edits: Int, costs: Costs) -> Int {
+  by_edits = edits * costs.edit
+  if only_vowels_differ(typed, meant) and costs.vowels < by_edits { costs.vowels } else { by_edits }
+}
+
+pub spec fn only_vowels_differ(a: [Char], b: [Char]) -> Bool {
+  a.size == b.size and every i in 0..a.size { a[i] == b[i] or is_vowel(a[i]) and is_vowel(b[i]) }
+}
+
+spec fn is_vowel(c: Char) -> Bool { c is 'a' | 'e' | 'i' | 'o' | 'u' }
