@@ -388,3 +388,28 @@ pub spec fn Edge.is_sound(
     and @is_priced(from, layout, model, options.costs)
     and 0 <= @cost <= (@to - from) * most_per_letter
 }
+
+// Whether the edges lead on from each other, from the first node to the last.
+pub spec fn Graph.has_path(self, path: [Edge]) -> Bool {
+  not path.is_empty() and @has_walk(path) and node_after(path) == @edges.size - 1
+}
+
+// The same, for edges that may stop short.
+pub spec fn Graph.has_walk(self, path: [Edge]) -> Bool {
+  every i, edge in path {
+    @has_edge(if i == 0 { 0 } else { path[i - 1].to }, edge)
+  }
+}
+
+pub spec fn Graph.has_edge(self, from: Size, edge: Edge) -> Bool {
+  from < @edges.size and @edges[from].has(edge)
+}
+
+pub spec fn node_after(path: [Edge]) -> Size { path.last()?.to else 0 }
+
+// What the edges cost, with each one's word after the one before.
+pub spec fn cost_of(path: [Edge], model: Model) -> Int {
+  last = path.last() else return 0
+  earlier = path[..path.size - 1]
+  cost_of(earlier, model) + model.cost_after(earlier.last()?.word, last.word) + last.cost
+}

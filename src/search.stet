@@ -3,9 +3,10 @@
 // A backward pass works out exactly what it costs to finish from each edge. A best-first search can
 // then go straight to the phrases in order of cost, with no beam that might drop the right one.
 
-import ./graph { Edge, Graph }
-import ./model { Model, WordId }
+import ./graph { Edge, Graph, cost_of, most_bytes, most_per_letter, node_after }
+import ./model { Model, WordId, most_points }
 import ./words { Word }
+import ./work
 
 pub data Phrase { edges: List<Edge>, cost: Int }
 
@@ -14,7 +15,14 @@ data Exit { edge: Edge, rest: Int }
 
 // A path that ends with this edge, after the step `parent`. `cost` is what it has cost so far, and
 // `total` is the least that it can cost once it's finished.
-data Step { parent: Size?, edge: Edge, cost: Int, total: Int, serial: Size }
+data Step {
+  parent: Size?,
+  edge: Edge,
+  cost: Int,
+  total: Int,
+  serial: u64,
+  path: ProofOnly<List<Edge>>,
+}
 
 // Returns the `count` cheapest phrases that cost at most max_cost, cheapest first. Several paths
 // may spell the same words, and then only the cheapest of them is a phrase.
@@ -25,7 +33,13 @@ pub fn best_phrases(
   max_cost: Int,
   count: Int,
 ) -> List<Phrase> {
-  claim every phrase in result { phrase.cost <= max_cost }
+  proved require is_searchable(graph, model) and keeps_only(graph, typed.size)
+  claim every phrase in result {
+    graph.has_path(phrase.edges) and phrase.cost == cost_of(phrase.edges, model)
+  }
+
+  claim every phrase in result { 0 <= phrase.cost <= max_cost }
+  claim never panics
   claim every phrase in result {
     every edge in phrase.edges { edge.spares(graph.fixed) }
   }
@@ -39,11 +53,21 @@ pub fn best_phrases(
   // gives the one that follows from a history and a word, and 0 is the empty one.
   var histories = Map<(Size, Str), Size>(), history_of = List<Size>(), seen = Set<(Size, Size)>()
 
-  frontier.extend(none, none, 0, exits[0], model)
+  frontier.extend(none, none, 0, exits[0], model, proof_only([]))
   while phrases.size < count and frontier.steps.pop(goes_first) is some(step) {
-    invariant every each in frontier.steps.items() { each.edge.spares(graph.fixed) }
-    invariant every each in taken { each.edge.spares(graph.fixed) }
+    invariant history_of.size == taken.size
+    invariant every each in frontier.steps.items() {
+      each.is_on(graph, exits, model) and each.follows(taken)
+    }
 
+    invariant every i, each in taken { each.follows(taken) and (each.parent else -1) < i }
+    invariant every phrase in phrases {
+      graph.has_path(phrase.edges) and phrase.cost == cost_of(phrase.edges, model)
+    }
+
+    invariant every phrase in phrases { 0 <= phrase.cost <= max_cost }
+
+    prove graph.has_edge(node_after(step.path[..step.path.size - 1]), step.edge)
     before = if step.parent is some(parent) { history_of[parent] } else { 0 }
     history = histories.get_or_insert((before, key_of(step.edge, typed, model)), histories.size + 1)
     if not seen.add((step.edge.to, history)) { continue }
@@ -53,7 +77,14 @@ pub fn best_phrases(
     if step.edge.to == exits.size - 1 {
       phrases.push(Phrase { edges: path_to(taken, taken.size - 1), cost: step.total })
     } else {
-      frontier.extend(taken.size - 1, step.edge.word, step.cost, exits[step.edge.to], model)
+      frontier.extend(
+        taken.size - 1,
+        step.edge.word,
+        step.cost,
+        exits[step.edge.to],
+        model,
+        step.path,
+      )
     }
   }
 
@@ -61,9 +92,21 @@ pub fn best_phrases(
 }
 
 pub fn path_cost(edges: [Edge], model: Model) -> Int {
+  proved require every i, edge in edges {
+    leads_on(edge, if i == 0 { 0 } else { edges[i - 1].to }, model)
+  }
+
+  claim result == cost_of(edges, model) and result >= 0
+  claim never panics
+
   var cost = 0
   var previous: WordId? = none
-  for edge in edges {
+  for i, edge in edges {
+    invariant cost == cost_of(edges[..i], model)
+      and previous == edges[..i].last()?.word
+      and model.knows(previous)
+    invariant 0 <= cost <= node_after(edges[..i]) * most_per_node
+
     cost += edge.cost + model.cost(previous, edge.word)
     previous = edge.word
   }
@@ -72,16 +115,32 @@ pub fn path_cost(edges: [Edge], model: Model) -> Int {
 }
 
 fn exits_by_node(graph: Graph, model: Model) -> List<List<Exit>> {
-  claim every leaving in result {
-    every exit in leaving { exit.edge.spares(graph.fixed) }
-  }
+  proved require is_searchable(graph, model)
+  claim result.size == graph.edges.size
+    and every node in 0..result.size { are_exits(result, node, graph, model) }
+  claim never panics
 
   var exits = List.filled(graph.edges.size, List<Exit>())
   for node, edges in reverse graph.edges {
-    exits[node] = edges.filter_map(edge => {
+    invariant exits.size == graph.edges.size
+    invariant every done in node..exits.size { are_exits(exits, done, graph, model) }
+
+    leaving = edges.filter_map(edge => {
       is_last = edge.to == exits.size - 1
       Exit { edge, rest: if is_last { 0 } else { try cheapest(exits[edge.to], edge.word, model) } }
     })
+
+    prove every exit in leaving { graph.has_edge(node, exit.edge) and node < exit.edge.to }
+    prove every exit in leaving { is_rest(exit.rest, exit.edge, exits, model) }
+    prove every edge in edges {
+      if edge.to == exits.size - 1 or not exits[edge.to].is_empty() {
+        any exit in leaving { exit.edge == edge }
+      }
+    }
+
+    exits[node] = leaving
+    prove are_exits(exits, node, graph, model)
+    prove every done in node + 1..exits.size { are_exits(exits, done, graph, model) }
   }
 
   exits
@@ -89,11 +148,16 @@ fn exits_by_node(graph: Graph, model: Model) -> List<List<Exit>> {
 
 // Returns the least that it costs to finish by one of these exits, after the previous word.
 fn cheapest(exits: [Exit], previous: WordId?, model: Model) -> Int? {
+  proved require model.knows(previous) and every exit in exits { exit.is_small(model) }
+  claim (result is none) == exits.is_empty()
+  claim if result is some(least) { is_cheapest(least, exits, previous, model) }
+  claim never panics
+
   exits.map(exit => model.cost(previous, exit.edge.word) + exit.edge.cost + exit.rest).min()
 }
 
 // The steps that the search may take next.
-type Frontier { max_cost: Int, steps: Heap<Step> = Heap(), pushed: Size = 0 }
+type Frontier { max_cost: Int, steps: Heap<Step> = Heap(), pushed: u64 = 0 }
   claim every step in @steps.items() { step.total <= @max_cost }
 
 fn Frontier.extend(
@@ -103,17 +167,39 @@ fn Frontier.extend(
   cost_so_far: Int,
   exits: [Exit],
   model: Model,
+  path: ProofOnly<List<Edge>>,
 ) {
+  proved require model.knows(previous) and every exit in exits { exit.is_small(model) }
+  proved require 0 <= cost_so_far <= most_bytes * most_per_node
+  claim @max_cost == old @max_cost
   claim every step in @steps.items() {
-    (old @steps.items()).has(step) or any exit in exits { step.edge == exit.edge }
+    (any each in old @steps.items() { identical(each, step) }) or any exit in exits {
+      step.edge == exit.edge
+        and step.parent == parent
+        and step.path == path + [exit.edge]
+        and step.total == cost_so_far + exit.cost_after(previous, model)
+        and step.cost == step.total - exit.rest
+    }
   }
+
+  claim never panics
 
   for exit in exits {
     cost = cost_so_far + model.cost(previous, exit.edge.word) + exit.edge.cost
     total = cost + exit.rest
     if total > @max_cost { continue }
-    @steps.push(Step { parent, edge: exit.edge, cost, total, serial: @pushed }, goes_first)
-    @pushed += 1
+    @steps.push(
+      Step {
+        parent,
+        edge: exit.edge,
+        cost,
+        total,
+        serial: @pushed,
+        path: proof_only(path + [exit.edge]),
+      },
+      goes_first,
+    )
+    @pushed = @pushed +% 1  // It only breaks ties.
   }
 }
 
@@ -131,16 +217,101 @@ fn key_of(edge: Edge, typed: [Word], model: Model) -> Str {
 }
 
 fn path_to(steps: [Step], last: Size) -> List<Edge> {
-  claim every edge in result {
-    any step in steps { edge == step.edge }
-  }
+  proved require last < steps.size
+  proved require every i, step in steps { step.follows(steps) and (step.parent else -1) < i }
+  claim result == steps[last].path
+  claim never panics
+  claim terminates
 
   var edges: List<Edge> = [steps[last].edge], at = last
   while steps[at].parent is some(parent) {
+    invariant 0 <= at < steps.size and steps[at].path.size > 0
+    invariant steps[at].path[..steps[at].path.size - 1] + edges.reversed() == steps[last].path
+    decreases at
+
     edges.push(steps[parent].edge)
     at = parent
   }
 
   edges.reverse()
   edges
+}
+
+// What the claims say of a search.
+
+// The most that a path can cost for each letter that it reads.
+const most_per_node = most_per_letter + 2 * most_points
+
+pub spec fn is_searchable(graph: Graph, model: Model) -> Bool {
+  0 < graph.edges.size <= most_bytes + 1 and every from, leaving in graph.edges {
+    every edge in leaving { leads_on(edge, from, model) and edge.to < graph.edges.size }
+  }
+}
+
+// Whether an edge leads forward, names only words that the model has, and has a cost within bounds.
+pub spec fn leads_on(edge: Edge, from: Size, model: Model) -> Bool {
+  from < edge.to <= most_bytes
+    and 0 <= edge.cost <= (edge.to - from) * most_per_letter
+    and model.knows(edge.word)
+    and if edge.reading is :replaced(id, _) { model.knows(id) }
+}
+
+pub spec fn keeps_only(graph: Graph, word_count: Size) -> Bool {
+  every leaving in graph.edges {
+    every edge in leaving {
+      if edge.reading is :kept(i) { i < word_count }
+    }
+  }
+}
+
+// Whether a node's exits are its edges that can reach the end, each with the right `rest`.
+spec fn are_exits(exits: [List<Exit>], node: Size, graph: Graph, model: Model) -> Bool {
+  node < exits.size == graph.edges.size
+    and (every exit in exits[node] {
+      graph.has_edge(node, exit.edge)
+        and node < exit.edge.to
+        and is_rest(exit.rest, exit.edge, exits, model)
+    })
+    and every edge in graph.edges[node] {
+      node < edge.to < exits.size
+        and if edge.to == exits.size - 1 or not exits[edge.to].is_empty() {
+          any exit in exits[node] { exit.edge == edge }
+        }
+    }
+}
+
+spec fn is_rest(rest: Int, edge: Edge, exits: [List<Exit>], model: Model) -> Bool {
+  edge.to < exits.size
+    and 0 <= rest <= (exits.size - 1 - edge.to) * most_per_node
+    and (edge.to == exits.size - 1 or is_cheapest(rest, exits[edge.to], edge.word, model))
+}
+
+spec fn is_cheapest(least: Int, exits: [Exit], previous: WordId?, model: Model) -> Bool {
+  (every exit in exits { least <= exit.cost_after(previous, model) })
+    and any exit in exits { least == exit.cost_after(previous, model) }
+}
+
+spec fn Exit.cost_after(self, previous: WordId?, model: Model) -> Int {
+  model.cost_after(previous, @edge.word) + @edge.cost + @rest
+}
+
+spec fn Exit.is_small(self, model: Model) -> Bool {
+  model.knows(@edge.word)
+    and 0 <= @edge.cost <= most_bytes * most_per_node
+    and 0 <= @rest <= most_bytes * most_per_node
+}
+
+// Whether the step's path is in the graph, and its costs are that path's.
+spec fn Step.is_on(self, graph: Graph, exits: [List<Exit>], model: Model) -> Bool {
+  @path.last() == @edge
+    and graph.has_walk(@path)
+    and @cost == cost_of(@path, model)
+    and 0 <= @cost <= @edge.to * most_per_node
+    and is_rest(@total - @cost, @edge, exits, model)
+}
+
+// Whether the step's path is its parent's, and then its edge.
+spec fn Step.follows(self, taken: [Step]) -> Bool {
+  parent = @parent else return @path == [@edge]
+  parent < taken.size and @path == taken[parent].path + [@edge]
 }
