@@ -68,6 +68,11 @@ pub fn Corrector.correct(self, query: Str, options: Options = Options {}) -> Adv
     }
   }
 
+  // The best comes first.
+  claim every j, later in result.rewrites() {
+    every i in 0..j { result.rewrites()[i].gain >= later.gain }
+  }
+
   claim result.rewrites().size <= options.max_rewrites
   claim (result is :leave_alone) == result.rewrites().is_empty()
 
@@ -79,7 +84,11 @@ pub fn Corrector.correct(self, query: Str, options: Options = Options {}) -> Adv
   // A tie doesn't beat the query, even with no margin.
   max_cost = typed_cost - max(options.margin, 1)
   var rewrites = List<Rewrite>()
-  for phrase in search.best_phrases(graph, typed, @model, max_cost, options.max_rewrites) {
+  phrases = search.best_phrases(graph, typed, @model, max_cost, options.max_rewrites)
+  for index, phrase in phrases {
+    invariant rewrites.size == index
+      and every i, rewrite in rewrites { rewrite.gain == typed_cost - phrases[i].cost }
+
     made = changes.of_path(phrase.edges, typed, @model, proof_only(graph.fixed))
     text = apply(query, made) catch _ { panic("a path's changes are in order") }
     rewrites.push(Rewrite { text, changes: made, gain: typed_cost - phrase.cost })

@@ -39,7 +39,9 @@ pub fn best_phrases(
   }
 
   claim every phrase in result { 0 <= phrase.cost <= max_cost }
+  claim are_cheapest_first(result)
   claim never panics
+  claim terminates
   claim every phrase in result {
     every edge in phrase.edges { edge.spares(graph.fixed) }
   }
@@ -53,7 +55,7 @@ pub fn best_phrases(
   // gives the one that follows from a history and a word, and 0 is the empty one.
   var histories = Map<(Size, Str), Size>(), history_of = List<Size>(), seen = Set<(Size, Size)>()
 
-  frontier.extend(none, none, 0, exits[0], model, proof_only([]))
+  frontier.extend(none, none, 0, exits[0], model, proof_only([]), proof_only(exits.size))
   while phrases.size < count and frontier.steps.pop(goes_first) is some(step) {
     invariant history_of.size == taken.size
     invariant every each in frontier.steps.items() {
@@ -66,7 +68,14 @@ pub fn best_phrases(
     }
 
     invariant every phrase in phrases { 0 <= phrase.cost <= max_cost }
+    invariant are_cheapest_first(phrases)
+    invariant every phrase in phrases {
+      every each in frontier.steps.items() { phrase.cost <= each.total }
+    }
 
+    decreases work_left(frontier.steps.items(), exits.size)
+
+    prove every each in frontier.steps.items() { step.total <= each.total }
     prove graph.has_edge(node_after(step.path[..step.path.size - 1]), step.edge)
     before = if step.parent is some(parent) { history_of[parent] } else { 0 }
     history = histories.get_or_insert((before, key_of(step.edge, typed, model)), histories.size + 1)
@@ -77,6 +86,7 @@ pub fn best_phrases(
     if step.edge.to == exits.size - 1 {
       phrases.push(Phrase { edges: path_to(taken, taken.size - 1), cost: step.total })
     } else {
+      proof work.outweighs(exits.size - step.edge.to, exits[step.edge.to].size)
       frontier.extend(
         taken.size - 1,
         step.edge.word,
@@ -84,6 +94,7 @@ pub fn best_phrases(
         exits[step.edge.to],
         model,
         step.path,
+        proof_only(exits.size),
       )
     }
   }
@@ -159,6 +170,7 @@ fn cheapest(exits: [Exit], previous: WordId?, model: Model) -> Int? {
 // The steps that the search may take next.
 type Frontier { max_cost: Int, steps: Heap<Step> = Heap(), pushed: u64 = 0 }
   claim every step in @steps.items() { step.total <= @max_cost }
+  claim is_heap(@steps.items(), goes_first)
 
 fn Frontier.extend(
   edit self,
@@ -168,7 +180,9 @@ fn Frontier.extend(
   exits: [Exit],
   model: Model,
   path: ProofOnly<List<Edge>>,
+  node_count: ProofOnly<Size>,
 ) {
+  proved require every exit in exits { exit.edge.to > node_after(path) }
   proved require model.knows(previous) and every exit in exits { exit.is_small(model) }
   proved require 0 <= cost_so_far <= most_bytes * most_per_node
   claim @max_cost == old @max_cost
@@ -182,9 +196,17 @@ fn Frontier.extend(
     }
   }
 
+  claim work_left(@steps.items(), node_count)
+    <= work_left(old @steps.items(), node_count)
+      + exits.size * work.below(node_count - node_after(path) - 1)
   claim never panics
 
-  for exit in exits {
+  for i, exit in exits {
+    invariant work_left(@steps.items(), node_count)
+      <= work_left(old @steps.items(), node_count)
+        + i * work.below(node_count - node_after(path) - 1)
+
+    proof work.grows(node_count - exit.edge.to, node_count - node_after(path) - 1)
     cost = cost_so_far + model.cost(previous, exit.edge.word) + exit.edge.cost
     total = cost + exit.rest
     if total > @max_cost { continue }
@@ -314,4 +336,16 @@ spec fn Step.is_on(self, graph: Graph, exits: [List<Exit>], model: Model) -> Boo
 spec fn Step.follows(self, taken: [Step]) -> Bool {
   parent = @parent else return @path == [@edge]
   parent < taken.size and @path == taken[parent].path + [@edge]
+}
+
+pub spec fn are_cheapest_first(phrases: [Phrase]) -> Bool {
+  every j in 0..phrases.size {
+    every i in 0..j { phrases[i].cost <= phrases[j].cost }
+  }
+}
+
+spec fn work_left(steps: [Step], node_count: Size) -> Int {
+  claim result >= 0
+
+  steps.sum(step => work.below(node_count - step.edge.to))
 }
