@@ -8,7 +8,7 @@ pub module
 
 import ./src/changes
 import ./src/counts
-import ./src/graph { Graph, is_too_long }
+import ./src/graph { Graph, is_fixed, is_too_long, paths_read_in_order }
 import ./src/model { Model }
 import ./src/options
 import ./src/quotes
@@ -68,6 +68,20 @@ pub fn Corrector.correct(self, query: Str, options: Options = Options {}) -> Adv
     }
   }
 
+  // A change puts some words for whole typed words, and takes no punctuation or quotation mark.
+  claim every rewrite in result.rewrites() {
+    every change in rewrite.changes {
+      not change.words.is_empty()
+        and changes.is_whole(change, words.scan(query))
+        and words.has_only_words_and_spaces(query, change.start, change.end)
+        and not quotes.has_mark(query, change.start, change.end)
+    }
+  }
+
+  claim every rewrite in result.rewrites() {
+    every index in 0..rewrite.changes.size { changes.fits(query, rewrite.changes, index) }
+  }
+
   // The best comes first.
   claim every j, later in result.rewrites() {
     every i in 0..j { result.rewrites()[i].gain >= later.gain }
@@ -75,6 +89,8 @@ pub fn Corrector.correct(self, query: Str, options: Options = Options {}) -> Adv
 
   claim result.rewrites().size <= options.max_rewrites
   claim (result is :leave_alone) == result.rewrites().is_empty()
+  claim never panics
+  claim terminates
 
   typed = words.scan(query)
   if is_too_long(typed) { return :leave_alone }
@@ -89,7 +105,23 @@ pub fn Corrector.correct(self, query: Str, options: Options = Options {}) -> Adv
     invariant rewrites.size == index
       and every i, rewrite in rewrites { rewrite.gain == typed_cost - phrases[i].cost }
 
-    made = changes.of_path(phrase.edges, typed, @model, proof_only(graph.fixed))
+    proof paths_read_in_order(graph, phrase.edges, typed, @model, options)
+    made = changes.of_path(phrase.edges, typed, @model, proof_only(options))
+    prove every change in made {
+      changes.is_whole(change, typed)
+        and query.is_boundary(change.start)
+        and query.is_boundary(change.end)
+        and (every word in typed {
+          if is_fixed(word, options) { change.avoids(word.start, word.end) }
+        })
+        and words.has_only_words_and_spaces(query, change.start, change.end)
+        and not quotes.has_mark(query, change.start, change.end)
+    } by {
+      changes.is_harmless(change, query, typed, options)
+      words.words_have_no_mark(query, change.start, change.end)
+    }
+
+    prove every i in 0..made.size { changes.fits(query, made, i) }
     text = apply(query, made) catch _ { panic("a path's changes are in order") }
     rewrites.push(Rewrite { text, changes: made, gain: typed_cost - phrase.cost })
   }

@@ -1,7 +1,8 @@
 // Turns a path through the graph into changes to the query, and applies them.
 
-import ./graph { Edge }
+import ./graph { Edge, is_fixed, reads_in_order }
 import ./model { Model }
+import ./options { Options }
 import ./words { Word }
 
 // Replaces the bytes query[start..end] with these words.
@@ -21,6 +22,7 @@ pub fn Change.replacement(self) -> Text { @words.join(" ") }
 pub fn apply(query: Str, changes: [Change]) -> Text fails MisplacedChange {
   claim succeeds == every index in 0..changes.size { fits(query, changes, index) }
   claim if succeeds { result.bytes == applied(query, changes) }
+  claim never panics
 
   var text = "", copied = 0
   for index, change in changes {
@@ -42,22 +44,29 @@ pub fn of_path(
   edges: [Edge],
   typed: [Word],
   model: Model,
-  fixed: ProofOnly<List<Bool>>,
+  options: ProofOnly<Options>,
 ) -> List<Change> {
-  proved require fixed.size == typed.size and words.are_in_order(typed)
-  proved require every edge in edges { edge.spares(fixed) }
+  proved require words.are_in_order(typed) and reads_in_order(edges, typed.size)
+  proved require every edge in edges { edge.is_allowed(typed, model, options) }
   claim every change in result {
-    every i, word in typed {
-      if fixed[i] { change.avoids(word.start, word.end) }
-    }
+    not change.words.is_empty() and covers_free_words(change, typed, options)
   }
 
+  claim every i in 1..result.size { result[i - 1].end <= result[i].start }
+  claim never panics
   claim every change in result {
     every word in change.words { model.has_spelling(word) }
   }
 
   var changes = List<Change>()
-  for edge in edges {
+  for k, edge in edges {
+    invariant every change in changes {
+      not change.words.is_empty() and covers_free_words(change, typed, options)
+    }
+
+    invariant every i in 1..changes.size { changes[i - 1].end <= changes[i].start }
+    invariant if k == 0 { changes.is_empty() } else { ends_with(changes, edges[k - 1], typed) }
+
     :replaced(id, range) = edge.reading else continue
     var start = typed[range.first].start, spellings = List<Text>()
     if changes.last()?.end == typed[range.first].end {
@@ -71,6 +80,58 @@ pub fn of_path(
   }
 
   changes
+}
+
+// Whether the last change reaches just as far as this edge does, or stops short of it if it's kept.
+spec fn ends_with(changes: [Change], edge: Edge, typed: [Word]) -> Bool {
+  word = typed.get(edge.typed_words().last) else return false
+  if edge.reading is :kept(_) { end_of(changes) <= word.start } else { end_of(changes) == word.end }
+}
+
+pub spec fn covers_free_words(change: Change, typed: [Word], options: Options) -> Bool {
+  any first in 0..typed.size {
+    any last in 0..typed.size { covers(change, first, last, typed, options) }
+  }
+}
+
+// Whether the change replaces exactly these typed words, which are free to change and have only
+// whitespace between them.
+spec fn covers(change: Change, first: Int, last: Int, typed: [Word], options: Options) -> Bool {
+  0 <= first <= last < typed.size
+    and change.start == typed[first].start
+    and change.end == typed[last].end
+    and (every i in first..=last { not is_fixed(typed[i], options) })
+    and every i in first + 1..=last { typed[i].follows_space }
+}
+
+// Whether the change begins where a word does, and ends where that word or a later one does.
+pub spec fn is_whole(change: Change, typed: [Word]) -> Bool {
+  change.start < change.end
+    and (any word in typed { word.start == change.start })
+    and any word in typed { word.end == change.end }
+}
+
+// What a change that covers free words does to the query itself.
+pub proof fn is_harmless(change: Change, query: Str, typed: [Word], options: Options) {
+  require words.are_found_in(typed, query), covers_free_words(change, typed, options)
+  claim is_whole(change, typed)
+    and query.is_boundary(change.start)
+    and query.is_boundary(change.end)
+  claim every word in typed {
+    if is_fixed(word, options) { change.avoids(word.start, word.end) }
+  }
+
+  claim words.has_only_words_and_spaces(query, change.start, change.end)
+
+  prove every first in 0..typed.size {
+    every last in 0..typed.size {
+      if covers(change, first, last, typed, options) {
+        words.has_only_words_and_spaces(query, change.start, change.end)
+      }
+    }
+  } by {
+    words.run_has_only_words_and_spaces(query, typed, first, last)
+  }
 }
 
 // Whether the change leaves the bytes from start to end alone.

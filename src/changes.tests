@@ -27,11 +27,6 @@ test "edges that share a typed word make one change" {
   })
 
   path = [Edge { to: 0, word: none, cost: 0, reading: :kept(0) }] + edges
-  changes = of_path(
-    path,
-    words.scan("a piec eof caek"),
-    Model(counts),
-    proof_only([true, false, false, false]),
-  )
+  changes = of_path(path, words.scan("a piec eof caek"), Model(counts), proof_only(Options {}))
   expect changes == [change(2, 10, "piece of"), change(11, 15, "Cake")]
 }

@@ -38,21 +38,10 @@ pub type Reading =
 pub data Edge { to: Size, word: WordId?, cost: Int, reading: Reading }
 
 // `edges` has those that leave each node, and `as_typed` is the path that changes nothing.
-// `fixed` says of each typed word whether it's quoted or protected.
 pub type Graph {
   pub readonly edges: List<List<Edge>>,
   pub readonly as_typed: List<Edge>,
-  pub readonly fixed: List<Bool>,
   pub readonly layout: Layout,
-}
-  claim every leaving in @edges {
-    every edge in leaving { edge.spares(@fixed) }
-  }
-
-// Whether the edge leaves every fixed word as it was typed.
-pub spec fn Edge.spares(self, fixed: [Bool]) -> Bool {
-  :replaced(_, range) = @reading else return true
-  range.first <= range.last < fixed.size and every i in range.first..=range.last { not fixed[i] }
 }
 
 // Typed word i is letters[starts[i]..starts[i + 1]].
@@ -88,20 +77,12 @@ pub fn Graph.new(typed: [Word], model: Model, trie: Trie, options: Options) -> G
 
   claim never panics
   claim terminates
-  claim result.fixed.size == typed.size
-  claim every i, word in typed {
-    result.fixed[i] == (word.is_quoted or options.protected.has_key(word.key))
-  }
 
   fixed = typed.map(word => word.is_quoted or options.protected.has_key(word.key))
   layout = Layout(typed)
   var edges = List.filled(layout.letters.size + 1, List<Edge>()), as_typed = List<Edge>()
   var is_reached = List.filled(edges.size, false), run_end = 0
   for index, word in typed {
-    invariant every leaving in edges {
-      every edge in leaving { edge.spares(fixed) }
-    }
-
     invariant run_end <= fixed.size and every i in index..run_end { not fixed[i] }
     invariant every i in index + 1..run_end { typed[i].follows_space }
     invariant edges.size == layout.letters.size + 1 and is_reached.size == edges.size
@@ -134,7 +115,7 @@ pub fn Graph.new(typed: [Word], model: Model, trie: Trie, options: Options) -> G
     }
   }
 
-  Graph { edges, as_typed, fixed, layout }
+  Graph { edges, as_typed, layout }
 }
 
 fn Layout.new(typed: [Word]) -> Layout {
@@ -412,4 +393,42 @@ pub spec fn cost_of(path: [Edge], model: Model) -> Int {
   last = path.last() else return 0
   earlier = path[..path.size - 1]
   cost_of(earlier, model) + model.cost_after(earlier.last()?.word, last.word) + last.cost
+}
+
+// The typed words that the edge reads some of.
+pub spec fn Edge.typed_words(self) -> WordRange {
+  match @reading {
+    :kept(i) => WordRange { first: i, last: i }
+    :replaced(_, range) => range
+  }
+}
+
+// Whether the edges read all the typed words in order. Only new words can share a typed one.
+pub spec fn reads_in_order(path: [Edge], word_count: Size) -> Bool {
+  path.first()?.typed_words().first == 0
+    and path.last()?.typed_words().last == word_count - 1
+    and every i in 1..path.size { reads_on(path[i - 1], path[i]) }
+}
+
+pub spec fn reads_on(before: Edge, edge: Edge) -> Bool {
+  edge.typed_words().first == before.typed_words().last + 1
+    or edge.typed_words().first == before.typed_words().last
+      and before.reading is :replaced(_, _)
+      and edge.reading is :replaced(_, _)
+}
+
+pub proof fn paths_read_in_order(
+  graph: Graph,
+  path: [Edge],
+  typed: [Word],
+  model: Model,
+  options: Options,
+) {
+  require graph.is_of(typed, model, options), graph.has_path(path)
+  claim reads_in_order(path, typed.size)
+  claim every edge in path { edge.is_allowed(typed, model, options) and edge.cost >= 0 }
+
+  prove every i, edge in path {
+    edge.lies_at(if i == 0 { 0 } else { path[i - 1].to }, graph.layout.starts)
+  }
 }

@@ -42,10 +42,6 @@ pub fn best_phrases(
   claim are_cheapest_first(result)
   claim never panics
   claim terminates
-  claim every phrase in result {
-    every edge in phrase.edges { edge.spares(graph.fixed) }
-  }
-
   claim result.size <= max(count, 0)
 
   exits = exits_by_node(graph, model)

@@ -9,11 +9,7 @@ import ./quotes { Quote }
 pub data Word { start: Size, end: Size, key: Text, is_quoted: Bool, follows_space: Bool }
 
 pub fn scan(text: Str) -> List<Word> {
-  claim are_in_order(result)
-  claim every word in result { word.is_in(text) and not word.key.is_empty() }
-  claim every i in 1..result.size {
-    if result[i].follows_space { is_blank(text, result[i - 1].end, result[i].start) }
-  }
+  claim are_found_in(result, text)
 
   // No letter or digit is passed over.
   claim covers_letters(result, text, text.size)
@@ -40,7 +36,7 @@ pub fn scan(text: Str) -> List<Word> {
 
     if chars.starts_word(c) {
       end = word_end(text, at + c.utf8_size())
-      proof word_has_no_mark(text, at, end)
+      proof words_have_no_mark(text, at, end)
       proof quotes.only_marks_count(text, at, end)
       is_quoted = open_quote is not none
       found.push(Word { start: at, end, key: key(text[at..end]), is_quoted, follows_space })
@@ -55,6 +51,15 @@ pub fn scan(text: Str) -> List<Word> {
   }
 
   found
+}
+
+// Whether these are words of the text, in order, and each is right to say that it follows a space.
+pub spec fn are_found_in(found: [Word], text: Str) -> Bool {
+  are_in_order(found)
+    and (every word in found { word.is_in(text) and not word.key.is_empty() })
+    and every i in 1..found.size {
+      if found[i].follows_space { is_blank(text, found[i - 1].end, found[i].start) }
+    }
 }
 
 pub spec fn are_in_order(found: [Word]) -> Bool {
@@ -86,6 +91,12 @@ pub spec fn is_part_of_word(text: Str, at: Size) -> Bool {
 pub spec fn is_blank(text: Str, start: Size, end: Size) -> Bool {
   every at in start..end {
     if chars.at(text, at) is some(c) { c.is_space() }
+  }
+}
+
+pub spec fn has_only_words_and_spaces(text: Str, start: Size, end: Size) -> Bool {
+  every at in start..end {
+    if chars.at(text, at) is some(c) { c.is_space() or is_part_of_word(text, at) }
   }
 }
 
@@ -139,7 +150,16 @@ fn word_end(text: Str, from: Size) -> Size {
   end
 }
 
-proof fn word_has_no_mark(text: Str, start: Size, end: Size) {
-  require every at in start..end { not text.is_boundary(at) or is_part_of_word(text, at) }
+pub proof fn run_has_only_words_and_spaces(text: Str, found: [Word], first: Int, last: Int) {
+  require are_found_in(found, text), 0 <= first <= last < found.size
+  require every i in first + 1..=last { found[i].follows_space }
+  claim has_only_words_and_spaces(text, found[first].start, found[last].end)
+  decreases last - first
+
+  if first < last { run_has_only_words_and_spaces(text, found, first, last - 1) }
+}
+
+pub proof fn words_have_no_mark(text: Str, start: Size, end: Size) {
+  require has_only_words_and_spaces(text, start, end)
   claim not quotes.has_mark(text, start, end)
 }
