@@ -8,13 +8,17 @@ pub module
 
 import ./src/changes
 import ./src/counts
-import ./src/graph { Graph, is_fixed, is_too_long, paths_read_in_order }
+import ./src/graph {
+  Edge, Graph, cost_splits, edges_pay_for_their_keys, edits_cost, is_fixed, is_too_long, keys_of,
+  paths_read_in_order,
+}
 import ./src/model { Model }
 import ./src/options
+import ./src/prices
 import ./src/quotes
 import ./src/search
 import ./src/trie { Trie }
-import ./src/words
+import ./src/words { Word }
 
 pub type Counts = counts.Counts
 pub type CountError = counts.CountError
@@ -48,6 +52,23 @@ pub fn Corrector.new(counts: Counts) -> Corrector {
 
 pub fn Corrector.correct(self, query: Str, options: Options = Options {}) -> Advice {
   claim every rewrite in result.rewrites() { rewrite.gain >= options.margin and rewrite.gain > 0 }
+
+  // The gain is the query's cost, less that of the rewrite's words and of the edits that make them.
+  claim every rewrite in result.rewrites() {
+    any path: List<Edge> {
+      Graph(words.scan(query), @model, @trie, options).has_path(path)
+        and keys_of(path, words.scan(query), @model)
+          == changes.keys_after(words.scan(query), rewrite.changes, @model)
+        and rewrite.gain
+          == saving(words.scan(query), rewrite.changes, @model, options) - edits_cost(path)
+    }
+  }
+
+  // However its edits are counted, a rewrite's own words beat the query's by the margin.
+  claim every rewrite in result.rewrites() {
+    saving(words.scan(query), rewrite.changes, @model, options) >= max(options.margin, 1)
+  }
+
   claim every rewrite in result.rewrites() {
     rewrite.text.bytes == changes.applied(query, rewrite.changes)
   }
@@ -96,6 +117,10 @@ pub fn Corrector.correct(self, query: Str, options: Options = Options {}) -> Adv
   if is_too_long(typed) { return :leave_alone }
   graph = Graph(typed, @model, @trie, options)
   typed_cost = search.path_cost(graph.as_typed, @model)
+  proof edges_pay_for_their_keys(graph.layout, typed, @model, options)
+  proof cost_splits(graph.as_typed, typed, @model, options)
+  prove keys_of(graph.as_typed, typed, @model) == typed.map(word => word.key)
+  prove edits_cost(graph.as_typed) == 0
 
   // A tie doesn't beat the query, even with no margin.
   max_cost = typed_cost - max(options.margin, 1)
@@ -105,6 +130,14 @@ pub fn Corrector.correct(self, query: Str, options: Options = Options {}) -> Adv
     invariant rewrites.size == index
       and every i, rewrite in rewrites { rewrite.gain == typed_cost - phrases[i].cost }
 
+    invariant every i, rewrite in rewrites {
+      keys_of(phrases[i].edges, typed, @model) == changes.keys_after(typed, rewrite.changes, @model)
+        and rewrite.gain
+          == saving(typed, rewrite.changes, @model, options) - edits_cost(phrases[i].edges)
+        and edits_cost(phrases[i].edges) >= 0
+    }
+
+    proof cost_splits(phrase.edges, typed, @model, options)
     proof paths_read_in_order(graph, phrase.edges, typed, @model, options)
     made = changes.of_path(phrase.edges, typed, @model, proof_only(options))
     prove every change in made {
@@ -127,6 +160,12 @@ pub fn Corrector.correct(self, query: Str, options: Options = Options {}) -> Adv
   }
 
   if rewrites.is_empty() { :leave_alone } else { :did_you_mean(rewrites) }
+}
+
+// How much less the query's words cost once the changes are made, before those are paid for.
+spec fn saving(typed: [Word], made: [Change], model: Model, options: Options) -> Int {
+  prices.phrase(typed.map(word => word.key), model, options.costs)
+    - prices.phrase(changes.keys_after(typed, made, model), model, options.costs)
 }
 
 // Returns the rewrites, best first, or an empty list if the advice is to leave the query alone.

@@ -1,6 +1,6 @@
 // Turns a path through the graph into changes to the query, and applies them.
 
-import ./graph { Edge, is_fixed, reads_in_order }
+import ./graph { Edge, is_fixed, keys_of, reads_in_order }
 import ./model { Model }
 import ./options { Options }
 import ./words { Word }
@@ -53,6 +53,7 @@ pub fn of_path(
   }
 
   claim every i in 1..result.size { result[i - 1].end <= result[i].start }
+  claim keys_after(typed, result, model) == keys_of(edges, typed, model)
   claim never panics
   claim every change in result {
     every word in change.words { model.has_spelling(word) }
@@ -66,7 +67,13 @@ pub fn of_path(
 
     invariant every i in 1..changes.size { changes[i - 1].end <= changes[i].start }
     invariant if k == 0 { changes.is_empty() } else { ends_with(changes, edges[k - 1], typed) }
+    invariant keys_after(typed[..words_read(edges[..k])], changes, model)
+      == keys_of(edges[..k], typed, model)
 
+    spec done = words_read(edges[..k])
+    spec earlier = changes
+    prove keys_of(edges[..k + 1], typed, model)
+      == keys_of(edges[..k], typed, model) + [edge.key(typed, model)]
     :replaced(id, range) = edge.reading else continue
     var start = typed[range.first].start, spellings = List<Text>()
     if changes.last()?.end == typed[range.first].end {
@@ -75,8 +82,20 @@ pub fn of_path(
       spellings = shared.words
     }
 
+    spec spellings_so_far = spellings
     spellings.push(model.entries[id].spelling)
     changes.push(Change { start, end: typed[range.last].end, words: spellings })
+    spec first = typed.find_where(word => word.start == start) else 0
+    prove first <= range.first and typed[first].start == start
+    prove if range.first < done {
+      keys_after(typed[..done], earlier, model)
+        == keys_after(typed[..first], changes[..changes.size - 1], model)
+          + spellings_so_far.map(each => model.key_of_spelling(each))
+    } by {
+      keys_of_last(typed, first, done, earlier, model)
+    }
+
+    proof keys_of_last(typed, first, range.last + 1, changes, model)
   }
 
   changes
@@ -136,6 +155,34 @@ pub proof fn is_harmless(change: Change, query: Str, typed: [Word], options: Opt
 
 // Whether the change leaves the bytes from start to end alone.
 pub spec fn Change.avoids(self, start: Int, end: Int) -> Bool { @end <= start or end <= @start }
+
+// The keys of the query's words, once the changes are made.
+pub spec fn keys_after(typed: [Word], changes: [Change], model: Model) -> [Text] {
+  word = typed.last() else return []
+  earlier = typed[..typed.size - 1]
+  if word.start >= end_of(changes) { return keys_after(earlier, changes, model) + [word.key] }
+  change = changes[changes.size - 1]
+  if word.start > change.start { return keys_after(earlier, changes, model) }
+  keys_after(earlier, changes[..changes.size - 1], model)
+    + change.words.map(each => model.key_of_spelling(each))
+}
+
+spec fn words_read(path: [Edge]) -> Int {
+  if path.last() is some(edge) { edge.typed_words().last + 1 } else { 0 }
+}
+
+// The last change puts its own words for all those that it covers.
+proof fn keys_of_last(typed: [Word], first: Int, end: Int, changes: [Change], model: Model) {
+  require words.are_in_order(typed), 0 <= first < end <= typed.size, changes.size > 0
+  require changes[changes.size - 1].start == typed[first].start,
+    typed[end - 1].start < end_of(changes)
+  claim keys_after(typed[..end], changes, model)
+    == keys_after(typed[..first], changes[..changes.size - 1], model)
+      + changes[changes.size - 1].words.map(each => model.key_of_spelling(each))
+  decreases end - first
+
+  if first + 1 < end { keys_of_last(typed, first, end - 1, changes, model) }
+}
 
 // The query once the changes are made, as the claims describe it.
 pub spec fn applied(query: Str, changes: [Change]) -> [u8] {

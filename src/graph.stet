@@ -129,6 +129,7 @@ fn Layout.new(typed: [Word]) -> Layout {
     invariant every i in 0..index {
       starts[i] <= starts[i + 1] <= letters.size
         and letters[starts[i]..starts[i + 1]] == typed[i].key.chars.remaining()
+        and starts[i + 1] - starts[i] == utf8_chars(typed[i].key).size
     }
 
     letters.extend(word.key.char_list())
@@ -298,6 +299,7 @@ pub spec fn Layout.lays_out(self, typed: [Word]) -> Bool {
   @starts.size == typed.size + 1 and every i, word in typed {
     @starts[i] <= @starts[i + 1] <= @letters.size
       and @letters[@starts[i]..@starts[i + 1]] == word.key.chars.remaining()
+      and @starts[i + 1] - @starts[i] == utf8_chars(word.key).size
   }
 }
 
@@ -430,5 +432,58 @@ pub proof fn paths_read_in_order(
 
   prove every i, edge in path {
     edge.lies_at(if i == 0 { 0 } else { path[i - 1].to }, graph.layout.starts)
+  }
+}
+
+// The key of each word that the path reads.
+pub spec fn keys_of(path: [Edge], typed: [Word], model: Model) -> [Text] {
+  path.map(edge => edge.key(typed, model))
+}
+
+pub spec fn Edge.key(self, typed: [Word], model: Model) -> Text {
+  match @reading {
+    :kept(i) => typed.get(i)?.key else ""
+    :replaced(id, _) => model.entries.get(id)?.key else ""
+  }
+}
+
+// What the path pays for its edits, splits and joins.
+pub spec fn edits_cost(path: [Edge]) -> Int {
+  path.sum(edge => if edge.reading is :kept(_) { 0 } else { edge.cost })
+}
+
+// A path costs what its phrase does, and its edits.
+pub proof fn cost_splits(path: [Edge], typed: [Word], model: Model, options: Options) {
+  require every edge in path { edge.pays_for_its_key(typed, model, options) }
+  claim cost_of(path, model)
+    == prices.phrase(keys_of(path, typed, model), model, options.costs) + edits_cost(path)
+
+  if path.size > 0 {
+    earlier = path[..path.size - 1]
+    cost_splits(earlier, typed, model, options)
+    prove keys_of(path, typed, model)[..path.size - 1] == keys_of(earlier, typed, model)
+  }
+}
+
+pub spec fn Edge.pays_for_its_key(self, typed: [Word], model: Model, options: Options) -> Bool {
+  key = @key(typed, model)
+  if @word != model.find(key) { return false }
+  if @reading is :replaced(_, _) { return @word is not none }
+  @cost == if @word is none { prices.unknown_word(utf8_chars(key).size, options.costs) } else { 0 }
+}
+
+pub proof fn edges_pay_for_their_keys(
+  layout: Layout,
+  typed: [Word],
+  model: Model,
+  options: Options,
+) {
+  require layout.lays_out(typed)
+  claim every from: Size {
+    every edge: Edge {
+      if edge.is_sound(from, layout, typed, model, options) {
+        edge.pays_for_its_key(typed, model, options)
+      }
+    }
   }
 }

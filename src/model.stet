@@ -100,12 +100,23 @@ pub spec fn Model.has_spelling(self, word: Text) -> Bool {
   any entry in @entries { entry.spelling == word }
 }
 
+pub spec fn Model.key_of_spelling(self, word: Text) -> Text {
+  claim every entry in @entries {
+    if entry.spelling == word { result == entry.key }
+  }
+
+  @entries.first_where(entry => entry.spelling == word)?.key else ""
+}
+
 pub spec fn Model.knows(self, word: WordId?) -> Bool {
   if word is some(id) { id < @entries.size }
 }
 
 pub spec fn Model.find(self, key: Str) -> WordId? {
   claim @knows(result)
+  claim every id, entry in @entries {
+    if entry.key == key { result == id }
+  }
 
   try @entries.find_where(entry => entry.key == key)
 }

@@ -1,6 +1,18 @@
 // What words and edits cost by README.md, for the claims to hold the code to. None of it is built.
 
+import ./model { Model }
 import ./options { Costs }
+
+// What a phrase costs before any edits. Each word pays for how unlikely it is after the one before,
+// and one that isn't in the vocabulary also pays for its letters.
+pub spec fn phrase(keys: [Text], model: Model, costs: Costs) -> Int {
+  key = keys.last() else return 0
+  earlier = keys[..keys.size - 1]
+  previous = if earlier.last() is some(before) { model.find(before) } else { none }
+  letters = if model.find(key) is none { unknown_word(utf8_chars(key).size, costs) } else { 0 }
+
+  phrase(earlier, model, costs) + model.cost_after(previous, model.find(key)) + letters
+}
 
 pub spec fn unknown_word(letter_count: Int, costs: Costs) -> Int {
   (if letter_count <= 12 { letter_count } else { 2 * letter_count - 12 }) * costs.unknown_letter
