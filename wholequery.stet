@@ -108,6 +108,21 @@ pub fn Corrector.correct(self, query: Str, options: Options = Options {}) -> Adv
     every i in 0..j { result.rewrites()[i].gain >= later.gain }
   }
 
+  // No two rewrites have the same words.
+  claim every j, later in result.rewrites() {
+    every i in 0..j {
+      changes.keys_after(words.scan(query), result.rewrites()[i].changes, @model)
+        != changes.keys_after(words.scan(query), later.changes, @model)
+    }
+  }
+
+  // No reading that meets the margin is left out, unless the list is full of ones that are as good.
+  claim is_too_long(words.scan(query)) or every path: List<Edge> {
+    if Graph(words.scan(query), @model, @trie, options).has_path(path) {
+      is_given_its_due(path, result.rewrites(), words.scan(query), @model, options)
+    }
+  }
+
   claim result.rewrites().size <= options.max_rewrites
   claim (result is :leave_alone) == result.rewrites().is_empty()
   claim never panics
@@ -159,6 +174,12 @@ pub fn Corrector.correct(self, query: Str, options: Options = Options {}) -> Adv
     rewrites.push(Rewrite { text, changes: made, gain: typed_cost - phrase.cost })
   }
 
+  prove every path: List<Edge> {
+    if graph.has_path(path) { is_given_its_due(path, rewrites, typed, @model, options) }
+  } by {
+    cost_splits(path, typed, @model, options)
+  }
+
   if rewrites.is_empty() { :leave_alone } else { :did_you_mean(rewrites) }
 }
 
@@ -166,6 +187,24 @@ pub fn Corrector.correct(self, query: Str, options: Options = Options {}) -> Adv
 spec fn saving(typed: [Word], made: [Change], model: Model, options: Options) -> Int {
   prices.phrase(typed.map(word => word.key), model, options.costs)
     - prices.phrase(changes.keys_after(typed, made, model), model, options.costs)
+}
+
+spec fn is_given_its_due(
+  path: [Edge],
+  rewrites: [Rewrite],
+  typed: [Word],
+  model: Model,
+  options: Options,
+) -> Bool {
+  keys = keys_of(path, typed, model)
+  gain = prices.phrase(typed.map(word => word.key), model, options.costs)
+    - prices.phrase(keys, model, options.costs)
+    - edits_cost(path)
+  gain < max(options.margin, 1)
+    or (any rewrite in rewrites {
+      changes.keys_after(typed, rewrite.changes, model) == keys and rewrite.gain >= gain
+    })
+    or rewrites.size == options.max_rewrites and every rewrite in rewrites { rewrite.gain >= gain }
 }
 
 // Returns the rewrites, best first, or an empty list if the advice is to leave the query alone.

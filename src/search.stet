@@ -3,8 +3,11 @@
 // A backward pass works out exactly what it costs to finish from each edge. A best-first search can
 // then go straight to the phrases in order of cost, with no beam that might drop the right one.
 
-import ./graph { Edge, Graph, cost_of, most_bytes, most_per_letter, node_after }
+part proofs/search
+
+import ./graph { Edge, Graph, cost_of, keys_of, most_bytes, most_per_letter, node_after }
 import ./model { Model, WordId, most_points }
+import ./visits { Visit, Visits }
 import ./words { Word }
 import ./work
 
@@ -34,54 +37,57 @@ pub fn best_phrases(
   count: Int,
 ) -> List<Phrase> {
   proved require is_searchable(graph, model) and keeps_only(graph, typed.size)
+  proved require words_match_keys(graph, typed, model)
   claim every phrase in result {
     graph.has_path(phrase.edges) and phrase.cost == cost_of(phrase.edges, model)
   }
 
   claim every phrase in result { 0 <= phrase.cost <= max_cost }
-  claim are_cheapest_first(result)
+  claim are_cheapest_first(result) and are_distinct(result, typed, model)
+  claim every path: List<Edge> {
+    if graph.has_path(path) and cost_of(path, model) <= max_cost {
+      does_justice(result, count, path, typed, model)
+    }
+  }
+
   claim never panics
   claim terminates
   claim result.size <= max(count, 0)
 
   exits = exits_by_node(graph, model)
   var frontier = Frontier { max_cost }, taken = List<Step>(), phrases = List<Phrase>()
+  var visits = Visits()
+  spec setting = Setting { graph, exits, typed, model, max_cost }
+  prove setting.is_ready()
 
-  // Paths that have spelled the same words have the same history, which is a number. `histories`
-  // gives the one that follows from a history and a word, and 0 is the empty one.
-  var histories = Map<(Size, Str), Size>(), history_of = List<Size>(), seen = Set<(Size, Size)>()
-
+  proof may_extend(setting, [])
   frontier.extend(none, none, 0, exits[0], model, proof_only([]), proof_only(exits.size))
-  while phrases.size < count and frontier.steps.pop(goes_first) is some(step) {
-    invariant history_of.size == taken.size
-    invariant every each in frontier.steps.items() {
-      each.is_on(graph, exits, model) and each.follows(taken)
-    }
-
-    invariant every i, each in taken { each.follows(taken) and (each.parent else -1) < i }
-    invariant every phrase in phrases {
-      graph.has_path(phrase.edges) and phrase.cost == cost_of(phrase.edges, model)
-    }
-
-    invariant every phrase in phrases { 0 <= phrase.cost <= max_cost }
-    invariant are_cheapest_first(phrases)
-    invariant every phrase in phrases {
-      every each in frontier.steps.items() { phrase.cost <= each.total }
-    }
-
+  proof starts_well(setting, frontier.steps.items())
+  while phrases.size < count {
+    invariant frontier.max_cost == max_cost and phrases.size <= max(count, 0)
+    invariant setting.is_sound(taken, frontier.steps.items())
+    invariant setting.is_complete(taken, frontier.steps.items())
+    invariant setting.lists(phrases, taken) and setting.remembers(visits.all, taken)
     decreases work_left(frontier.steps.items(), exits.size)
 
-    prove every each in frontier.steps.items() { step.total <= each.total }
-    prove graph.has_edge(node_after(step.path[..step.path.size - 1]), step.edge)
-    before = if step.parent is some(parent) { history_of[parent] } else { 0 }
-    history = histories.get_or_insert((before, key_of(step.edge, typed, model)), histories.size + 1)
-    if not seen.add((step.edge.to, history)) { continue }
+    spec earlier = taken
+    spec waiting = frontier.steps.items()
+    spec visited = visits.all
+    step = frontier.pop(proof_only(exits.size)) else break
+    spec rest = frontier.steps.items()
+    proof may_take(setting, taken, waiting, step, rest)
+    proof is_remembered(setting, visited, taken, step)
+    if not visits.add(step.edge.to, step.parent, key_of(step.edge, typed, model)) {
+      proof skips_well(setting, taken, waiting, step, rest)
+      continue
+    }
 
+    proof lists_well(setting, phrases, taken, step)
     taken.push(step)
-    history_of.push(history)
     if step.edge.to == exits.size - 1 {
       phrases.push(Phrase { edges: path_to(taken, taken.size - 1), cost: step.total })
     } else {
+      proof may_extend(setting, step.path)
       proof work.outweighs(exits.size - step.edge.to, exits[step.edge.to].size)
       frontier.extend(
         taken.size - 1,
@@ -93,8 +99,11 @@ pub fn best_phrases(
         proof_only(exits.size),
       )
     }
+
+    proof takes_well(setting, earlier, waiting, step, rest, frontier.steps.items())
   }
 
+  proof ends_well(setting, phrases, count, taken, frontier.steps.items())
   phrases
 }
 
@@ -165,8 +174,21 @@ fn cheapest(exits: [Exit], previous: WordId?, model: Model) -> Int? {
 
 // The steps that the search may take next.
 type Frontier { max_cost: Int, steps: Heap<Step> = Heap(), pushed: u64 = 0 }
-  claim every step in @steps.items() { step.total <= @max_cost }
   claim is_heap(@steps.items(), goes_first)
+
+fn Frontier.pop(edit self, node_count: ProofOnly<Size>) -> Step? {
+  claim @max_cost == old @max_cost
+  claim result is not none or (old @steps.items()).is_empty() and @steps.items().is_empty()
+  claim if result is some(step) {
+    is_popped(old @steps.items(), step, @steps.items())
+      and work_left(@steps.items(), node_count) + work.below(node_count - step.edge.to)
+        == work_left(old @steps.items(), node_count)
+  }
+
+  claim never panics
+
+  @steps.pop(goes_first)
+}
 
 fn Frontier.extend(
   edit self,
@@ -182,16 +204,8 @@ fn Frontier.extend(
   proved require model.knows(previous) and every exit in exits { exit.is_small(model) }
   proved require 0 <= cost_so_far <= most_bytes * most_per_node
   claim @max_cost == old @max_cost
-  claim every step in @steps.items() {
-    (any each in old @steps.items() { identical(each, step) }) or any exit in exits {
-      step.edge == exit.edge
-        and step.parent == parent
-        and step.path == path + [exit.edge]
-        and step.total == cost_so_far + exit.cost_after(previous, model)
-        and step.cost == step.total - exit.rest
-    }
-  }
-
+  proved require previous == path.last()?.word and cost_so_far == cost_of(path, model)
+  claim is_extension(old @steps.items(), @steps.items(), parent, path, exits, @max_cost, model)
   claim work_left(@steps.items(), node_count)
     <= work_left(old @steps.items(), node_count)
       + exits.size * work.below(node_count - node_after(path) - 1)
@@ -236,7 +250,7 @@ fn key_of(edge: Edge, typed: [Word], model: Model) -> Str {
 
 fn path_to(steps: [Step], last: Size) -> List<Edge> {
   proved require last < steps.size
-  proved require every i, step in steps { step.follows(steps) and (step.parent else -1) < i }
+  proved require are_linked(steps)
   claim result == steps[last].path
   claim never panics
   claim terminates
@@ -274,64 +288,12 @@ pub spec fn leads_on(edge: Edge, from: Size, model: Model) -> Bool {
     and if edge.reading is :replaced(id, _) { model.knows(id) }
 }
 
-pub spec fn keeps_only(graph: Graph, word_count: Size) -> Bool {
+pub spec fn keeps_only(graph: Graph, word_count: Int) -> Bool {
   every leaving in graph.edges {
     every edge in leaving {
       if edge.reading is :kept(i) { i < word_count }
     }
   }
-}
-
-// Whether a node's exits are its edges that can reach the end, each with the right `rest`.
-spec fn are_exits(exits: [List<Exit>], node: Size, graph: Graph, model: Model) -> Bool {
-  node < exits.size == graph.edges.size
-    and (every exit in exits[node] {
-      graph.has_edge(node, exit.edge)
-        and node < exit.edge.to
-        and is_rest(exit.rest, exit.edge, exits, model)
-    })
-    and every edge in graph.edges[node] {
-      node < edge.to < exits.size
-        and if edge.to == exits.size - 1 or not exits[edge.to].is_empty() {
-          any exit in exits[node] { exit.edge == edge }
-        }
-    }
-}
-
-spec fn is_rest(rest: Int, edge: Edge, exits: [List<Exit>], model: Model) -> Bool {
-  edge.to < exits.size
-    and 0 <= rest <= (exits.size - 1 - edge.to) * most_per_node
-    and (edge.to == exits.size - 1 or is_cheapest(rest, exits[edge.to], edge.word, model))
-}
-
-spec fn is_cheapest(least: Int, exits: [Exit], previous: WordId?, model: Model) -> Bool {
-  (every exit in exits { least <= exit.cost_after(previous, model) })
-    and any exit in exits { least == exit.cost_after(previous, model) }
-}
-
-spec fn Exit.cost_after(self, previous: WordId?, model: Model) -> Int {
-  model.cost_after(previous, @edge.word) + @edge.cost + @rest
-}
-
-spec fn Exit.is_small(self, model: Model) -> Bool {
-  model.knows(@edge.word)
-    and 0 <= @edge.cost <= most_bytes * most_per_node
-    and 0 <= @rest <= most_bytes * most_per_node
-}
-
-// Whether the step's path is in the graph, and its costs are that path's.
-spec fn Step.is_on(self, graph: Graph, exits: [List<Exit>], model: Model) -> Bool {
-  @path.last() == @edge
-    and graph.has_walk(@path)
-    and @cost == cost_of(@path, model)
-    and 0 <= @cost <= @edge.to * most_per_node
-    and is_rest(@total - @cost, @edge, exits, model)
-}
-
-// Whether the step's path is its parent's, and then its edge.
-spec fn Step.follows(self, taken: [Step]) -> Bool {
-  parent = @parent else return @path == [@edge]
-  parent < taken.size and @path == taken[parent].path + [@edge]
 }
 
 pub spec fn are_cheapest_first(phrases: [Phrase]) -> Bool {
@@ -340,8 +302,31 @@ pub spec fn are_cheapest_first(phrases: [Phrase]) -> Bool {
   }
 }
 
-spec fn work_left(steps: [Step], node_count: Size) -> Int {
-  claim result >= 0
+pub spec fn words_match_keys(graph: Graph, typed: [Word], model: Model) -> Bool {
+  every leaving in graph.edges {
+    every edge in leaving { edge.word == model.find(edge.key(typed, model)) }
+  }
+}
 
-  steps.sum(step => work.below(node_count - step.edge.to))
+pub spec fn are_distinct(phrases: [Phrase], typed: [Word], model: Model) -> Bool {
+  every j in 0..phrases.size {
+    every i in 0..j {
+      keys_of(phrases[i].edges, typed, model) != keys_of(phrases[j].edges, typed, model)
+    }
+  }
+}
+
+// Whether the path's words are listed at its cost or less, or else the list is full of phrases that
+// are at least as good.
+pub spec fn does_justice(
+  phrases: [Phrase],
+  count: Int,
+  path: [Edge],
+  typed: [Word],
+  model: Model,
+) -> Bool {
+  cost = cost_of(path, model)
+  (any phrase in phrases {
+    keys_of(phrase.edges, typed, model) == keys_of(path, typed, model) and phrase.cost <= cost
+  }) or phrases.size >= count and every phrase in phrases { phrase.cost <= cost }
 }
