@@ -9,8 +9,8 @@ pub module
 import ./src/changes
 import ./src/counts
 import ./src/graph {
-  Edge, Graph, cost_splits, edges_pay_for_their_keys, edits_cost, is_fixed, is_too_long, keys_of,
-  paths_read_in_order,
+  Edge, Graph, cost_splits, edges_pay_for_their_keys, edits_cost, holds_keys, is_fixed, is_too_long,
+  keys_of, paths_read_in_order,
 }
 import ./src/model { Model }
 import ./src/options
@@ -40,7 +40,7 @@ pub data Rewrite { text: Text, changes: List<Change>, gain: Int }
 
 // It never changes once it's built, and doesn't need its Counts any more.
 pub type Corrector { model: Model, trie: Trie }
-  claim @trie.word_count == @model.entries.size
+  claim holds_keys(@trie, @model)
 
 pub fn Corrector.new(counts: Counts) -> Corrector {
   claim every entry in result.model.entries { counts.spellings.has(entry.spelling) }

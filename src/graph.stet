@@ -67,7 +67,7 @@ pub fn is_too_long(typed: [Word]) -> Bool {
 
 // The trie has to hold the model's keys.
 pub fn Graph.new(typed: [Word], model: Model, trie: Trie, options: Options) -> Graph {
-  proved require trie.word_count == model.entries.size
+  proved require holds_keys(trie, model)
   proved require not is_too_long(typed) and every word in typed { not word.key.is_empty() }
   claim result.is_of(typed, model, options)
   claim result.as_typed.size == typed.size and every i, edge in result.as_typed {
@@ -185,7 +185,7 @@ fn candidates(layout: Layout, trie: Trie, from: Size, first: Size, run_end: Size
   proved require first < run_end < layout.starts.size
     and layout.starts[first] <= from < layout.starts[first + 1]
   claim every each in result {
-    each.word < trie.word_count and 0 < each.size <= layout.starts[run_end] - from
+    each.is_right(trie.words, layout.letters[from..layout.starts[run_end]])
   }
 
   claim never panics
@@ -215,6 +215,10 @@ fn new_edge(
   proved require first < run_end < layout.starts.size
     and layout.starts[first] <= from < layout.starts[first + 1]
   proved require found.word < model.entries.size and 0 < found.size <= layout.starts[run_end] - from
+  proved require found.edits == prices.distance(
+    model.entries[found.word].key.chars.remaining(),
+    layout.letters[from..from + found.size],
+  )
   claim if result is some(edge) {
     edge.reading is :replaced(id, range)
       and first == range.first <= range.last < run_end
@@ -259,8 +263,9 @@ fn allowed_edits(size: Int, is_whole_word: Bool) -> Edits {
 
 // Returns none if either has a digit or a symbol, since those have to match exactly.
 fn respelling_cost(letters: [Char], key: Str, edits: Edits, costs: Costs) -> Int? {
+  proved require edits == prices.distance(key.chars.remaining(), letters)
   claim if result is some(cost) {
-    cost == prices.respelling(letters, key.chars.remaining(), edits, costs)
+    cost == prices.respelling(letters, key.chars.remaining(), costs)
   }
 
   if not letters.all(words.is_spelled) or not key.chars.all(words.is_spelled) { return none }
@@ -287,6 +292,11 @@ fn differ_only_in_vowels(letters: [Char], key: Str) -> Bool {
 fn is_vowel(c: Char) -> Bool { c is 'a' | 'e' | 'i' | 'o' | 'u' }
 
 // What the claims say of a graph.
+
+pub spec fn holds_keys(trie: Trie, model: Model) -> Bool {
+  trie.words.size == model.entries.size
+    and every id, entry in model.entries { trie.words[id] == entry.key.chars.remaining() }
+}
 
 // Whether each word has a letter.
 spec fn are_spaced(starts: [Size]) -> Bool {
@@ -332,7 +342,7 @@ pub spec fn is_fixed(word: Word, options: Options) -> Bool {
   word.is_quoted or options.protected.has_key(word.key)
 }
 
-// Whether the edge costs what README.md says, for some number of edits.
+// Whether the edge costs what README.md says.
 pub spec fn Edge.is_priced(self, from: Size, layout: Layout, model: Model, costs: Costs) -> Bool {
   :replaced(id, range) = @reading else {
     return @cost == if @word is none { prices.unknown_word(@to - from, costs) } else { 0 }
@@ -342,11 +352,7 @@ pub spec fn Edge.is_priced(self, from: Size, layout: Layout, model: Model, costs
   if not from <= @to <= layout.letters.size { return false }
   spaces = (range.last - range.first) * costs.join
     + (if layout.starts.get(range.last + 1) == @to { 0 } else { costs.split })
-  any edits in 0..=2 {
-    @cost
-      == spaces
-        + prices.respelling(layout.letters[from..@to], entry.key.chars.remaining(), edits, costs)
-  }
+  @cost == spaces + prices.respelling(layout.letters[from..@to], entry.key.chars.remaining(), costs)
 }
 
 // Whether the graph is of these words, and each of its edges keeps the rules.

@@ -18,9 +18,24 @@ pub spec fn unknown_word(letter_count: Int, costs: Costs) -> Int {
   (if letter_count <= 12 { letter_count } else { 2 * letter_count - 12 }) * costs.unknown_letter
 }
 
-pub spec fn respelling(typed: [Char], meant: [Char], edits: Int, costs: Costs) -> Int {
-  by_edits = edits * costs.edit
+pub spec fn respelling(typed: [Char], meant: [Char], costs: Costs) -> Int {
+  by_edits = distance(meant, typed) * costs.edit
   if only_vowels_differ(typed, meant) and costs.vowels < by_edits { costs.vowels } else { by_edits }
+}
+
+// The fewest edits that turn a into b. An edit adds, drops or replaces a letter, or swaps two
+// neighbors, and no letter is edited twice.
+pub spec fn distance(a: [Char], b: [Char]) -> Int {
+  decreases a.size + b.size
+  claim result >= a.size - b.size and result >= b.size - a.size
+
+  if a.is_empty() or b.is_empty() { return a.size + b.size }
+  m = a.size
+  n = b.size
+  by_adding_or_dropping = min(distance(a[..m - 1], b), distance(a, b[..n - 1])) + 1
+  plain = min(by_adding_or_dropping, distance(a[..m - 1], b[..n - 1]) + Int(a[m - 1] != b[n - 1]))
+  is_swap = m >= 2 and n >= 2 and a[m - 1] == b[n - 2] and a[m - 2] == b[n - 1]
+  if is_swap { min(plain, distance(a[..m - 2], b[..n - 2]) + 1) } else { plain }
 }
 
 pub spec fn only_vowels_differ(a: [Char], b: [Char]) -> Bool {

@@ -1,6 +1,7 @@
 // Finds the words that some letters begin with, allowing for typos. An edit adds, drops or replaces
 // a letter, or swaps two neighbors, and no letter is edited twice.
 
+import ./prices
 import ./work
 
 pub type Edits = Int where 0 <= it <= most_edits
@@ -9,11 +10,34 @@ pub type Edits = Int where 0 <= it <= most_edits
 pub data Match { word: Size, size: Size, edits: Edits }
 
 // The root is the first node, and each node's children lie side by side.
-pub type Trie { nodes: List<Node>, pub readonly word_count: Size }
-  claim @nodes.size > 0 and are_linked(@nodes, @word_count)
+// `prefixes` has the letters that lead to each node.
+pub type Trie {
+  nodes: List<Node>,
+  pub readonly words: ProofOnly<List<List<Char>>>,
+  prefixes: ProofOnly<List<List<Char>>>,
+}
+  claim @nodes.size > 0 and are_linked(@nodes, @words.size)
+  claim spell(@nodes, @prefixes, @words)
+
+// Whether each node's prefix is its parent's and then its own letter, and is its word if it has
+// one.
+spec fn spell(nodes: [Node], prefixes: [List<Char>], words: [List<Char>]) -> Bool {
+  prefixes.size == nodes.size > 0 and prefixes[0].is_empty() and every i, node in nodes {
+    (if node.word is some(word) { word < words.size and words[word] == prefixes[i] })
+      and every child in node.first_child..node.end_child {
+        child < nodes.size and prefixes[child] == prefixes[i] + [nodes[child].letter]
+      }
+  }
+}
+
+spec fn are_apart(queue: [(Size, Size, Size)]) -> Bool {
+  every j in 0..queue.size {
+    every i in 0..j { queue[i].2 <= queue[j].1 or queue[j].2 <= queue[i].1 }
+  }
+}
 
 // Whether each node's word and children exist, and its children come after it.
-spec fn are_linked(nodes: [Node], word_count: Size) -> Bool {
+spec fn are_linked(nodes: [Node], word_count: Int) -> Bool {
   every i, node in nodes {
     (if node.word is some(word) { word < word_count })
       and node.first_child <= node.end_child <= nodes.size
@@ -33,44 +57,131 @@ type Band = [u8; band_size]
 
 data Visit { node: Size, depth: Size, band: Band, parent_band: Band }
 
-// Whether the visit only speaks of letters that there are.
-spec fn Visit.fits(self, letter_count: Size) -> Bool {
+pub spec fn Match.is_right(self, words: [List<Char>], letters: [Char]) -> Bool {
+  @word < words.size
+    and 0 < @size <= letters.size
+    and @edits == prices.distance(words[@word], letters[..@size])
+}
+
+// Whether the visit's bands are those of this prefix, and of its parent's.
+spec fn Visit.is_at(self, prefix: [Char], letters: [Char]) -> Bool {
+  @depth == prefix.size
+    and is_band(@band, prefix, letters)
+    and if @depth == 0 {
+      every i in 0..band_size { @parent_band[i] == too_far }
+    } else {
+      is_band(@parent_band, prefix[..@depth - 1], letters)
+    }
+}
+
+spec fn is_band(band: Band, prefix: [Char], letters: [Char]) -> Bool {
   every i in 0..band_size {
-    @band[i] <= too_far
-      and @parent_band[i] <= too_far
-      and (@band[i] == too_far or @depth + i - most_edits <= letter_count)
+    band[i] == cell(prefix, letters, prefix.size + i - most_edits)
   }
+}
+
+// The distance from the prefix to the first `size` letters, up to too_far.
+spec fn cell(prefix: [Char], letters: [Char], size: Int) -> Int {
+  claim 0 <= result <= too_far
+  claim -most_edits <= prefix.size - size <= most_edits or result == too_far
+
+  if 0 <= size <= letters.size {
+    min(prices.distance(prefix, letters[..size]), too_far)
+  } else {
+    too_far
+  }
+}
+
+proof fn next_cell(prefix: [Char], letter: Char, letters: [Char], size: Int) {
+  require 0 <= size <= letters.size
+
+  spec longer = prefix + [letter]
+  spec by_adding_or_dropping = min(cell(prefix, letters, size), cell(longer, letters, size - 1)) + 1
+  spec by_replacing = if size >= 1 {
+    cell(prefix, letters, size - 1) + Int(letters[size - 1] != letter)
+  } else {
+    too_far
+  }
+
+  spec is_swap = size >= 2 and letters[size - 2] == letter and prefix.last() == letters[size - 1]
+  spec by_swapping = if is_swap {
+    cell(prefix[..prefix.size - 1], letters, size - 2) + 1
+  } else {
+    too_far
+  }
+
+  claim cell(longer, letters, size)
+    == min(min(by_adding_or_dropping, by_replacing), min(by_swapping, too_far))
 }
 
 // The words have to be sorted, with none repeated.
 pub fn Trie.new(words: [Str]) -> Trie {
   require every i in 1..words.size { words[i - 1] < words[i] }
-  claim result.word_count == words.size
+  claim result.words == words.map(word => word.chars.remaining())
 
   // For each node that has no children yet, the queue holds the range of words that pass through
   // it. `rests` holds what's left of each word below the deepest node that's been made for it.
-  var nodes: List<Node> = [Node { letter: ' ' }], rests = words.map(word => word)
+  var nodes: List<Node> = [Node { letter: ' ' }], rests = words.map(word => word.chars)
   var queue = Deque<(Size, Size, Size)>()
+  spec whole = words.map(word => word.chars.remaining())
+  spec var prefixes: List<List<Char>> = [[]]
   queue.push_back((0, 0, words.size))
   while queue.pop_front() is some((parent, from, to)) {
-    invariant nodes.size > 0 and are_linked(nodes, words.size)
-    invariant every each in queue.items() { each.0 < nodes.size and each.2 <= words.size }
+    invariant nodes.size > 0 and are_linked(nodes, words.size) and spell(nodes, prefixes, whole)
+    invariant rests.size == words.size
+    invariant every each in queue.items() {
+      each.0 < nodes.size
+        and each.1 <= each.2 <= words.size
+        and (each.1 < each.2 or words.is_empty())
+    }
+
+    invariant every each in queue.items() {
+      every w in each.1..each.2 { whole[w] == prefixes[each.0] + rests[w].remaining() }
+    }
+
+    invariant are_apart(queue.items())
 
     first_child = nodes.size
     for word in from..to {
-      invariant nodes.size >= first_child and are_linked(nodes, words.size)
-      invariant every each in queue.items() { each.0 < nodes.size and each.2 <= words.size }
+      invariant nodes.size >= first_child
+        and are_linked(nodes, words.size)
+        and spell(nodes, prefixes, whole)
+      invariant rests.size == words.size
+      invariant every each in queue.items() {
+        each.0 < nodes.size
+          and each.1 <= each.2 <= words.size
+          and (each.1 < each.2 or words.is_empty())
+      }
 
-      letter = rests[word].next_char() else {
+      invariant every each in queue.items() {
+        every w in each.1..each.2 { whole[w] == prefixes[each.0] + rests[w].remaining() }
+      }
+
+      invariant are_apart(queue.items())
+      invariant every w in word..to { whole[w] == prefixes[parent] + rests[w].remaining() }
+      invariant every each in queue.items() { each.2 <= word or to <= each.1 }
+      invariant every child in first_child..nodes.size {
+        prefixes[child] == prefixes[parent] + [nodes[child].letter]
+      }
+
+      invariant nodes.size == first_child
+        or queue.items().last() is some(last)
+          and last.0 == nodes.size - 1
+          and from <= last.1 < last.2 <= word
+
+      letter = rests[word].next() else {
         nodes[parent].word = word
         continue
       }
 
-      if nodes.size > first_child and nodes[nodes.size - 1].letter == letter {
+      if nodes.size > first_child
+          and nodes[nodes.size - 1].letter == letter
+          and queue[queue.size - 1].2 == word {
         queue[queue.size - 1].2 = word + 1
       } else {
         queue.push_back((nodes.size, word, word + 1))
         nodes.push(Node { letter })
+        spec prefixes = prefixes + [prefixes[parent] + [letter]]
       }
     }
 
@@ -78,24 +189,26 @@ pub fn Trie.new(words: [Str]) -> Trie {
     nodes[parent].end_child = nodes.size
   }
 
-  Trie { nodes, word_count: words.size }
+  Trie { nodes, words: proof_only(whole), prefixes: proof_only(prefixes) }
 }
 
 // Returns a match for each word and each nonempty prefix of the letters that are within max_edits
 // of each other.
 pub fn Trie.matches(self, letters: [Char], max_edits: Edits) -> List<Match> {
-  claim every each in result { each.word < @word_count and 0 < each.size <= letters.size }
+  claim every each in result { each.is_right(@words, letters) }
   claim never panics
   claim terminates
 
   var found = List<Match>()
-  var pending: List<Visit> = [root_visit(letters.size)]
+  var pending: List<Visit> = [root_visit(letters)]
   while pending.pop() is some(visit) {
     invariant every each in pending {
-      each.depth <= each.node < @nodes.size and each.fits(letters.size)
+      each.depth <= each.node < @nodes.size
+        and each.is_at(@prefixes[each.node], letters)
+        and (each.depth == 0 or @prefixes[each.node].last() == @nodes[each.node].letter)
     }
 
-    invariant every each in found { each.word < @word_count and 0 < each.size <= letters.size }
+    invariant every each in found { each.is_right(@words, letters) }
     decreases work_left(pending, @nodes.size)
 
     node = @nodes[visit.node]
@@ -115,7 +228,9 @@ pub fn Trie.matches(self, letters: [Char], max_edits: Edits) -> List<Match> {
     proof work.outweighs(@nodes.size - visit.node, node.end_child - node.first_child)
     for child in node.first_child..node.end_child {
       invariant every each in pending {
-        each.depth <= each.node < @nodes.size and each.fits(letters.size)
+        each.depth <= each.node < @nodes.size
+          and each.is_at(@prefixes[each.node], letters)
+          and (each.depth == 0 or @prefixes[each.node].last() == @nodes[each.node].letter)
       }
 
       invariant work_left(pending, @nodes.size)
@@ -124,7 +239,7 @@ pub fn Trie.matches(self, letters: [Char], max_edits: Edits) -> List<Match> {
       proof work.grows(@nodes.size - child, @nodes.size - visit.node - 1)
       letter = @nodes[child].letter
       if not has_spare_edit and not nearby.has(letter) { continue }
-      band = next_band(visit, node.letter, letter, letters)
+      band = next_band(visit, node.letter, letter, letters, proof_only(@prefixes[visit.node]))
       if band.any(edits => edits <= max_edits) {
         pending.push(Visit { node: child, depth: visit.depth + 1, band, parent_band: visit.band })
       }
@@ -140,25 +255,41 @@ spec fn work_left(pending: [Visit], node_count: Size) -> Int {
   pending.sum(visit => work.below(node_count - visit.node))
 }
 
-fn root_visit(letter_count: Size) -> Visit {
-  claim result.node == 0 and result.depth == 0 and result.fits(letter_count)
+fn root_visit(letters: [Char]) -> Visit {
+  claim result.node == 0 and result.is_at([], letters)
 
   var band: Band = [too_far; band_size]
-  for size in 0..=min(most_edits, letter_count) { band[most_edits + size] = u8(size) }
+  for size in 0..=min(most_edits, letters.size) { band[most_edits + size] = u8(size) }
   Visit { node: 0, depth: 0, band, parent_band: [too_far; band_size] }
 }
 
 // Returns the band of the visited node's child that has this letter.
-fn next_band(visit: Visit, parent_letter: Char, letter: Char, letters: [Char]) -> Band {
-  proved require visit.fits(letters.size)
-  claim every i in 0..band_size {
-    result[i] == too_far or result[i] < too_far and visit.depth + 1 + i - most_edits <= letters.size
-  }
+fn next_band(
+  visit: Visit,
+  parent_letter: Char,
+  letter: Char,
+  letters: [Char],
+  prefix: ProofOnly<List<Char>>,
+) -> Band {
+  proved require visit.is_at(prefix, letters)
+    and (prefix.is_empty() or prefix.last() == parent_letter)
+  claim is_band(result, prefix + [letter], letters)
+  claim never panics
 
   var band: Band = [too_far; band_size]
   for i in 0..band_size {
+    invariant every j in 0..band_size {
+      band[j]
+        == if j < i {
+          cell(prefix + [letter], letters, prefix.size + 1 + j - most_edits)
+        } else {
+          too_far
+        }
+    }
+
     size = visit.depth + 1 + i - most_edits
     if not 0 <= size <= letters.size { continue }
+    proof next_cell(prefix, letter, letters, size)
     var edits = too_far
     if i + 1 < band_size { edits = min(edits, visit.band[i + 1] + 1) }
     if i > 0 { edits = min(edits, band[i - 1] + 1) }
