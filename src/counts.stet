@@ -25,6 +25,10 @@ pub fn Counts.new() -> Counts { Counts {} }
 // Adds to a word's count. A word is in the vocabulary once its count is above 0.
 pub fn Counts.add_word(edit self, word: Str, count: Int) fails CountError {
   claim every spelling, _ in @spellings { (old @spellings).has(spelling) or spelling == word }
+  claim succeeds == (words.is_word(word) and count >= 0)
+  claim (@spellings.get(word) else 0)
+    == ((old @spellings).get(word) else 0) + (if succeeds { count } else { 0 })
+  claim @spellings.has(word) == ((old @spellings).has(word) or succeeds and count > 0)
 
   check_word(word)
   check_count(count)
@@ -46,6 +50,11 @@ pub fn Counts.add_pair(edit self, first: Str, second: Str, count: Int) fails Cou
 
 // Counts each word and each adjacent pair in a piece of content, such as a title or a sentence.
 pub fn Counts.add_text(edit self, text: Str) {
+  claim every spelling, _ in @spellings {
+    (old @spellings).has(spelling)
+      or any word in words.scan(text) { spelling == text[word.start..word.end] }
+  }
+
   found = words.scan(text)
   for word in found { @spellings.get_or_insert(text[word.start..word.end], 0) += 1 }
   for i in 1..found.size {

@@ -134,3 +134,34 @@ test "the highest prices don't overflow, even on a long query" {
   rewrites = corrector().correct("recpie, ".repeat(500), Options { costs }).rewrites()
   expect rewrites[0].text == "recipe, ".repeat(500) and rewrites[0].gain > 2500 * Int(most)
 }
+
+test "a hyphen, a comma or a quotation mark between two pieces is never swallowed" {
+  gap = each("-", ", ", " \"", "\" ", " ‹", "› ", " ' ", " 🍰 ")
+  costs = Costs { edit: 1, vowels: 1, split: 1, join: 1 }
+  options = Options { margin: 0, max_rewrites: 100, costs }
+  rewrites = corrector().correct("recpie key{gap}board", options).rewrites()
+  expect not rewrites.is_empty() and rewrites.all(rewrite => rewrite.text.contains(gap))
+}
+
+// Whoever sends the rewrite as their next query has to get the words that were scored.
+test "in any text, a rewrite has the query's words but for those that it changes" (
+  before: Text,
+  after: Text,
+) {
+  costs = Costs { edit: 1, vowels: 1, split: 1, join: 1 }
+  query = "recpie {before}caek{after}"
+  rewrites = corrector().correct(query, Options { margin: 0, costs }).rewrites()
+  expect not rewrites.is_empty()
+  for rewrite in rewrites {
+    var expected = Counts(), found = Counts(), copied = 0
+    for change in rewrite.changes {
+      expected.add_text(query[copied..change.start])
+      for word in change.words { expected.add_word(word, 1) }
+      copied = change.end
+    }
+
+    expected.add_text(query[copied..])
+    found.add_text(rewrite.text)
+    expect found.spellings == expected.spellings
+  }
+}
