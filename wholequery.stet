@@ -169,7 +169,6 @@ pub fn Corrector.correct(self, query: Str, options: Options = Options {}) -> Adv
       words.words_have_no_mark(query, change.start, change.end)
     }
 
-    prove every i in 0..made.size { changes.fits(query, made, i) }
     text = apply(query, made) catch _ { panic("a path's changes are in order") }
     rewrites.push(Rewrite { text, changes: made, gain: typed_cost - phrase.cost })
   }

@@ -27,7 +27,6 @@ pub fn apply(query: Str, changes: [Change]) -> Text fails MisplacedChange {
   var text = "", copied = 0
   for index, change in changes {
     invariant copied == end_of(changes[..index]) and query.is_boundary(copied)
-    invariant every earlier in 0..index { fits(query, changes, earlier) }
 
     if query.slice(change.start, change.end) is none { fail MisplacedChange { index } }
     text.add(query.slice(copied, change.start) else fail MisplacedChange { index })

@@ -55,9 +55,7 @@ pub fn is_too_long(typed: [Word]) -> Bool {
   claim never panics
 
   var bytes = 0
-  for i, word in typed {
-    invariant bytes == typed[..i].sum(each => each.key.size) and 0 <= bytes <= most_bytes
-
+  for word in typed {
     bytes += word.key.size
     if bytes > most_bytes { return true }
   }
@@ -467,7 +465,6 @@ pub proof fn cost_splits(path: [Edge], typed: [Word], model: Model, options: Opt
   if path.size > 0 {
     earlier = path[..path.size - 1]
     cost_splits(earlier, typed, model, options)
-    prove keys_of(path, typed, model)[..path.size - 1] == keys_of(earlier, typed, model)
   }
 }
 

@@ -61,18 +61,12 @@ pub fn Model.new(counts: Counts) -> Model {
 
   var ids = Map<Text, WordId>()
   for id, entry in entries {
-    invariant every key, known in ids { known < id and entries[known].key == key }
     invariant every earlier in 0..id { ids.get(entries[earlier].key) == earlier }
 
     ids[entry.key] = id
   }
 
   for id, pairs in pairs_by_first_word(counts, ids) {
-    invariant entries.size == tallies.size
-    invariant every i, entry in entries {
-      entry.key == tallies[i].key and entry.spelling == tallies[i].spelling
-    }
-
     invariant every entry in entries { are_sorted(entry.followers) }
 
     // If the pairs add up to less than the word's count, as they do when a service drops its rare
@@ -173,11 +167,6 @@ fn tally_by_key(counts: Counts) -> List<Tally> {
   spec sorted = spellings
   var tallies = List<Tally>()
   for at, each in take spellings {
-    invariant every tally in tallies { tally.key == words.key(tally.spelling) }
-    invariant every j in 0..tallies.size {
-      every i in 0..j { tallies[i].key < tallies[j].key }
-    }
-
     invariant if at == 0 { tallies.is_empty() } else { tallies.last()?.key == sorted[at - 1].key }
 
     if edit tallies.last() is some(last) and last.key == each.key {

@@ -147,7 +147,6 @@ proof fn tables_match_pairs(opening: Char, c: Char) {
   }
 
   prove if usual_closing(c) is some(closing) { is_pair(c, closing) }
-  prove if usual_closing(opening) is some(closing) { is_pair(opening, closing) }
 }
 
 // Only a mark opens or closes a quote.
@@ -162,6 +161,4 @@ pub proof fn only_marks_count(text: Str, start: Size, end: Size) {
 pub proof fn plain_opening_quotes(text: Str, opening: Size, at: Size) {
   require opening < at, plainly_opens(text, opening), not has_mark(text, opening + 1, at)
   claim is_quoted(text, at)
-
-  only_marks_count(text, opening + 1, at)
 }

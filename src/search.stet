@@ -58,15 +58,17 @@ pub fn best_phrases(
   var frontier = Frontier { max_cost }, taken = List<Step>(), phrases = List<Phrase>()
   var visits = Visits()
   spec setting = Setting { graph, exits, typed, model, max_cost }
-  prove setting.is_ready()
 
-  proof may_extend(setting, [])
   frontier.extend(none, none, 0, exits[0], model, proof_only([]), proof_only(exits.size))
   proof starts_well(setting, frontier.steps.items())
   while phrases.size < count {
-    invariant frontier.max_cost == max_cost and phrases.size <= max(count, 0)
+    // Each step's costs are its path's, and none that waits is better than one that was taken.
     invariant setting.is_sound(taken, frontier.steps.items())
+
+    // No way on from a step that was taken has been lost.
     invariant setting.is_complete(taken, frontier.steps.items())
+
+    // `phrases` has the steps that reached the end, and `visits` has all that were taken.
     invariant setting.lists(phrases, taken) and setting.remembers(visits.all, taken)
     decreases work_left(frontier.steps.items(), exits.size)
 
@@ -156,7 +158,6 @@ fn exits_by_node(graph: Graph, model: Model) -> List<List<Exit>> {
 
     exits[node] = leaving
     prove are_exits(exits, node, graph, model)
-    prove every done in node + 1..exits.size { are_exits(exits, done, graph, model) }
   }
 
   exits
@@ -257,7 +258,6 @@ fn path_to(steps: [Step], last: Size) -> List<Edge> {
 
   var edges: List<Edge> = [steps[last].edge], at = last
   while steps[at].parent is some(parent) {
-    invariant 0 <= at < steps.size and steps[at].path.size > 0
     invariant steps[at].path[..steps[at].path.size - 1] + edges.reversed() == steps[last].path
     decreases at
 

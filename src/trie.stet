@@ -92,28 +92,6 @@ spec fn cell(prefix: [Char], letters: [Char], size: Int) -> Int {
   }
 }
 
-proof fn next_cell(prefix: [Char], letter: Char, letters: [Char], size: Int) {
-  require 0 <= size <= letters.size
-
-  spec longer = prefix + [letter]
-  spec by_adding_or_dropping = min(cell(prefix, letters, size), cell(longer, letters, size - 1)) + 1
-  spec by_replacing = if size >= 1 {
-    cell(prefix, letters, size - 1) + Int(letters[size - 1] != letter)
-  } else {
-    too_far
-  }
-
-  spec is_swap = size >= 2 and letters[size - 2] == letter and prefix.last() == letters[size - 1]
-  spec by_swapping = if is_swap {
-    cell(prefix[..prefix.size - 1], letters, size - 2) + 1
-  } else {
-    too_far
-  }
-
-  claim cell(longer, letters, size)
-    == min(min(by_adding_or_dropping, by_replacing), min(by_swapping, too_far))
-}
-
 // The words have to be sorted, with none repeated.
 pub fn Trie.new(words: [Str]) -> Trie {
   require every i in 1..words.size { words[i - 1] < words[i] }
@@ -128,7 +106,6 @@ pub fn Trie.new(words: [Str]) -> Trie {
   queue.push_back((0, 0, words.size))
   while queue.pop_front() is some((parent, from, to)) {
     invariant nodes.size > 0 and are_linked(nodes, words.size) and spell(nodes, prefixes, whole)
-    invariant rests.size == words.size
     invariant every each in queue.items() {
       each.0 < nodes.size
         and each.1 <= each.2 <= words.size
@@ -143,16 +120,6 @@ pub fn Trie.new(words: [Str]) -> Trie {
 
     first_child = nodes.size
     for word in from..to {
-      invariant nodes.size >= first_child
-        and are_linked(nodes, words.size)
-        and spell(nodes, prefixes, whole)
-      invariant rests.size == words.size
-      invariant every each in queue.items() {
-        each.0 < nodes.size
-          and each.1 <= each.2 <= words.size
-          and (each.1 < each.2 or words.is_empty())
-      }
-
       invariant every each in queue.items() {
         every w in each.1..each.2 { whole[w] == prefixes[each.0] + rests[w].remaining() }
       }
@@ -278,18 +245,8 @@ fn next_band(
 
   var band: Band = [too_far; band_size]
   for i in 0..band_size {
-    invariant every j in 0..band_size {
-      band[j]
-        == if j < i {
-          cell(prefix + [letter], letters, prefix.size + 1 + j - most_edits)
-        } else {
-          too_far
-        }
-    }
-
     size = visit.depth + 1 + i - most_edits
     if not 0 <= size <= letters.size { continue }
-    proof next_cell(prefix, letter, letters, size)
     var edits = too_far
     if i + 1 < band_size { edits = min(edits, visit.band[i + 1] + 1) }
     if i > 0 { edits = min(edits, band[i - 1] + 1) }

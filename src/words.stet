@@ -23,15 +23,11 @@ pub fn scan(text: Str) -> List<Word> {
   while chars.at(text, at) is some(c) {
     invariant are_in_order(found) and every word in found { word.end <= at }
     invariant text.is_boundary(at)
-    invariant every word in found { word.is_in(text) and not word.key.is_empty() }
-    invariant every i in 1..found.size {
-      if found[i].follows_space { is_blank(text, found[i - 1].end, found[i].start) }
-    }
 
     invariant if follows_space { found.last() is some(last) and is_blank(text, last.end, at) }
     invariant covers_letters(found, text, at)
-    invariant every word in found { word.key == key(text[word.start..word.end]) }
-    invariant every word in found { word.is_quoted == quotes.is_quoted(text, word.start) }
+
+    // The scan jumps over words, and still knows which quotes are open.
     invariant quotes.agrees(open_quote, quotes.nesting_at(text, at))
 
     if chars.starts_word(c) {
@@ -137,9 +133,6 @@ fn word_end(text: Str, from: Size) -> Size {
 
   var end = from
   while chars.at(text, end) is some(c) {
-    invariant from <= end and text.is_boundary(end)
-    invariant every at in from..end { not text.is_boundary(at) or is_part_of_word(text, at) }
-
     next = end + c.utf8_size()
     is_link =
       chars.is_connector(c) and chars.at(text, next) is some(after) and chars.starts_word(after)

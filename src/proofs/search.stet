@@ -217,8 +217,6 @@ proof fn starts_well(setting: Setting, waiting: [Step]) {
     is_extension([], waiting, none, [], setting.exits[0], setting.max_cost, setting.model)
   claim setting.is_sound([], waiting) and setting.is_complete([], waiting)
   claim setting.lists([], []) and setting.remembers([], [])
-
-  prove every step in waiting { setting.admits(step) } by { leaves_well(setting, [], step) }
 }
 
 proof fn may_take(setting: Setting, taken: [Step], waiting: [Step], step: Step, rest: [Step]) {
@@ -233,9 +231,6 @@ proof fn may_take(setting: Setting, taken: [Step], waiting: [Step], step: Step, 
     :kept(i) => i < setting.typed.size
     :replaced(id, _) => setting.model.knows(id)
   }
-
-  prove setting.admits(step)
-  prove setting.graph.has_edge(node_after(step.path[..step.path.size - 1]), step.edge)
 }
 
 proof fn is_remembered(setting: Setting, visited: [Visit], taken: [Step], step: Step) {
@@ -276,9 +271,7 @@ proof fn skips_well(setting: Setting, taken: [Step], waiting: [Step], step: Step
   claim setting.is_sound(taken, rest) and setting.is_complete(taken, rest)
 
   stays_extended(setting, [], taken, waiting, taken, rest)
-  prove every done in taken { setting.is_extended(done.path, taken, rest) } by {
-    stays_extended(setting, done.path, taken, waiting, taken, rest)
-  }
+  prove every done in taken { setting.is_extended(done.path, taken, rest) }
 }
 
 proof fn takes_well(
@@ -321,11 +314,6 @@ proof fn takes_well(
   )
   prove every each in after { setting.admits(each) } by { leaves_well(setting, step.path, each) }
   prove every each in after { step.total <= each.total }
-  prove every each in after { each.follows(taken + [step]) }
-  prove setting.is_sound(taken + [step], after)
-  prove setting.is_extended(step.path, taken + [step], after)
-  prove every each in taken { holds(taken + [step], each) }
-  prove (taken + [step])[taken.size].reaches(step.path, setting.typed, setting.model)
   stays_extended(setting, [], taken, waiting, taken + [step], after)
   prove every done in taken { setting.is_extended(done.path, taken + [step], after) } by {
     stays_extended(setting, done.path, taken, waiting, taken + [step], after)
@@ -385,10 +373,6 @@ proof fn is_done_justice(
   claim does_justice(phrases, count, path, setting.typed, setting.model)
 
   is_not_missed(setting, path, path.size, taken, waiting)
-  prove path[..path.size] == path
-  prove every step in taken {
-    if step.edge.to == setting.exits.size - 1 { step.total == step.cost }
-  }
 }
 
 // A step as good as the path's first k edges was taken, unless one as good as the whole still
@@ -445,13 +429,6 @@ proof fn follows_on(
     or any step in taken { setting.matches(step, walk) }
 
   prove setting.keys(before + [exit.edge]) == setting.keys(walk)
-  prove is_rest(exit.rest, exit.edge, setting.exits, setting.model)
-  prove setting.is_covered(
-    before + [exit.edge],
-    exit.total_after(before, setting.model),
-    taken,
-    waiting,
-  )
   prove every step in taken {
     if step.reaches(walk, setting.typed, setting.model) { step.total - step.cost == exit.rest }
   } by {
