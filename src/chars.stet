@@ -27,6 +27,11 @@ proof fn whole_character(text: Str, offset: Int) {
 
 // Returns the character that ends at this offset, which has to be between characters.
 pub fn before(text: Str, offset: Size) -> Char? {
+  claim offset > 0 or result is none
+  claim every start in 0..offset {
+    if at(text, start) is some(c) and start + c.utf8_size() == offset { result == c }
+  }
+
   at(text, offset - 1) else at(text, offset - 2) else at(text, offset - 3) else at(text, offset - 4)
 }
 
