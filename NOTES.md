@@ -20,6 +20,7 @@
 3. Every word that a rewrite brings in is one that the service supplied.
 4. Applying a rewrite's changes to my query gives exactly the text that was suggested.
 5. The best rewrite comes first, none is listed twice, and no better one is left out.
+6. Whatever I type, I get an answer and not a crash.
 
 ## Other rules that a user would notice
 - A word is a run of letters, digits and accents. An apostrophe, a dot, `_` or `@` inside it is part
@@ -39,5 +40,4 @@
 - A change covers whole typed words, and puts one space between its new words.
 - A count of 0 adds nothing, and repeated counts add up. Their order makes no difference to the
   advice, even among rewrites that tie.
-- A query whose words come to more than 100 MB is left alone, since its cost could overflow.
 - A word that's outside the vocabulary may stay in a rewrite, as it was typed.

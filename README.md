@@ -63,7 +63,7 @@ A phrase costs points for each word, by how unlikely it is after the word before
 |-|-|-|
 | `margin` | 200 | The least gain that's offered. Raise it for fewer, surer suggestions. |
 | `max_rewrites` | 5 | The most that are listed. |
-| `protected` | none | Words that never change. Nor do those in double quotes. |
+| `protected` | none | Words that never change. Nor do those in quotes, which NOTES.md describes. |
 | `costs.edit` | 900 | Adding, dropping or replacing a letter, or swapping two neighbors. |
 | `costs.vowels` | 400 | The most that a word's edits cost if they only exchange a, e, i, o and u. |
 | `costs.split`, `costs.join` | 400, 500 | Adding a space, and removing one. |
@@ -77,19 +77,42 @@ A phrase costs points for each word, by how unlikely it is after the word before
 With 500,000 words and 2.9 million pairs, counting and building took 5 seconds and 800 MB, and a
 query of four words took 4 ms. With 7,500 words, a short query took 0.3 ms. Time grows in step with
 a query's length, by about a second for 5 KB with the large vocabulary, so limit what you accept
-from strangers.
+from strangers. A query with over 100 MB of words is left alone.
 
 ## What's proved
 For every query, vocabulary and choice of options:
-- A rewrite's gain is above 0 and at least the margin. That the gain is worked out rightly is only
-  tested.
-- No change overlaps a word that was found to be quoted or protected. Finding the words, the quotes
-  and the matches with the protected list is only tested.
-- Every word that a change brings in is one of the counted words, spelled exactly as it was there.
-- A rewrite's text is the query with its changes made, and nothing else touched. That the changes
-  are in order and lie between characters is checked on every call.
+- **`correct` ends, and doesn't panic,** unless memory runs out. That doesn't say how soon it ends.
+- **A rewrite beats the query by the margin.** Its gain is above 0 and at least the margin. The gain
+  is the cost of the query's words, less the cost of the rewrite's words and of the edits, splits
+  and joins that make them, at the prices above. Each respelling pays for its true number of edits.
+- **No change touches a quoted or protected word.** What's quoted is read from the query's own
+  marks. Whatever stray marks came earlier, an opening mark with a word right after it and none
+  right before protects everything up to the next mark. Each word of each entry in the protected
+  list is protected.
+- **A change puts one or more words in place of whole typed words.** It takes in nothing else but
+  the whitespace between them, so it never swallows a quotation mark or the punctuation between
+  words.
+- **Every new word is one of the counted words,** spelled exactly as it was there. Only a word that
+  was passed to `add_word` with a count above 0, or was in a text passed to `add_text`, is counted.
+- **The changes give exactly the text.** They're in order, don't overlap and lie between characters,
+  and a rewrite's text is the query with them made and nothing else touched.
+- **The best rewrite comes first,** the rest follow in order of gain, and no two have the same
+  words. Of the readings in the query's graph, none that meets the margin is left out, unless the
+  list is full of rewrites that gain as much or more. The exception is a query with over 100 MB of
+  words.
 - No more rewrites are listed than were asked for, and a `:did_you_mean` always has one.
 
-It's only tested that the best rewrites are found, in order and with none repeated. Those tests
-compare the package with a plain corrector that tries every reading. That each call ends without a
-panic is also only tested.
+The proofs stop at these, which are only tested:
+- **Which readings the graph has.** It should have every respelling, split and join that the limits
+  under "Scores and options" allow, and no others. If one were missing, a better rewrite could be
+  too.
+- **How counts become costs.** The proofs take each word's and each pair's cost as it was stored.
+- **Which characters make up words, and which spellings are the same word,** whatever their case,
+  accents or apostrophes. That also decides whether a typed word matches a protected one.
+- **That a rewrite's text, if it's typed as a query, has the words that were scored.**
+- **That counting and building a Corrector end without a panic.** Building checks at run time that
+  its words are sorted and that each cost is in range.
+
+Most of those tests compare the package with a plain corrector that tries every reading, in several
+scripts, in both cases and with each kind of quote. Apostrophes and dots inside words have only
+example tests. test/scale.stet runs the package at full size.
