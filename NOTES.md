@@ -30,8 +30,8 @@
 - A new word is spelled the way that the service supplied most often, whatever case was typed. If
   two spellings tie, lower case wins.
 - Two words count as neighbors even with punctuation between them, in content and in queries.
-- Quotes nest. A mark that can open a quote never closes one if it has a word right after it and none
-  right before, so `5" pan "chocolte"` keeps "chocolte".
+- Quotes nest. A mark that can open a quote never closes one if it has a word right after it and
+  none right before, so `5" pan "chocolte"` keeps "chocolte".
 - Quoted and protected words still count as their neighbors' context.
 - A protected entry of several words protects each of them, wherever it appears. Protecting "Acme"
   protects "Acme's" too.

@@ -94,6 +94,7 @@ pub fn Corrector.correct(self, query: Str, options: Options = Options {}) -> Adv
     every change in rewrite.changes {
       not change.words.is_empty()
         and changes.is_whole(change, words.scan(query))
+        and changes.covers_free_words(change, words.scan(query), options)
         and words.has_only_words_and_spaces(query, change.start, change.end)
         and not quotes.has_mark(query, change.start, change.end)
     }

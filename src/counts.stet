@@ -20,7 +20,11 @@ pub CountError is Shown {
   }
 }
 
-pub fn Counts.new() -> Counts { Counts {} }
+pub fn Counts.new() -> Counts {
+  claim result.spellings.is_empty() and result.pairs.is_empty()
+
+  Counts {}
+}
 
 // Adds to a word's count. A word is in the vocabulary once its count is above 0.
 pub fn Counts.add_word(edit self, word: Str, count: Int) fails CountError {
