@@ -94,6 +94,15 @@ test "a protected word is still protected beside an apostrophe" {
   expect best(query, Options { protected: Protected(["chocolat", "chocolate"]) }) is none
 }
 
+test "a protected name with an apostrophe of its own is still protected in a possessive" {
+  var counts = Counts()
+  counts.add_text("O'Neill's pub")
+  query = each("O'Neil's pub", "o’neil’s pub")
+  expect Corrector(counts).correct(query) is not :leave_alone
+  expect Corrector(counts).correct(query, Options { protected: Protected(["O'Neil"]) })
+    == :leave_alone
+}
+
 test "whatever surrounds them, a quote and a protected word survive in every rewrite" (
   before: Text,
   after: Text,
