@@ -38,7 +38,17 @@ pub fn Protected.new(entries: [Str]) -> Protected {
 
 // "Acme's" and "l'Acme" are single words, and changing either could change the name inside it.
 pub fn Protected.has_key(self, key: Str) -> Bool {
-  claim result == (@keys.has(key) or any part in key.split('\'') { @keys.has(part) })
+  claim result == any start in 0..=key.size {
+    any end in start..=key.size { @is_name_at(key, start, end) }
+  }
 
   @keys.has(key) or key.split('\'').any(part => @keys.has(part))
+}
+
+// Whether key[start..end] is a protected word, with an apostrophe or nothing on each side of it.
+spec fn Protected.is_name_at(self, key: Str, start: Int, end: Int) -> Bool {
+  (start == 0 or key.get(start - 1) == '\'')
+    and (end == key.size or key.get(end) == '\'')
+    and key.slice(start, end) is some(name)
+    and @keys.has(name)
 }
