@@ -25,7 +25,8 @@ pub data Costs {
 }
 
 // Words that are never changed, in whatever case they're typed.
-pub type Protected { keys: Set<Text> }
+pub type Protected { keys: Set<Text>, longest: Size }
+  claim every key in @keys { key.size <= @longest }
 
 // An entry such as "wi-fi" or "Le Creuset" protects each of its words, wherever that word appears.
 pub fn Protected.new(entries: [Str]) -> Protected {
@@ -33,16 +34,29 @@ pub fn Protected.new(entries: [Str]) -> Protected {
     every word in words.scan(entry) { result.has_key(word.key) }
   }
 
-  Protected { keys: Set.of(entries.flat_map(entry => words.scan(entry).map(word => word.key))) }
+  keys = entries.flat_map(entry => words.scan(entry).map(word => word.key))
+  Protected { longest: keys.map(key => key.size).max() else 0, keys: Set.of(keys) }
 }
 
-// "Acme's" and "l'Acme" are single words, and changing either could change the name inside it.
+// "Acme's", "l'Acme" and "O'Neil's" are single words, and changing one could change the name inside
+// it.
 pub fn Protected.has_key(self, key: Str) -> Bool {
+  claim if @keys.has(key) { result }
   claim result == any start in 0..=key.size {
     any end in start..=key.size { @is_name_at(key, start, end) }
   }
 
-  @keys.has(key) or key.split('\'').any(part => @keys.has(part))
+  for start in 0..key.size + 1 {
+    if start > 0 and key[start - 1] != '\'' { continue }
+
+    // Without this limit, a word with thousands of apostrophes would have millions of stretches.
+    for end in start..min(key.size, start + @longest) + 1 {
+      if end < key.size and key[end] != '\'' { continue }
+      if key.slice(start, end) is some(name) and @keys.has(name) { return true }
+    }
+  }
+
+  false
 }
 
 // Whether key[start..end] is a protected word, with an apostrophe or nothing on each side of it.

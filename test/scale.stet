@@ -2,7 +2,7 @@
 // made-up words are packed more closely than a real language's, so each query has many readings.
 
 import random { Rng }
-import wholequery { Corrector, Counts }
+import wholequery { Corrector, Counts, Options, Protected }
 
 const word_count = 500_000
 const phrase_count = 1_000_000
@@ -28,6 +28,7 @@ fn main() {
     right[..250].join("").replace(" ", ""),
   )
   check_is_rewritten(corrector, "2,000 stray spaces", "b a k e ".repeat(500))
+  check_is_rewritten(corrector, "100,000 apostrophes", "{damaged[0]}, {"1'".repeat(100_000)}")
 
   // Its cost could overflow, at the highest prices.
   too_long = "{damaged[0]} {"z".repeat(100_000_000)}"
@@ -69,7 +70,7 @@ fn check_queries(
 
 fn check_is_rewritten(corrector: Corrector, what: Str, query: Str) {
   start = Clock.monotonic()
-  advice = corrector.correct(query)
+  advice = corrector.correct(query, Options { protected: Protected(["O'Neil"]) })
   Console.print("{what}: {query.size} bytes in {Clock.monotonic() - start}")
   if advice is :leave_alone { fail CheckFailed { what } }
 }
