@@ -82,6 +82,11 @@ test "a word stays in each kind of quote, whatever stray marks came before it" {
   expect best("recpie {before}{quote}") == "recipe {before}{quote}"
 }
 
+test "a quote that begins with punctuation is still safe after an inch mark" {
+  quote = each(`"$5 chocolte"`, `"#chocolte"`, `"¿chocolte?"`, `"...chocolte"`, `("(chocolte)")`)
+  expect best("recpie 9\" cake {quote}") == "recipe 9\" cake {quote}"
+}
+
 test "a protected word isn't respelled, split or joined" {
   options = Options { protected: Protected(["Chocolte", "ofcake", "board"]) }
   expect best("CHOCOLTE recpie", options) == "CHOCOLTE recipe"
