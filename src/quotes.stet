@@ -92,14 +92,21 @@ pub spec fn agrees(open: Quote?, nesting: Nesting) -> Bool {
   quote.mark == nesting.mark and quote.depth == nesting.depth > 0
 }
 
-// Whether there's an opening mark here, with a word right after it and none right before.
+// Whether there's an opening mark here that's attached to a word after it, and has none right
+// before.
 pub spec fn plainly_opens(text: Str, at: Size) -> Bool {
   chars.at(text, at) is some(c)
     and is_opening(c)
-    and chars.at(text, at + c.utf8_size()) is some(next)
-    and chars.starts_word(next)
+    and (any start in at + 1..text.size { is_attached(text, at + 1, start) })
     and not (chars.before(text, at) is some(last)
       and (chars.starts_word(last) or chars.is_accent(last)))
+}
+
+// Whether there's a letter or a digit at `start`, with no space or opening mark on the way to it.
+spec fn is_attached(text: Str, from: Int, start: Int) -> Bool {
+  chars.at(text, start) is some(first) and chars.starts_word(first) and every at in from..start {
+    if chars.at(text, at) is some(c) { not c.is_space() and not is_opening(c) }
+  }
 }
 
 // Whether there's a mark that opens or closes quotes anywhere from start to end.

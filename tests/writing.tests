@@ -80,7 +80,7 @@ fn Gaps.inside_quote(edit self, edit rng: Rng) -> Text {
   match rng.below(4) {
     0 => {
       @open_quotes += 1
-      pick(edit rng, [" ", " ("]) + @marks.0
+      pick(edit rng, [" ", " ("]) + @marks.0 + pick(edit rng, ["", "", "#", "¿", "(...", "🍰"])
     }
     1 => {
       other = (@kind + 1 + rng.below(quote_kinds.size - 1)) % quote_kinds.size
