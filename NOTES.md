@@ -30,8 +30,9 @@
 - A new word is spelled the way that the service supplied most often, whatever case was typed. If
   two spellings tie, lower case wins.
 - Two words count as neighbors even with punctuation between them, in content and in queries.
-- Quotes nest. A mark that can open a quote never closes one if it has a word right after it and
-  none right before, so `5" pan "chocolte"` keeps "chocolte".
+- Quotes nest. A mark that can open a quote never closes one if it's attached to the next word,
+  directly or through punctuation, and has no word right before it. So `5" pan "chocolte"` and
+  `5" pan "#chocolte"` keep "chocolte", and the quote in `"cake!",recpie` stays open.
 - Quoted and protected words still count as their neighbors' context.
 - A protected entry of several words protects each of them, wherever it appears. Protecting "Acme"
   protects "Acme's" too.

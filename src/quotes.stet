@@ -17,7 +17,7 @@ pub fn after(open: Quote?, c: Char, text: Str, at: Size) -> Quote? {
   proof tables_match_pairs(open?.mark else c, c)
   can_open = usual_closing(c) is not none
   quote = open else return if can_open { Quote { mark: c, depth: 1 } } else { none }
-  if closes(quote.mark, c) and not (can_open and leads_word(c, text, at)) {
+  if closes(quote.mark, c) and not (can_open and leads_word(text, at)) {
     if quote.depth > 1 { Quote { ..quote, depth: quote.depth - 1 } } else { none }
   } else if usual_closing(c) == usual_closing(quote.mark) {
     Quote { ..quote, depth: quote.depth + 1 }
@@ -26,14 +26,31 @@ pub fn after(open: Quote?, c: Char, text: Str, at: Size) -> Quote? {
   }
 }
 
-// Whether c has a word right after it, and none right before. If such a mark could close a quote,
-// then one stray mark would turn each later quote inside out.
-fn leads_word(c: Char, text: Str, at: Size) -> Bool {
+// Whether the mark at this offset is attached to a word after it, as in "cake or "$5, and has none
+// right before. If such a mark could close a quote, then one stray mark would turn each later quote
+// inside out.
+fn leads_word(text: Str, at: Size) -> Bool {
+  proved require chars.at(text, at) is some(mark) and is_opening(mark)
+  claim result == plainly_opens(text, at)
+
   if chars.before(text, at) is some(last) and (chars.starts_word(last) or chars.is_accent(last)) {
     return false
   }
 
-  chars.at(text, at + c.utf8_size()) is some(next) and chars.starts_word(next)
+  for next in at + 1..text.size {
+    invariant every earlier in at + 1..next {
+      if chars.at(text, earlier) is some(c) {
+        not chars.starts_word(c) and not c.is_space() and not is_opening(c)
+      }
+    }
+
+    c = chars.at(text, next) else continue
+    prove chars.starts_word(c) == is_attached(text, at + 1, next)
+    if chars.starts_word(c) { return true }
+    if c.is_space() or usual_closing(c) is not none { return false }
+  }
+
+  false
 }
 
 // Marks are of one kind if this is the same for them. It's none for all that can't open a quote.

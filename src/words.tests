@@ -44,6 +44,12 @@ test "a stray mark doesn't turn a later quote inside out" {
   expect quoted(`5" a ("b c")`) == "a|b|c"
 }
 
+test "a mark that follows punctuation closes its quote, unless it's attached to a later word" {
+  expect quoted(each(`"a!", b`, `("a!") b`, "« a », b")) == "a"
+  expect quoted(`"c++","a" b`) == "c|a"
+  expect quoted(`"a!",b c`) == "a|b|c"
+}
+
 test "a mark that follows a word closes its quote, even if another word comes next" {
   expect not quoted("\"{each("a", "é", "e\u{301}", "中", "𐐨")}\"b").has('b')
 }
