@@ -108,6 +108,21 @@ test "a protected name with an apostrophe of its own is still protected in a pos
     == :leave_alone
 }
 
+test "a protected Turkish word is safe in either case" {
+  var counts = Counts()
+  for _ in 0..100 { counts.add_text("inek, aşık") }
+  query = each("ipek", "Işık")
+  expect Corrector(counts).correct(query) is not :leave_alone
+  expect Corrector(counts).correct(query, Options { protected: Protected(["İpek", "ışık"]) })
+    == :leave_alone
+}
+
+test "a dotted capital İ is the same letter as i" {
+  var counts = Counts()
+  counts.add_text("İstanbul")
+  expect Corrector(counts).correct(each("istanbul", "İSTANBUL", "I\u{307}stanbul")) == :leave_alone
+}
+
 test "whatever surrounds them, a quote and a protected word survive in every rewrite" (
   before: Text,
   after: Text,
