@@ -26,7 +26,8 @@
 - A word is a run of letters, digits and accents. An apostrophe, a dot, `_` or `@` inside it is part
   of it. Anything else, including a hyphen, separates words and is never changed.
 - Words match whatever their case, however an accent was typed, and with either kind of apostrophe.
-  So case alone is never corrected, but a missing accent is an edit.
+  So case alone is never corrected, but a missing accent is an edit. The exception is the Turkish
+  ı. I and İ both match i, and ı is another letter, except that protecting one protects them all.
 - A new word is spelled the way that the service supplied most often, whatever case was typed. If
   two spellings tie, lower case wins.
 - Two words count as neighbors even with punctuation between them, in content and in queries.

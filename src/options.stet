@@ -34,13 +34,20 @@ pub fn Protected.new(entries: [Str]) -> Protected {
     every word in words.scan(entry) { result.has_key(word.key) }
   }
 
-  keys = entries.flat_map(entry => words.scan(entry).map(word => word.key))
+  keys = entries.flat_map(entry => words.scan(entry).map(word => dotted(word.key)))
   Protected { longest: keys.map(key => key.size).max() else 0, keys: Set.of(keys) }
 }
 
+// Whether the typed word that has this key is protected.
+pub fn Protected.has_key(self, key: Str) -> Bool { @has_name_in(dotted(key)) }
+
+// I is the capital of i, but in Turkish it's that of ı. We don't know the language, so protecting
+// either letter protects both.
+fn dotted(key: Str) -> Text { key.replace("ı", "i") }
+
 // "Acme's", "l'Acme" and "O'Neil's" are single words, and changing one could change the name inside
 // it.
-pub fn Protected.has_key(self, key: Str) -> Bool {
+fn Protected.has_name_in(self, key: Str) -> Bool {
   claim if @keys.has(key) { result }
   claim result == any start in 0..=key.size {
     any end in start..=key.size { @is_name_at(key, start, end) }

@@ -116,7 +116,9 @@ pub fn key(word: Str) -> Text {
   claim word.is_empty() or not result.is_empty()
 
   if word.bytes.is_ascii() { return word.lower_ascii() }
-  folded = unicode.name_key(word).replace("’", "'")
+
+  // Unicode folds the Turkish İ to an i with a second dot.
+  folded = unicode.name_key(word).replace("’", "'").replace("i\u{307}", "i")
 
   // No word folds to nothing today. If one ever did, the search would go round it forever.
   if folded.is_empty() { word } else { folded }

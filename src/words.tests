@@ -63,6 +63,8 @@ test key {
   "CaKe"        => "cake"
   "CAFE\u{301}" => "café"
   "Don’t"       => "don't"
+  "İpek"        => "ipek"
+  "ışık"        => "ışık"
 }
 
 test is_word {
