@@ -15,6 +15,7 @@ const content = """
   café au lait
   don't panic
   новый год
+  می\u{200c}خواهم
   """
 
 fn corrector() -> Corrector {
@@ -53,6 +54,12 @@ test "each kind of mistake is fixed" {
   expect best("dont panic") == "don't panic"
   expect best("cafe au lait") == "café au lait"
   expect best("новыйгот") is none and best("новйыгод") == "новый год"
+}
+
+test "a Persian word with an invisible joiner is corrected like any other" {
+  // The joiner is left out, then a space is typed for it, and then the last letter is wrong.
+  query = each("میخواهم", "می خواهم", "می\u{200c}خواهن")
+  expect best(query) == "می\u{200c}خواهم"
 }
 
 test "a new word is spelled as in the content, and the rest stays as it was typed" {
