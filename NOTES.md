@@ -23,8 +23,9 @@
 6. Whatever I type, I get an answer and not a crash.
 
 ## Other rules that a user would notice
-- A word is a run of letters, digits and accents. An apostrophe, a dot, `_` or `@` inside it is part
-  of it. Anything else, including a hyphen, separates words and is never changed.
+- A word is a run of letters, digits and accents. An apostrophe, a dot, `_`, `@` or an invisible
+  joiner (as in Persian) inside it is part of it. Anything else, including a hyphen, separates words
+  and is never changed.
 - Words match whatever their case, however an accent was typed, and with either kind of apostrophe.
   So case alone is never corrected, but a missing accent is an edit. The exception is the Turkish
   ı. I and İ both match i, and ı is another letter, except that protecting one protects them all.

@@ -42,5 +42,7 @@ pub fn is_accent(c: Char) -> Bool {
 }
 
 // These are part of a word when they're inside it, as in "don't", "node.js" or an e-mail address.
-// The last two are the invisible joiners of Persian and the Indic scripts.
-pub fn is_connector(c: Char) -> Bool { c is '\'' | '’' | '.' | '_' | '@' | '\u{200c}' | '\u{200d}' }
+pub fn is_connector(c: Char) -> Bool { c is '\'' | '’' | '.' | '_' | '@' or is_joiner(c) }
+
+// These are invisible, and are part of how Persian and the Indic scripts spell a word.
+pub fn is_joiner(c: Char) -> Bool { c is '\u{200c}' | '\u{200d}' }

@@ -125,7 +125,9 @@ pub fn key(word: Str) -> Text {
 }
 
 // Whether a character is one that people misspell, unlike a digit or the dot in "node.js".
-pub fn is_spelled(c: Char) -> Bool { unicode.is_letter(c) or chars.is_accent(c) or c == '\'' }
+pub fn is_spelled(c: Char) -> Bool {
+  unicode.is_letter(c) or chars.is_accent(c) or chars.is_joiner(c) or c == '\''
+}
 
 // Returns the end of the word that has been read up to `from`.
 fn word_end(text: Str, from: Size) -> Size {
