@@ -66,6 +66,12 @@ test "a new word is spelled as in the content, and the rest stays as it was type
   expect best("  FLIGHTS,\tfrom  newyork?! ") == "  FLIGHTS,\tfrom  New York?! "
 }
 
+test "if a Georgian word is as common in capitals as in lower case, it's suggested in lower case" {
+  var counts = Counts()
+  counts.add_text("ᲗᲑᲘᲚᲘᲡᲘ თბილისი")
+  expect Corrector(counts).correct("თბილისო").rewrites().first()?.text == "თბილისი"
+}
+
 test "a query that's right, empty or beyond help is left alone" {
   query = each("a piece of cake", "WORLD PEACE", "Don’t panic", "", " ?! ", "kubernetes", "ps 4")
   expect corrector().correct(query) == :leave_alone
