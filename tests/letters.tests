@@ -24,3 +24,17 @@ test "a word is respelled whatever is inside it, unless that's a digit, a dot, _
 
   expect wrong == [] and tried > 140_000
 }
+
+test "lower case wins a tie between two spellings, whichever letter they differ in" {
+  set_time_limit(120s)
+  var wrong = List<Char>()
+  for capital in every_char() {
+    small = unicode.lower_char(capital)
+    if small == capital or not unicode.is_letter(capital) { continue }
+    var counts = Counts()
+    counts.add_text("{capital}hocolate {small}hocolate")
+    if best(counts, "{small}hocoltae") != "{small}hocolate" { wrong.push(capital) }
+  }
+
+  expect wrong == []
+}
