@@ -30,7 +30,7 @@
   So case alone is never corrected, but a missing accent is an edit. The exception is the Turkish
   ı. I and İ both match i, and ı is another letter, except that protecting one protects them all.
 - A new word is spelled the way that the service supplied most often, whatever case was typed. If
-  two spellings tie, lower case wins.
+  two spellings tie, the one with fewer capitals wins.
 - Two words count as neighbors even with punctuation between them, in content and in queries.
 - Quotes nest. A mark that can open a quote never closes one if it's attached to the next word,
   directly or through punctuation, and has no word right before it. So `5" pan "chocolte"` and

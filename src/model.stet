@@ -4,6 +4,7 @@
 // It's a bigram model with Witten-Bell smoothing. Each word sets aside some weight for followers
 // that weren't counted, and shares that out by how common each word is on its own.
 
+import unicode
 import ./counts { Counts }
 import ./words
 
@@ -45,7 +46,7 @@ spec fn are_sorted(followers: [Follower]) -> Bool {
   }
 }
 
-data Tally { key: Text, spelling: Text, count: i128 }
+data Tally { key: Text, spelling: Text, capitals: Size, count: i128 }
 data PairCount { second: WordId, count: i128 }
 
 pub fn Model.new(counts: Counts) -> Model {
@@ -150,8 +151,8 @@ fn Entry.follower_cost(self, word: WordId) -> Int? {
   if follower.word == word { follower.cost } else { none }
 }
 
-// Merges the spellings that share a key. Of two that are equally common, it keeps the later in
-// code point order, which is the one in lower case.
+// Merges the spellings that share a key. Of two that are equally common, it keeps the one with
+// fewer capitals, or else the later in code point order.
 fn tally_by_key(counts: Counts) -> List<Tally> {
   claim every tally in result { counts.spellings.has(tally.spelling) }
   claim every tally in result { tally.key == words.key(tally.spelling) }
@@ -160,18 +161,18 @@ fn tally_by_key(counts: Counts) -> List<Tally> {
   }
 
   var spellings = counts.spellings.map((spelling, count) => {
-    Tally { key: words.key(spelling), spelling, count }
+    capitals = spelling.char_list().count(c => c != unicode.lower_char(c))
+    Tally { key: words.key(spelling), spelling, capitals, count }
   })
 
-  spellings.sort_by(each => (each.key[..], each.count, each.spelling[..]))
+  spellings.sort_by(each => (each.key[..], each.count, -each.capitals, each.spelling[..]))
   spec sorted = spellings
   var tallies = List<Tally>()
   for at, each in take spellings {
     invariant if at == 0 { tallies.is_empty() } else { tallies.last()?.key == sorted[at - 1].key }
 
     if edit tallies.last() is some(last) and last.key == each.key {
-      last.spelling = each.spelling
-      last.count += each.count
+      last = Tally { ..each, count: last.count + each.count }
     } else {
       tallies.push(each)
     }
