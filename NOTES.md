@@ -13,6 +13,19 @@
   that's never closed protects the rest of the query, even if it was meant as an inch mark.
 - **Does a curly mark close a straight one?** We chose no, which protects more. So "pan" is safe in
   `"5” pan"`, but nothing is corrected in `"cake” recpie`.
+- **Can a mark with spaces on both sides close a stray one?** We chose yes, since it can't be told
+  from the end of `" cake "`. So "chocolte" is corrected in `5" pan " chocolte "`. The alternative
+  is to protect everything after a query's first mark whenever a quote is left open.
+- **Is a protected word protected when a space beside it is missing?** We chose no, since only whole
+  typed words are looked up. So with "Flickr" protected, `flickrphotos` may become "flicker photos".
+  Protecting pieces too would let a short name freeze every word that happens to contain it.
+- **May the letters in a product code be corrected?** We chose yes, if they can be split off. That
+  fixes `iphnoe5`, but it also turns `CAKR100` into "cake 100" unless that code is protected.
+- **Should one letter of a protected name protect endings too?** It does, so with "AT&T" protected
+  `dosen't` is never corrected, and with "Model S" no word that ends in 's is. Ignoring single
+  letters beside an apostrophe would stop that, but then protecting "Q" wouldn't protect "Q's".
+- **Should a service be able to say that it's in Turkish?** It can't, so `Işık` is offered "ışık",
+  though they differ only in case.
 
 ## Rules that must always hold
 1. I'm only offered a rewrite that beats what I typed by the service's margin.

@@ -72,12 +72,15 @@ A phrase costs points for each word, by how unlikely it is after the word before
 - A word of 2 to 4 letters may take one edit, and a longer one two. A piece that comes from a split
   or a join may take one if it has 4 letters or more, and includes no typed word of one letter.
 - Words are only joined across whitespace, and no space is added or removed between two digits.
-- A word with a digit, a dot, `_` or `@` in it is never the source or the result of a respelling.
+- A word or a piece with a digit, a dot, `_` or `@` in it is never the source or the result of a
+  respelling. The letters beside a number can be split off and respelled, as in `iphnoe5`.
 
 With 500,000 words and 2.9 million pairs, counting and building took 5 seconds and 800 MB, and a
 query of four words took 4 ms. With 7,500 words, a short query took 0.3 ms. Time grows in step with
-a query's length, by about a second for 5 KB with the large vocabulary, so limit what you accept
-from strangers. A query with over 100 MB of words is left alone.
+a query's length, and faster than that with how many words are near the typed ones. With the large
+vocabulary, 5 KB took 1 to 3 seconds. It took up to 17 with as many short words in Chinese or Korean
+script, and 27 for a run of "a" when 300 such runs were words. So limit what you accept from
+strangers. A query with over 100 MB of words is left alone.
 
 ## What's proved
 For every query, vocabulary and choice of options:
@@ -88,7 +91,7 @@ For every query, vocabulary and choice of options:
 - **No change touches a quoted or protected word.** What's quoted is read from the query's own
   marks. Whatever stray marks came earlier, an opening mark that's attached to the start of a word,
   as in `pan "cake` or `pan "$5`, protects everything up to the next mark. Each word of each entry
-  in the protected list is protected.
+  in the protected list is protected, alone or set off by apostrophes, as in "l'Acme's".
 - **A change puts one or more words in place of whole typed words.** It takes in nothing else but
   the whitespace between them, so it never swallows a quotation mark or the punctuation between
   words.
@@ -114,5 +117,7 @@ The proofs stop at these, which are only tested:
   its words are sorted and that each cost is in range.
 
 Most of those tests compare the package with a plain corrector that tries every reading, in several
-scripts, in both cases and with each kind of quote. Apostrophes and dots inside words have only
-example tests. test/scale.stet runs the package at full size.
+scripts, in both cases and with each kind of quote. Others try every character in Unicode, for which
+words may be respelled, which cases are protected and which spelling wins a tie. Splits and joins
+beside an apostrophe or a dot have only example tests. test/scale.stet runs the package at full
+size.
