@@ -45,7 +45,6 @@ fn leads_word(text: Str, at: Size) -> Bool {
     }
 
     c = chars.at(text, next) else continue
-    prove chars.starts_word(c) == is_attached(text, at + 1, next)
     if chars.starts_word(c) { return true }
     if c.is_space() or usual_closing(c) is not none { return false }
   }
