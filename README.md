@@ -89,9 +89,9 @@ For every query, vocabulary and choice of options:
   is the cost of the query's words, less the cost of the rewrite's words and of the edits, splits
   and joins that make them, at the prices above. Each respelling pays for its true number of edits.
 - **No change touches a quoted or protected word.** What's quoted is read from the query's own
-  marks. Whatever stray marks came earlier, an opening mark that's attached to the start of a word,
-  as in `pan "cake` or `pan "$5`, protects everything up to the next mark. Each word of each entry
-  in the protected list is protected, alone or set off by apostrophes, as in "l'Acme's".
+  marks. Whatever stray marks came earlier, an opening mark that's attached to the next word and not
+  to the last, as in `pan "cake` or `pan "$5`, protects everything up to the next mark. Each word of
+  each entry in the protected list is protected, alone or set off by apostrophes, as in "l'Acme's".
 - **A change puts one or more words in place of whole typed words.** It takes in nothing else but
   the whitespace between them, so it never swallows a quotation mark or the punctuation between
   words.

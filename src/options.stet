@@ -39,7 +39,12 @@ pub fn Protected.new(entries: [Str]) -> Protected {
 }
 
 // Whether the typed word that has this key is protected.
-pub fn Protected.has_key(self, key: Str) -> Bool { @has_name_in(dotted(key)) }
+pub fn Protected.has_key(self, key: Str) -> Bool {
+  // The claims on `correct` use this function, so this is what ties them to the rule below.
+  claim result == @has_name_in(dotted(key))
+
+  @has_name_in(dotted(key))
+}
 
 // I is the capital of i, but in Turkish it's that of ı. We don't know the language, so protecting
 // either letter protects both.

@@ -51,6 +51,7 @@ test "each kind of mistake is fixed" {
   expect best("chocolat ecake") == "chocolate cake"
   expect best("choco lote caekrecipe") == "chocolate cake recipe"
   expect best("keyboard for ps5") == "keyboard for PS 5"
+  expect best("keybaord5") == "keyboard 5"
   expect best("dont panic") == "don't panic"
   expect best("cafe au lait") == "café au lait"
   expect best("новыйгот") is none and best("новйыгод") == "новый год"
