@@ -1,0 +1,45 @@
+// What a shop's customers type: sizes in inches, and the names of brands.
+
+import wholequery { Corrector, Counts, Options }
+
+const content: List<Text> = [
+  "chocolate cake recipe",
+  "27 monitor stand",
+  "men's shoes",
+  "it doesn't work",
+  "straight A's",
+  "flicker photos",
+]
+
+// Returns the text and the gain of each rewrite.
+fn offers(query: Str) -> List<(Text, Int)> {
+  var counts = Counts()
+  for text in content {
+    for _ in 0..30 { counts.add_text(text) }
+  }
+
+  Corrector(counts).correct(query, Options {}).rewrites().map(each => (each.text, each.gain))
+}
+
+test "a quote with spaces inside it is safe after an inch mark" {
+  expect offers(`27" monitor " chocolte caek "`) == []
+}
+
+test "the words after an inch mark are corrected" {
+  size = each(`27"`, "27”", `(27")`)
+  expect offers("{size} monitr stand") == [("{size} monitor stand", 2360)]
+}
+
+test "the words on both sides of a quote are corrected after an inch mark" {
+  found = offers(`27" monitr "chocolte" caek recipe`)
+  expect found.first() == (`27" monitor "chocolte" cake recipe`, 2456)
+  expect found.all(((text, _)) => text.contains(`"chocolte"`))
+}
+
+test "a mark after a digit still closes a quote that's open" {
+  expect offers(`"monitr 27" chocolte`).map(offer => offer.0) == [`"monitr 27" chocolate`]
+}
+
+test "a mark still opens a quote if it's attached to a word, or doesn't follow a digit" {
+  expect offers(each(`27"chocolte caek"`, `27"#chocolte caek"`, `monitor" chocolte`)) == []
+}
