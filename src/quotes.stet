@@ -1,6 +1,7 @@
 // Follows the quotation marks in a text. Where they can be read in two ways, it keeps the quote
 // open, since a missed correction does less harm than a change to what someone quoted.
 
+import unicode
 import ./chars
 
 // The outermost quote that's open. `depth` counts it, and those of its kind that are open inside
@@ -93,7 +94,8 @@ pub spec fn nesting_at(text: Str, at: Size) -> Nesting {
   outer = nesting_at(text, at - 1)
   c = chars.at(text, at - 1) else return outer
   if outer.depth == 0 {
-    return if is_opening(c) { Nesting { mark: c, depth: 1 } } else { outer }
+    opens = is_opening(c) and not reads_as_inches(text, at - 1)
+    return if opens { Nesting { mark: c, depth: 1 } } else { outer }
   }
 
   if is_pair(outer.mark, c) and not plainly_opens(text, at - 1) {
@@ -116,6 +118,14 @@ pub spec fn plainly_opens(text: Str, at: Size) -> Bool {
     and (any start in at + 1..text.size { is_attached(text, at + 1, start) })
     and not (chars.before(text, at) is some(last)
       and (chars.starts_word(last) or chars.is_accent(last)))
+}
+
+// Whether there's an inch mark here, so long as no quote is open.
+pub spec fn reads_as_inches(text: Str, at: Size) -> Bool {
+  chars.at(text, at) is some('"' | '”')
+    and chars.before(text, at) is some(last)
+    and unicode.is_digit(last)
+    and not (any start in at + 1..text.size { is_attached(text, at + 1, start) })
 }
 
 // Whether there's a letter or a digit at `start`, with no space or opening mark on the way to it.
@@ -184,4 +194,31 @@ pub proof fn only_marks_count(text: Str, start: Size, end: Size) {
 pub proof fn plain_opening_quotes(text: Str, opening: Size, at: Size) {
   require opening < at, plainly_opens(text, opening), not has_mark(text, opening + 1, at)
   claim is_quoted(text, at)
+}
+
+// Whether no quote is open at start, and each mark from there to end is an inch mark.
+pub spec fn has_only_inch_marks(text: Str, start: Size, end: Size) -> Bool {
+  not is_quoted(text, start) and every at in start..end {
+    if chars.at(text, at) is some(c) and is_mark(c) { reads_as_inches(text, at) }
+  }
+}
+
+// Inch marks never stop the words after them from being corrected.
+pub proof fn inch_marks_quote_nothing(text: Str, start: Size, end: Size) {
+  require start <= end, has_only_inch_marks(text, start, end)
+  claim not is_quoted(text, end)
+
+  if start < end { inch_marks_quote_nothing(text, start, end - 1) }
+}
+
+// However many inch marks come first, a quote protects all up to its next mark, even if it has
+// spaces inside.
+pub proof fn quote_survives_inch_marks(text: Str, start: Size, opening: Size, at: Size) {
+  require start <= opening < at, has_only_inch_marks(text, start, opening)
+  require chars.at(text, opening) is some(c) and is_opening(c), not reads_as_inches(text, opening)
+  require not has_mark(text, opening + 1, at)
+  claim is_quoted(text, at)
+
+  inch_marks_quote_nothing(text, start, opening)
+  only_marks_count(text, opening + 1, at)
 }

@@ -63,7 +63,8 @@ fn random_world(edit rng: Rng) -> World {
   script = pick(edit rng, writing.scripts)
   var query = "", typed = List<Typed>(), spans = List<(Size, Size)>(), gaps = Gaps {}
   while typed.sum(each => each.text.size + 1) < 13 {
-    (gap, can_join) = gaps.next(edit rng)
+    follows_digit = typed.last() is some(last) and last.text.ends_with("1")
+    (gap, can_join) = gaps.next(edit rng, follows_digit)
     text = mistyped(edit rng, known)
     start = query.size + gap.size
     query.add(gap + script.typed(edit rng, text))

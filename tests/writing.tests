@@ -55,12 +55,19 @@ const quote_kinds: List<List<(Text, Text)>> = [
   [("\u{301d}", "\u{301e}"), ("\u{301d}", "\u{301f}")],
 ]
 
+const inch_marks: List<Text> = ["\"", "”"]
+
 // Chooses what goes between words, and knows which quotes it has left open.
 pub data Gaps { kind: Size = 0, marks: (Text, Text) = ("", ""), open_quotes: Int = 0 }
 
 // Returns the gap, and whether it's only whitespace.
-pub fn Gaps.next(edit self, edit rng: Rng) -> (Text, Bool) {
+pub fn Gaps.next(edit self, edit rng: Rng, follows_digit: Bool) -> (Text, Bool) {
   if @open_quotes > 0 and rng.chance(0.6) { return (@inside_quote(edit rng), false) }
+  if @open_quotes == 0 and follows_digit and rng.chance(0.6) {
+    inches = pick(edit rng, inch_marks) + pick(edit rng, [" ", " ", ") ", ", ", " #"])
+    return (if rng.chance(0.6) { inches } else { inches + @open_quote(edit rng, false) }, false)
+  }
+
   if rng.chance(0.75) {
     return (pick(edit rng, [" ", " ", "\t ", "\u{a0}", "\u{3000}"]), true)
   }
@@ -69,10 +76,17 @@ pub fn Gaps.next(edit self, edit rng: Rng) -> (Text, Bool) {
     return (pick(edit rng, [", ", "-", " '", "’ ", ". ", "…", " 🍰 "]), false)
   }
 
+  (@open_quote(edit rng, follows_digit), false)
+}
+
+fn Gaps.open_quote(edit self, edit rng: Rng, follows_digit: Bool) -> Text {
   @kind = rng.below(quote_kinds.size)
   @marks = pick(edit rng, quote_kinds[@kind])
-  @open_quotes = 1
-  (pick(edit rng, ["", " "]) + @marks.0 + pick(edit rng, ["", " "]), false)
+  before = pick(edit rng, ["", " "])
+  after = pick(edit rng, ["", " ", "#"])
+  is_inch_mark = follows_digit and before == "" and inch_marks.has(@marks.0) and after == " "
+  @open_quotes = Int(not is_inch_mark)
+  before + @marks.0 + after
 }
 
 // Closes a quote, opens another inside it, or strays into a mark of some other kind.
