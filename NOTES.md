@@ -10,12 +10,9 @@
   a margin of 0.
 - **What is a quote?** We chose double quotes (straight or curly), guillemets (double or single) and
   corner brackets. Single quotes can't be told from apostrophes, so they protect nothing. A quote
-  that's never closed protects the rest of the query, even if it was meant as an inch mark.
+  that's never closed protects the rest of the query.
 - **Does a curly mark close a straight one?** We chose no, which protects more. So "pan" is safe in
   `"5” pan"`, but nothing is corrected in `"cake” recpie`.
-- **Can a mark with spaces on both sides close a stray one?** We chose yes, since it can't be told
-  from the end of `" cake "`. So "chocolte" is corrected in `5" pan " chocolte "`. The alternative
-  is to protect everything after a query's first mark whenever a quote is left open.
 - **Is a protected word protected when a space beside it is missing?** We chose no, since only whole
   typed words are looked up. So with "Flickr" protected, `flickrphotos` may become "flicker photos".
   Protecting pieces too would let a short name freeze every word that happens to contain it.
@@ -30,6 +27,7 @@
 ## Rules that must always hold
 1. I'm only offered a rewrite that beats what I typed by the service's margin.
 2. A word that I put in quotes, or that the service protects, is never changed, split or joined.
+   That holds whatever inch marks come before the quote.
 3. Every word that a rewrite brings in is one that the service supplied.
 4. Applying a rewrite's changes to my query gives exactly the text that was suggested.
 5. The best rewrite comes first, none is listed twice, and no better one is left out.
@@ -46,8 +44,10 @@
   two spellings tie, the one with fewer capitals wins.
 - Two words count as neighbors even with punctuation between them, in content and in queries.
 - Quotes nest. A mark that can open a quote never closes one if it's attached to the next word,
-  directly or through punctuation, and has no word right before it. So `5" pan "chocolte"` and
-  `5" pan "#chocolte"` keep "chocolte", and the quote in `"cake!",recpie` stays open.
+  directly or through punctuation, and has no word right before it. So `pan" "chocolte"` and
+  `pan" "#chocolte"` keep "chocolte", and the quote in `"cake!",recpie` stays open.
+- A mark isn't attached to a word if another mark that can open a quote lies between them. So
+  `27","chocolte"` has an inch mark and then a quote.
 - Quoted and protected words still count as their neighbors' context.
 - A protected entry of several words protects each of them, wherever it appears. Protecting "Acme"
   protects "Acme's" too.

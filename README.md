@@ -63,7 +63,7 @@ A phrase costs points for each word, by how unlikely it is after the word before
 |-|-|-|
 | `margin` | 200 | The least gain that's offered. Raise it for fewer, surer suggestions. |
 | `max_rewrites` | 5 | The most that are listed. |
-| `protected` | none | Words that never change. Nor do those in quotes, which NOTES.md describes. |
+| `protected` | none | Words that never change. Nor do those in quotes. |
 | `costs.edit` | 900 | Adding, dropping or replacing a letter, or swapping two neighbors. |
 | `costs.vowels` | 400 | The most that a word's edits cost if they only exchange a, e, i, o and u. |
 | `costs.split`, `costs.join` | 400, 500 | Adding a space, and removing one. |
@@ -82,6 +82,16 @@ vocabulary, 5 KB took 1 to 3 seconds. It took up to 17 with as many short words 
 script, and 27 for a run of "a" when 300 such runs were words. So limit what you accept from
 strangers. A query with over 100 MB of words is left alone.
 
+## Quoted and protected words
+NOTES.md says which marks are quotes, and which words are the same.
+- A `"` or a `”` is an inch mark if it comes straight after a digit, no quote is open, and it isn't
+  attached to a next word, directly or through punctuation. It's like any other punctuation, so
+  `27" monitr` is corrected. The marks in `24"x36"` are read as a quote, and the quote in
+  `"27" monitr"` ends at the 27.
+- Any other stray mark that can open a quote does so, since it can't be told from one. So nothing is
+  corrected in `monitor" chocolte`. A later mark with a space after it closes that quote, so
+  "chocolte" is corrected in `monitor" " chocolte "`.
+
 ## What's proved
 For every query, vocabulary and choice of options:
 - **`correct` ends, and doesn't panic,** unless memory runs out. That doesn't say how soon it ends.
@@ -90,8 +100,10 @@ For every query, vocabulary and choice of options:
   and joins that make them, at the prices above. Each respelling pays for its true number of edits.
 - **No change touches a quoted or protected word.** What's quoted is read from the query's own
   marks. Whatever stray marks came earlier, an opening mark that's attached to the next word and not
-  to the last, as in `pan "cake` or `pan "$5`, protects everything up to the next mark. Each word of
-  each entry in the protected list is protected, alone or set off by apostrophes, as in "l'Acme's".
+  to the last, as in `pan "cake` or `pan "$5`, protects everything up to the next mark. Inch marks
+  quote nothing, and the first quote after them is as safe, even with spaces inside its marks.
+  Each word of each entry in the protected list is protected, alone or set off by apostrophes, as in
+  "l'Acme's".
 - **A change puts one or more words in place of whole typed words.** It takes in nothing else but
   the whitespace between them, so it never swallows a quotation mark or the punctuation between
   words.

@@ -17,6 +17,7 @@ pub fn after(open: Quote?, c: Char, text: Str, at: Size) -> Quote? {
 
   proof tables_match_pairs(open?.mark else c, c)
   can_open = usual_closing(c) is not none
+  if open is none and is_inch_mark(c, text, at) { return none }
   quote = open else return if can_open { Quote { mark: c, depth: 1 } } else { none }
   if closes(quote.mark, c) and not (can_open and leads_word(text, at)) {
     if quote.depth > 1 { Quote { ..quote, depth: quote.depth - 1 } } else { none }
@@ -37,6 +38,26 @@ fn leads_word(text: Str, at: Size) -> Bool {
   if chars.before(text, at) is some(last) and (chars.starts_word(last) or chars.is_accent(last)) {
     return false
   }
+
+  touches_next_word(text, at)
+}
+
+// Whether c, which is at this offset and outside any quote, is the mark in a size such as 27".
+fn is_inch_mark(c: Char, text: Str, at: Size) -> Bool {
+  proved require chars.at(text, at) == c
+  claim result == reads_as_inches(text, at)
+
+  c is '"' | '”'
+    and chars.before(text, at) is some(last)
+    and unicode.is_digit(last)
+    and not touches_next_word(text, at)
+}
+
+// Whether a word follows the mark at this offset, directly or through punctuation. If there's
+// another opening mark on the way, the word is attached to that one instead.
+fn touches_next_word(text: Str, at: Size) -> Bool {
+  proved require at < text.size
+  claim result == any start in at + 1..text.size { is_attached(text, at + 1, start) }
 
   for next in at + 1..text.size {
     invariant every earlier in at + 1..next {

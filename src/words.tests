@@ -41,7 +41,22 @@ test "a mark of another kind closes nothing" {
 
 test "a stray mark doesn't turn a later quote inside out" {
   expect quoted(`"a” b "c d"`) == "a|b|c|d"
-  expect quoted(`5" a ("b c")`) == "a|b|c"
+  expect quoted(`x" a ("b c")`) == "a|b|c"
+}
+
+test "an inch mark opens no quote" {
+  size = each(`5"`, "5”", `(5.5"),`, `ps5"`, "\u{967}\"", `5" x 7"`)
+  expect quoted(size) == ""
+  expect quoted("{size} a {each(`("b c")`, `" b c "`, "” b c ”")} d") == "b|c"
+}
+
+test "an inch mark isn't attached to a word that has an opening mark of its own" {
+  expect quoted(each(`5""a" b " c "`, `5","a" b " c "`, `5"«a» b " c "`)) == "a|c"
+}
+
+test "any other mark beside a digit still opens a quote" {
+  expect quoted(each(`5"a b`, `5"-a b`, `5 " a b`, `5." a b`, "5“ a b", "5» a b")) == "a|b"
+  expect quoted("5\u{ff02} a b") == "a|b"
 }
 
 test "a mark that follows punctuation closes its quote, unless it's attached to a later word" {

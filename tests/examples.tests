@@ -90,15 +90,25 @@ test "a quoted word stays, and still helps to fix its neighbors" {
 }
 
 test "a word stays in each kind of quote, whatever stray marks came before it" {
-  before = each("", `"cake” recipe `, `“cake" recipe `, `5" cake `, "cake» ", "cake” (", "「cake ")
+  before = each(
+    "",
+    `"cake” recipe `,
+    `“cake" recipe `,
+    `5" cake `,
+    `cake" `,
+    "cake» ",
+    "cake” (",
+    "「cake ",
+  )
   quote =
     each(`"chocolte"`, "“chocolte”", "\u{201f}chocolte”", "‹chocolte›", "«chocolte»", "｢chocolte｣")
   expect best("recpie {before}{quote}") == "recipe {before}{quote}"
 }
 
-test "a quote that begins with punctuation is still safe after an inch mark" {
+test "a quote that begins with punctuation is still safe after an inch mark or a stray one" {
+  stray = each(`9"`, `a"`)
   quote = each(`"$5 chocolte"`, `"#chocolte"`, `"¿chocolte?"`, `"...chocolte"`, `("(chocolte)")`)
-  expect best("recpie 9\" cake {quote}") == "recipe 9\" cake {quote}"
+  expect best("recpie {stray} cake {quote}") == "recipe {stray} cake {quote}"
 }
 
 test "a protected word isn't respelled, split or joined" {
