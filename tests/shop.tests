@@ -1,6 +1,6 @@
 // What a shop's customers type: sizes in inches, and the names of brands.
 
-import wholequery { Corrector, Counts, Options }
+import wholequery { Corrector, Counts, Options, Protected }
 
 const content: List<Text> = [
   "chocolate cake recipe",
@@ -11,14 +11,15 @@ const content: List<Text> = [
   "flicker photos",
 ]
 
-// Returns the text and the gain of each rewrite.
-fn offers(query: Str) -> List<(Text, Int)> {
+// Returns the text and the gain of each rewrite, when the content also has the `extra` text.
+fn offers(query: Str, protected: Str = "", extra: Str = "") -> List<(Text, Int)> {
   var counts = Counts()
-  for text in content {
+  for text in content + ["{extra}"] {
     for _ in 0..30 { counts.add_text(text) }
   }
 
-  Corrector(counts).correct(query, Options {}).rewrites().map(each => (each.text, each.gain))
+  options = Options { protected: Protected([protected]) }
+  Corrector(counts).correct(query, options).rewrites().map(each => (each.text, each.gain))
 }
 
 test "a quote with spaces inside it is safe after an inch mark" {
@@ -42,4 +43,20 @@ test "a mark after a digit still closes a quote that's open" {
 
 test "a mark still opens a quote if it's attached to a word, or doesn't follow a digit" {
   expect offers(each(`27"chocolte caek"`, `27"#chocolte caek"`, `monitor" chocolte`)) == []
+}
+
+test "a protected name isn't respelled when a space is missing or stray" {
+  query = each("flickrphotos", "fli ckr photos", "fli ckrphotos", "photosFLICKR")
+  expect offers(query).any(((text, _)) => text.contains("flicker"))
+  expect offers(query, protected: "Flickr") == []
+}
+
+test "a protected name is still split off or joined up, if the vocabulary has it" {
+  (query, gain) = each(("flickrphotos", 2691), ("fli ckr photos", 2382))
+  expect offers(query, protected: "Flickr", extra: "Flickr") == [("Flickr photos", gain)]
+}
+
+test "a word that's only near a protected name, or only contains it, is still corrected" {
+  query = each("flikerphotos", "flickre photos", "flickrephotos")
+  expect offers(query, protected: "Flickr").first()?.0 == "flicker photos"
 }
