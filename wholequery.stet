@@ -64,6 +64,15 @@ pub fn Corrector.correct(self, query: Str, options: Options = Options {}) -> Adv
     }
   }
 
+  // No reading respells a protected word that it has split off or joined up.
+  claim is_too_long(words.scan(query)) or every from: Size {
+    every edge: Edge {
+      if Graph(words.scan(query), @model, @trie, options).has_edge(from, edge) {
+        edge.spares_names(from, Graph(words.scan(query), @model, @trie, options).layout, @model, options)
+      }
+    }
+  }
+
   // However its edits are counted, a rewrite's own words beat the query's by the margin.
   claim every rewrite in result.rewrites() {
     saving(words.scan(query), rewrite.changes, @model, options) >= max(options.margin, 1)

@@ -340,6 +340,15 @@ pub spec fn is_fixed(word: Word, options: Options) -> Bool {
   word.is_quoted or options.protected.has_key(word.key)
 }
 
+// Whether the edge's word has exactly the letters that it reads, if those make a protected word.
+pub spec fn Edge.spares_names(self, from: Size, layout: Layout, model: Model, options: Options) -> Bool {
+  :replaced(id, _) = @reading else return true
+  entry = model.entries.get(id) else return false
+  if not from <= @to <= layout.letters.size { return false }
+  piece = layout.letters[from..@to]
+  if options.protected.has_piece(piece) { entry.key.chars.remaining() == piece }
+}
+
 // Whether the edge costs what README.md says.
 pub spec fn Edge.is_priced(self, from: Size, layout: Layout, model: Model, costs: Costs) -> Bool {
   :replaced(id, range) = @reading else {
@@ -372,6 +381,7 @@ pub spec fn Edge.is_sound(
 ) -> Bool {
   @lies_at(from, layout.starts)
     and @is_allowed(typed, model, options)
+    and @spares_names(from, layout, model, options)
     and @is_priced(from, layout, model, options.costs)
     and 0 <= @cost <= (@to - from) * most_per_letter
 }

@@ -46,6 +46,14 @@ pub fn Protected.has_key(self, key: Str) -> Bool {
   @has_name_in(dotted(key))
 }
 
+// Whether these letters, which come from typed words' keys, would be protected as a word of their
+// own. They may be a key already. Otherwise they're read as a query is, since a split can leave an
+// apostrophe or a joiner at one end, and a join can bring together two parts of a character.
+pub fn Protected.has_piece(self, letters: [Char]) -> Bool {
+  piece = Text.from_chars(letters)
+  @has_key(piece) or words.scan(piece).any(word => @has_key(word.key))
+}
+
 // I is the capital of i, but in Turkish it's that of ı. We don't know the language, so protecting
 // either letter protects both.
 fn dotted(key: Str) -> Text { key.replace("ı", "i") }

@@ -11,7 +11,7 @@ pub data Typed { text: Text, is_fixed: Bool, can_join: Bool }
 data Letter { byte: u8, word: Int, offset: Int }
 
 // Returns how much each phrase gains over the query, by its cheapest reading.
-pub fn gains(content: Content, prices: Prices, typed: [Typed]) -> Map<List<Text>, Int> {
+pub fn gains(content: Content, prices: Prices, typed: [Typed], protected: Str) -> Map<List<Text>, Int> {
   var letters = List<Letter>()
   for word, each in typed {
     for offset, byte in each.text.bytes { letters.push(Letter { byte, word, offset }) }
@@ -24,7 +24,7 @@ pub fn gains(content: Content, prices: Prices, typed: [Typed]) -> Map<List<Text>
     var here = Map<List<Text>, Int>()
     for from in 0..to {
       next = letters.get(to)?.byte
-      for (word, price) in words_for(content, prices, typed, letters[from..to], next) {
+      for (word, price) in words_for(content, prices, typed, protected, letters[from..to], next) {
         for phrase, so_far in readings[from] {
           edit least = here.get_or_insert(phrase + [word], so_far + price)
           least = min(least, so_far + price)
@@ -46,6 +46,7 @@ fn words_for(
   content: Content,
   prices: Prices,
   typed: [Typed],
+  protected: Str,
   stretch: [Letter],
   next: u8?,
 ) -> List<(Text, Int)> {
@@ -68,7 +69,7 @@ fn words_for(
   }
 
   spaces = (touched.size - 1) * prices.join + (if is_split { prices.split } else { 0 })
-  may_edit = touched.all(each => each.text.size > 1) and bytes.all(byte => byte.is_letter())
+  may_edit = touched.all(each => each.text.size > 1) and bytes.all(byte => byte.is_letter()) and bytes != protected.bytes
   for word, _ in content.words {
     allowed = if may_edit and word.bytes.all(byte => byte.is_letter()) {
       edit_limit(is_whole, bytes.size)

@@ -6,11 +6,12 @@ import wholequery { Change, Corrector, Costs, Counts, Options, Protected }
 import ./plain { Content, Prices, Typed }
 import ./writing { Gaps, Script, pick }
 
-// `content` and `typed` are in the plain corrector's ASCII. `spans` has each word's bytes in the
-// query.
+// `content`, `protected` and `typed` are in the plain corrector's ASCII. `spans` has each word's
+// bytes in the query.
 data World {
   script: Script,
   content: Content,
+  protected: Text,
   query: Text,
   typed: List<Typed>,
   spans: List<(Size, Size)>,
@@ -58,14 +59,21 @@ fn mistyped(edit rng: Rng, known: [Text]) -> Text {
 
 fn random_world(edit rng: Rng) -> World {
   content = random_content(edit rng)
-  known = content.words.keys()
-  protected = pick(edit rng, known)
+  var known = content.words.keys()
+
+  // A name that isn't in the vocabulary, but is near a word that is, has the most to lose.
+  protected = if rng.chance(0.5) { pick(edit rng, known) } else { mistyped(edit rng, known) }
+  known.extend([protected, protected])
   script = pick(edit rng, writing.scripts)
   var query = "", typed = List<Typed>(), spans = List<(Size, Size)>(), gaps = Gaps {}
+  var rest = ""
   while typed.sum(each => each.text.size + 1) < 13 {
     follows_digit = typed.last() is some(last) and last.text.ends_with("1")
     (gap, can_join) = gaps.next(edit rng, follows_digit)
-    text = mistyped(edit rng, known)
+    whole = if rest.is_empty() { mistyped(edit rng, known) } else { rest }
+    size = if rng.chance(0.2) { 1 + rng.below(whole.size) } else { whole.size }
+    text: Text = whole[..size]
+    rest = whole[size..]
     start = query.size + gap.size
     query.add(gap + script.typed(edit rng, text))
     spans.push((start, query.size))
@@ -88,7 +96,7 @@ fn random_world(edit rng: Rng) -> World {
     costs,
   }
 
-  World { script, content, query, typed, spans, options }
+  World { script, content, protected, query, typed, spans, options }
 }
 
 fn corrector_of(content: Content, script: Script) -> Corrector {
@@ -121,7 +129,7 @@ fn World.check_change(self, change: Change) {
 fn compare(world: World) -> Int {
   Costs { edit: by_edit, vowels, split, join, unknown_letter } = world.options.costs
   prices = Prices { edit: by_edit, vowels, split, join, unknown_letter }
-  gains = plain.gains(world.content, prices, world.typed)
+  gains = plain.gains(world.content, prices, world.typed, world.protected)
   winning = gains.values().filter(gain => gain > 0 and gain >= world.options.margin)
   expected = winning.sorted().reversed()
 
