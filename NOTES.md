@@ -13,9 +13,6 @@
   that's never closed protects the rest of the query.
 - **Does a curly mark close a straight one?** We chose no, which protects more. So "pan" is safe in
   `"5” pan"`, but nothing is corrected in `"cake” recpie`.
-- **Is a protected word protected when a space beside it is missing?** We chose no, since only whole
-  typed words are looked up. So with "Flickr" protected, `flickrphotos` may become "flicker photos".
-  Protecting pieces too would let a short name freeze every word that happens to contain it.
 - **May the letters in a product code be corrected?** We chose yes, if they can be split off. That
   fixes `iphnoe5`, but it also turns `CAKR100` into "cake 100" unless that code is protected.
 - **Should one letter of a protected name protect endings too?** It does, so with "AT&T" protected
@@ -27,7 +24,8 @@
 ## Rules that must always hold
 1. I'm only offered a rewrite that beats what I typed by the service's margin.
 2. A word that I put in quotes, or that the service protects, is never changed, split or joined.
-   That holds whatever inch marks come before the quote.
+   That holds whatever inch marks come before the quote. Nor is a protected word respelled when
+   it's split off or joined up.
 3. Every word that a rewrite brings in is one that the service supplied.
 4. Applying a rewrite's changes to my query gives exactly the text that was suggested.
 5. The best rewrite comes first, none is listed twice, and no better one is left out.

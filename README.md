@@ -91,6 +91,12 @@ NOTES.md says which marks are quotes, and which words are the same.
 - Any other stray mark that can open a quote does so, since it can't be told from one. So nothing is
   corrected in `monitor" chocolte`. A later mark with a space after it closes that quote, so
   "chocolte" is corrected in `monitor" " chocolte "`.
+- A piece that comes from a split or a join isn't respelled if it would be protected as a typed word
+  of its own. So with "Flickr" protected, `flickrphotos` and `fli ckr photos` never have that piece
+  turned into "flicker". They can become "Flickr photos" if the vocabulary has "Flickr", but
+  protecting a name doesn't put it there.
+- A typed word that only contains a protected name is otherwise free to change. It can be respelled
+  as a whole, or split somewhere else, so `flickrs` and `flickrephotos` may still get "flicker".
 
 ## What's proved
 For every query, vocabulary and choice of options:
@@ -104,6 +110,8 @@ For every query, vocabulary and choice of options:
   quote nothing, and the first quote after them is as safe, even with spaces inside its marks.
   Each word of each entry in the protected list is protected, alone or set off by apostrophes, as in
   "l'Acme's".
+- **A protected piece isn't respelled.** If a reading splits off or joins up letters that would be
+  protected on their own, the word that it puts for them has exactly those letters.
 - **A change puts one or more words in place of whole typed words.** It takes in nothing else but
   the whitespace between them, so it never swallows a quotation mark or the punctuation between
   words.

@@ -68,7 +68,12 @@ pub fn Corrector.correct(self, query: Str, options: Options = Options {}) -> Adv
   claim is_too_long(words.scan(query)) or every from: Size {
     every edge: Edge {
       if Graph(words.scan(query), @model, @trie, options).has_edge(from, edge) {
-        edge.spares_names(from, Graph(words.scan(query), @model, @trie, options).layout, @model, options)
+        edge.spares_names(
+          from,
+          Graph(words.scan(query), @model, @trie, options).layout,
+          @model,
+          options,
+        )
       }
     }
   }

@@ -105,7 +105,7 @@ pub fn Graph.new(typed: [Word], model: Model, trie: Trie, options: Options) -> G
     for from in start..kept.to {
       if not is_reached[from] { continue }
       for found in candidates(layout, trie, from, index, run_end) {
-        edge = new_edge(layout, model, options.costs, from, index, run_end, found) else continue
+        edge = new_edge(layout, model, options, from, index, run_end, found) else continue
         prove edge.is_sound(from, layout, typed, model, options)
         is_reached[edge.to] = true
         edges[from].push(edge)
@@ -204,7 +204,7 @@ fn candidates(layout: Layout, trie: Trie, from: Size, first: Size, run_end: Size
 fn new_edge(
   layout: Layout,
   model: Model,
-  costs: Costs,
+  options: Options,
   from: Size,
   first: Size,
   run_end: Size,
@@ -225,7 +225,8 @@ fn new_edge(
   }
 
   claim if result is some(edge) { edge.lies_at(from, layout.starts) }
-  claim if result is some(edge) { edge.is_priced(from, layout, model, costs) }
+  claim if result is some(edge) { edge.spares_names(from, layout, model, options) }
+  claim if result is some(edge) { edge.is_priced(from, layout, model, options.costs) }
   claim if result is some(edge) { 0 <= edge.cost <= (edge.to - from) * most_per_letter }
   claim never panics
   claim terminates
@@ -240,6 +241,7 @@ fn new_edge(
   is_whole_word = from == layout.starts[first] and joins == 0 and not is_split
   if found.edits == 0 and is_whole_word { return none }
   if found.edits > allowed_edits(found.size, is_whole_word) { return none }
+  costs = options.costs
   var cost = joins * costs.join + Int(is_split) * costs.split
   if found.edits > 0 {
     // Otherwise a join and an edit could drop the "b" from "plan b".
@@ -247,10 +249,15 @@ fn new_edge(
       if layout.word_size(index) == 1 { return none }
     }
 
-    key = model.entries[found.word].key
-    cost += try respelling_cost(layout.letters[from..to], key, found.edits, costs)
+    letters = layout.letters[from..to]
+    if not is_whole_word and options.protected.has_piece(letters) { return none }
+    cost += try respelling_cost(letters, model.entries[found.word].key, found.edits, costs)
   }
 
+  proof prices.no_edits_means_equal(
+    model.entries[found.word].key.chars.remaining(),
+    layout.letters[from..to],
+  )
   Edge { to, word: found.word, cost, reading: :replaced(found.word, WordRange { first, last }) }
 }
 
@@ -340,9 +347,20 @@ pub spec fn is_fixed(word: Word, options: Options) -> Bool {
   word.is_quoted or options.protected.has_key(word.key)
 }
 
-// Whether the edge's word has exactly the letters that it reads, if those make a protected word.
-pub spec fn Edge.spares_names(self, from: Size, layout: Layout, model: Model, options: Options) -> Bool {
-  :replaced(id, _) = @reading else return true
+// Whether the edge's word has exactly the letters that it reads, if those are a piece that would be
+// protected on its own. `is_allowed` covers a whole typed word.
+pub spec fn Edge.spares_names(
+  self,
+  from: Size,
+  layout: Layout,
+  model: Model,
+  options: Options,
+) -> Bool {
+  :replaced(id, range) = @reading else return true
+  if layout.starts.get(range.first) == from and layout.starts.get(range.first + 1) == @to {
+    return true
+  }
+
   entry = model.entries.get(id) else return false
   if not from <= @to <= layout.letters.size { return false }
   piece = layout.letters[from..@to]

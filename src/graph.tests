@@ -76,6 +76,16 @@ test "no edge touches a quoted or a protected word" {
   expect new_edges("acne me ac acmes sacme wife if", "s ACME s wi fi") == ""
 }
 
+test "a piece that's protected is only read as itself" {
+  expect new_edges("to acne acme", "toacme") == "0-2 to 10, 0-6 acme 2, 2-6 acme 0"
+  expect new_edges("acne acme", "ac me") == "0-4 acme 100"
+  expect new_edges("to acne's", "toacme's") == "0-2 to 10"
+}
+
+test "a piece is protected even if a split leaves a joiner at its end" {
+  expect new_edges("acmes", "acme\u{200c}shop") == "0-6 acmes 11"
+}
+
 test "numbers and names with symbols are only ever matched exactly" {
   expect new_edges("2019 20 19 2018", "2019") == ""
   expect new_edges("12", "1 2") == ""

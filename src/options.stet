@@ -50,6 +50,10 @@ pub fn Protected.has_key(self, key: Str) -> Bool {
 // own. They may be a key already. Otherwise they're read as a query is, since a split can leave an
 // apostrophe or a joiner at one end, and a join can bring together two parts of a character.
 pub fn Protected.has_piece(self, letters: [Char]) -> Bool {
+  spec typed = Text.from_chars(letters)
+  claim result == (@has_key(typed) or any word in words.scan(typed) { @has_key(word.key) })
+
+  if @keys.is_empty() { return false }
   piece = Text.from_chars(letters)
   @has_key(piece) or words.scan(piece).any(word => @has_key(word.key))
 }

@@ -28,3 +28,21 @@ test "whichever letter a protected word has, it's protected in every case of tha
 
   expect exposed == []
 }
+
+test "a protected word is protected as a piece, wherever a stray space fell in it" (text: Text) {
+  // A space can part the letters of a Korean syllable. The key of the Lithuanian í isn't its own
+  // key.
+  entry =
+    each(text, "\u{1112}\u{1161}\u{11ab}\u{1100}\u{1173}\u{11af}", "vi\u{307}\u{301}sas", "IŞIK")
+  protected = Protected([entry])
+  for word in words.scan(entry) {
+    expect protected.has_piece(word.key.char_list())
+    for at in word.start + 1..word.end {
+      if entry.slice(word.start, at) is some(first)
+          and words.is_word(first)
+          and words.is_word(entry[at..word.end]) {
+        expect protected.has_piece((words.key(first) + words.key(entry[at..word.end])).char_list())
+      }
+    }
+  }
+}

@@ -38,6 +38,14 @@ pub spec fn distance(a: [Char], b: [Char]) -> Int {
   if is_swap { min(plain, distance(a[..m - 2], b[..n - 2]) + 1) } else { plain }
 }
 
+pub proof fn no_edits_means_equal(a: [Char], b: [Char]) {
+  claim if distance(a, b) == 0 { a == b }
+
+  if not a.is_empty() and not b.is_empty() {
+    no_edits_means_equal(a[..a.size - 1], b[..b.size - 1])
+  }
+}
+
 pub spec fn only_vowels_differ(a: [Char], b: [Char]) -> Bool {
   a.size == b.size and every i in 0..a.size { a[i] == b[i] or is_vowel(a[i]) and is_vowel(b[i]) }
 }

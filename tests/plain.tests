@@ -11,7 +11,12 @@ pub data Typed { text: Text, is_fixed: Bool, can_join: Bool }
 data Letter { byte: u8, word: Int, offset: Int }
 
 // Returns how much each phrase gains over the query, by its cheapest reading.
-pub fn gains(content: Content, prices: Prices, typed: [Typed], protected: Str) -> Map<List<Text>, Int> {
+pub fn gains(
+  content: Content,
+  prices: Prices,
+  typed: [Typed],
+  protected: Str,
+) -> Map<List<Text>, Int> {
   var letters = List<Letter>()
   for word, each in typed {
     for offset, byte in each.text.bytes { letters.push(Letter { byte, word, offset }) }
@@ -69,7 +74,9 @@ fn words_for(
   }
 
   spaces = (touched.size - 1) * prices.join + (if is_split { prices.split } else { 0 })
-  may_edit = touched.all(each => each.text.size > 1) and bytes.all(byte => byte.is_letter()) and bytes != protected.bytes
+  may_edit = touched.all(each => each.text.size > 1)
+    and bytes.all(byte => byte.is_letter())
+    and bytes != protected.bytes
   for word, _ in content.words {
     allowed = if may_edit and word.bytes.all(byte => byte.is_letter()) {
       edit_limit(is_whole, bytes.size)

@@ -63,7 +63,7 @@ fn random_world(edit rng: Rng) -> World {
 
   // A name that isn't in the vocabulary, but is near a word that is, has the most to lose.
   protected = if rng.chance(0.5) { pick(edit rng, known) } else { mistyped(edit rng, known) }
-  known.extend([protected, protected])
+  known.push_unique(protected)
   script = pick(edit rng, writing.scripts)
   var query = "", typed = List<Typed>(), spans = List<(Size, Size)>(), gaps = Gaps {}
   var rest = ""
