@@ -60,3 +60,14 @@ test "a word that's only near a protected name, or only contains it, is still co
   query = each("flikerphotos", "flickre photos", "flickrephotos")
   expect offers(query, protected: "Flickr").first()?.0 == "flicker photos"
 }
+
+test "one letter of a protected name doesn't freeze the words that end with it" {
+  expect offers("mne's shoes", protected: "Galaxy S").map(offer => offer.0) == ["men's shoes"]
+  expect offers("it dosen't work", protected: "AT&T").map(offer => offer.0) == ["it doesn't work"]
+}
+
+test "a protected letter is still safe with 's after it" {
+  (query, name) = each(("straight Q's", "Q"), ("straight q’S", "Q"), ("straight S's", "Galaxy S"))
+  expect offers(query).first()?.0 == "straight A's"
+  expect offers(query, protected: name) == []
+}
