@@ -1,6 +1,8 @@
 // What a caller can choose for each query. Margins and costs are in points, and 100 points mean
 // twice as likely.
 
+import unicode
+import ./chars
 import ./words
 
 pub type Margin = Int where it >= 0
@@ -70,6 +72,11 @@ fn Protected.has_name_in(self, key: Str) -> Bool {
     any end in start..=key.size { @is_name_at(key, start, end) }
   }
 
+  // Single letters never freeze any word but themselves and their possessives.
+  claim if result {
+    any name in @keys { not is_one_letter(name) or key == name or key == name + "'s" }
+  }
+
   for start in 0..key.size + 1 {
     if start > 0 and key[start - 1] != '\'' { continue }
 
@@ -83,10 +90,18 @@ fn Protected.has_name_in(self, key: Str) -> Bool {
   false
 }
 
+// Whether the word is a single letter, with any accents on it.
+fn is_one_letter(word: Str) -> Bool {
+  var rest = word.chars
+  rest.next() is some(first) and unicode.is_letter(first) and rest.all(chars.is_accent)
+}
+
 // Whether key[start..end] is a protected word, with an apostrophe or nothing on each side of it.
+// One letter only counts if it's the whole key, or all of it but an 's.
 spec fn Protected.is_name_at(self, key: Str, start: Int, end: Int) -> Bool {
   (start == 0 or key.get(start - 1) == '\'')
     and (end == key.size or key.get(end) == '\'')
     and key.slice(start, end) is some(name)
     and @keys.has(name)
+    and (not is_one_letter(name) or key == name or key == name + "'s")
 }

@@ -46,3 +46,34 @@ test "a protected word is protected as a piece, wherever a stray space fell in i
     }
   }
 }
+
+// Which of some words that have the name in them are protected by it.
+fn reach_of(name: Str) -> Text {
+  protected = Protected([name])
+  shapes = ["*", "*'s", "*’S", "*'t", "*'st", "*'s's", "men'*", "l'*'s", "*s", "men's"]
+  shapes.filter(shape => protected.has_key(words.key(shape.replace("*", name)))).join(" ")
+}
+
+test "any one letter protects only itself and its possessive" {
+  set_time_limit(120s)
+  var wrong = List<Char>()
+  for code in 0..=0x10ffff {
+    letter = Char.of(u32(code)) else continue
+    if not unicode.is_letter(letter) { continue }
+
+    // A few, such as ß, are the same word as two letters.
+    if words.key("{letter}").char_list().count(unicode.is_letter) > 1 { continue }
+    if reach_of("{letter}") != "* *'s *’S" { wrong.push(letter) }
+  }
+
+  expect wrong.first_items(20) == []
+}
+
+test "a letter with accents is one letter" {
+  expect reach_of(each("e\u{301}", "e\u{323}\u{301}")) == "* *'s *’S"
+}
+
+test "a longer word or a digit is protected between any apostrophes" {
+  name = each("AT", "q5", "ß", "5", "Q's", "中文")
+  expect reach_of(name) == "* *'s *’S *'t *'st *'s's men'* l'*'s"
+}
