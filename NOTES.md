@@ -15,9 +15,6 @@
   `"5” pan"`, but nothing is corrected in `"cake” recpie`.
 - **May the letters in a product code be corrected?** We chose yes, if they can be split off. That
   fixes `iphnoe5`, but it also turns `CAKR100` into "cake 100" unless that code is protected.
-- **Should one letter of a protected name protect endings too?** It does, so with "AT&T" protected
-  `dosen't` is never corrected, and with "Model S" no word that ends in 's is. Ignoring single
-  letters beside an apostrophe would stop that, but then protecting "Q" wouldn't protect "Q's".
 - **Should a service be able to say that it's in Turkish?** It can't, so `Işık` is offered "ışık",
   though they differ only in case.
 
@@ -49,6 +46,8 @@
 - Quoted and protected words still count as their neighbors' context.
 - A protected entry of several words protects each of them, wherever it appears. Protecting "Acme"
   protects "Acme's" too.
+- A letter with accents is a protected word of one letter. A digit isn't, and nor is ß, which is the
+  same word as "ss".
 - Quotes are the only query syntax. The words in `site:foo` or `-foo` are corrected like any others,
   unless they're protected.
 - A change covers whole typed words, and puts one space between its new words.

@@ -91,6 +91,9 @@ NOTES.md says which marks are quotes, and which words are the same.
 - Any other stray mark that can open a quote does so, since it can't be told from one. So nothing is
   corrected in `monitor" chocolte`. A later mark with a space after it closes that quote, so
   "chocolte" is corrected in `monitor" " chocolte "`.
+- A protected word is also safe when apostrophes set it off, as in "l'Acme's". But a word of one
+  letter protects only that letter, alone or followed by just 's. So "Galaxy S" protects "S's", and
+  not "men's".
 - A piece that comes from a split or a join isn't respelled if it would be protected as a typed word
   of its own. So with "Flickr" protected, `flickrphotos` and `fli ckr photos` never have that piece
   turned into "flicker". They can become "Flickr photos" if the vocabulary has "Flickr", but
@@ -108,8 +111,8 @@ For every query, vocabulary and choice of options:
   marks. Whatever stray marks came earlier, an opening mark that's attached to the next word and not
   to the last, as in `pan "cake` or `pan "$5`, protects everything up to the next mark. Inch marks
   quote nothing, and the first quote after them is as safe, even with spaces inside its marks.
-  Each word of each entry in the protected list is protected, alone or set off by apostrophes, as in
-  "l'Acme's".
+  Each word of each entry in the protected list is protected, alone or set off by apostrophes. One
+  of a single letter is protected alone or before 's, and protects no other word.
 - **A protected piece isn't respelled.** If a reading splits off or joins up letters that would be
   protected on their own, the word that it puts for them has exactly those letters.
 - **A change puts one or more words in place of whole typed words.** It takes in nothing else but
@@ -131,7 +134,8 @@ The proofs stop at these, which are only tested:
   too.
 - **How counts become costs.** The proofs take each word's and each pair's cost as it was stored.
 - **Which characters make up words, and which spellings are the same word,** whatever their case,
-  accents or apostrophes. That also decides whether a typed word matches a protected one.
+  accents or apostrophes. That also decides whether a typed word or a piece matches a protected one,
+  and which protected words are of one letter.
 - **That a rewrite's text, if it's typed as a query, has the words that were scored.**
 - **That counting and building a Corrector end without a panic.** Building checks at run time that
   its words are sorted and that each cost is in range.

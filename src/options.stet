@@ -65,7 +65,7 @@ pub fn Protected.has_piece(self, letters: [Char]) -> Bool {
 fn dotted(key: Str) -> Text { key.replace("ı", "i") }
 
 // "Acme's", "l'Acme" and "O'Neil's" are single words, and changing one could change the name inside
-// it.
+// it. But the S of "Galaxy S" isn't the one in "men's".
 fn Protected.has_name_in(self, key: Str) -> Bool {
   claim if @keys.has(key) { result }
   claim result == any start in 0..=key.size {
@@ -83,7 +83,9 @@ fn Protected.has_name_in(self, key: Str) -> Bool {
     // Without this limit, a word with thousands of apostrophes would have millions of stretches.
     for end in start..min(key.size, start + @longest) + 1 {
       if end < key.size and key[end] != '\'' { continue }
-      if key.slice(start, end) is some(name) and @keys.has(name) { return true }
+      if key.slice(start, end) is some(name) and @keys.has(name) {
+        if not is_one_letter(name) or key.strip_prefix(name) is some("" | "'s") { return true }
+      }
     }
   }
 
