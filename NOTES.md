@@ -1,22 +1,9 @@
 # Notes
 
 ## Open questions about the spec
-- **How far does context reach?** The service supplies only adjacent pairs, so in "peace of cake"
-  the choice between "peace" and "piece" rests on "of" alone. "cake" has no say. If the content
-  often has "peace of" too, the rewrite that keeps "peace" ranks first. Telling "peace of mind" from
-  "piece of cake" would take counts of triples.
-- **What is the margin measured in?** We chose points, where 100 points mean twice as likely. A
-  rewrite that gains exactly the margin is offered, but a tie with the original never is, even with
-  a margin of 0.
-- **What is a quote?** We chose double quotes (straight or curly), guillemets (double or single) and
-  corner brackets. Single quotes can't be told from apostrophes, so they protect nothing. A quote
-  that's never closed protects the rest of the query.
-- **Does a curly mark close a straight one?** We chose no, which protects more. So "pan" is safe in
-  `"5” pan"`, but nothing is corrected in `"cake” recpie`.
-- **May the letters in a product code be corrected?** We chose yes, if they can be split off. That
-  fixes `iphnoe5`, but it also turns `CAKR100` into "cake 100" unless that code is protected.
-- **Should a service be able to say that it's in Turkish?** It can't, so `Işık` is offered "ışık",
-  though they differ only in case.
+- **Is a mark attached to a word through another mark that can open a quote?** We chose no, for inch
+  marks as for closing ones. So `27","chocolte" caek` has an inch mark and then a quote. The price
+  is that `10"«cake» chocolte"` is read the same way, and "chocolte" is corrected.
 
 ## Rules that must always hold
 1. I'm only offered a rewrite that beats what I typed by the service's margin.
@@ -35,14 +22,25 @@
 - Words match whatever their case, however an accent was typed, and with either kind of apostrophe.
   So case alone is never corrected, but a missing accent is an edit. The exception is the Turkish
   ı. I and İ both match i, and ı is another letter, except that protecting one protects them all.
+- A service can't name its language. So `Işık` is offered "ışık", though in Turkish they differ only
+  in case.
+- The letters of a product code may be corrected, if they can be split off. That fixes `iphnoe5`,
+  and also turns `CAKR100` into "cake 100" unless that code is protected.
 - A new word is spelled the way that the service supplied most often, whatever case was typed. If
   two spellings tie, the one with fewer capitals wins.
 - Two words count as neighbors even with punctuation between them, in content and in queries.
+- Context is adjacent pairs only. In "peace of cake", the choice between "peace" and "piece" rests
+  on "of" alone, and "cake" has no say.
+- A rewrite that gains exactly the margin is offered, but a tie with the original never is, even
+  with a margin of 0. README.md gives the margin's unit.
+- Double quotes (straight or curly), guillemets (double or single) and corner brackets are quotes.
+  Single quotes can't be told from apostrophes, so they protect nothing. A quote that's never closed
+  protects the rest of the query.
+- A curly mark doesn't close a straight one. So "pan" is safe in `"5” pan"`, but nothing is
+  corrected in `"cake” recpie`.
 - Quotes nest. A mark that can open a quote never closes one if it's attached to the next word,
   directly or through punctuation, and has no word right before it. So `pan" "chocolte"` and
   `pan" "#chocolte"` keep "chocolte", and the quote in `"cake!",recpie` stays open.
-- A mark isn't attached to a word if another mark that can open a quote lies between them. So
-  `27","chocolte"` has an inch mark and then a quote.
 - Quoted and protected words still count as their neighbors' context.
 - A protected entry of several words protects each of them, wherever it appears. Protecting "Acme"
   protects "Acme's" too.

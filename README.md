@@ -79,8 +79,8 @@ With 500,000 words and 2.9 million pairs, counting and building took 5 seconds a
 query of four words took 4 ms. With 7,500 words, a short query took 0.3 ms. Time grows in step with
 a query's length, and faster than that with how many words are near the typed ones. With the large
 vocabulary, 5 KB took 1 to 3 seconds. It took up to 17 with as many short words in Chinese or Korean
-script, and 27 for a run of "a" when 300 such runs were words. So limit what you accept from
-strangers. A query with over 100 MB of words is left alone.
+script, and 27 for a run of "a" when 300 such runs were words. Limiting a query's length is the
+caller's job. A query with over 100 MB of words is left alone.
 
 ## Quoted and protected words
 NOTES.md says which marks are quotes, and which words are the same.
