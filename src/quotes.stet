@@ -241,5 +241,4 @@ pub proof fn quote_survives_inch_marks(text: Str, start: Size, opening: Size, at
   claim is_quoted(text, at)
 
   inch_marks_quote_nothing(text, start, opening)
-  only_marks_count(text, opening + 1, at)
 }
