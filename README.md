@@ -79,8 +79,9 @@ With 500,000 words and 2.9 million pairs, counting and building took 5 seconds a
 query of four words took 4 ms. With 7,500 words, a short query took 0.3 ms. Time grows in step with
 a query's length, and faster than that with how many words are near the typed ones. With the large
 vocabulary, 5 KB took 1 to 3 seconds. It took up to 17 with as many short words in Chinese or Korean
-script, and 27 for a run of "a" when 300 such runs were words. Limiting a query's length is the
-caller's job. A query with over 100 MB of words is left alone.
+script, and 27 for a run of "a" when 300 such runs were words. Protecting any word can make that
+last case up to 70% slower. Limiting a query's length is the caller's job. A query with over
+100 MB of words is left alone.
 
 ## Quoted and protected words
 NOTES.md says which marks are quotes, and which words are the same.
@@ -99,7 +100,7 @@ NOTES.md says which marks are quotes, and which words are the same.
   turned into "flicker". They can become "Flickr photos" if the vocabulary has "Flickr", but
   protecting a name doesn't put it there.
 - A typed word that only contains a protected name is otherwise free to change. It can be respelled
-  as a whole, or split somewhere else, so `flickrs` and `flickrephotos` may still get "flicker".
+  as a whole, or split somewhere else, so `flickre` and `flickrephotos` can still get "flicker".
 
 ## What's proved
 For every query, vocabulary and choice of options:
@@ -141,7 +142,7 @@ The proofs stop at these, which are only tested:
   its words are sorted and that each cost is in range.
 
 Most of those tests compare the package with a plain corrector that tries every reading, in several
-scripts, in both cases and with each kind of quote. Others try every character in Unicode, for which
-words may be respelled, which cases are protected and which spelling wins a tie. Splits and joins
-beside an apostrophe or a dot have only example tests. test/scale.stet runs the package at full
-size.
+scripts, in both cases, and with inch marks and each kind of quote. Others try every character in
+Unicode, for which words may be respelled, which cases are protected, what one letter protects and
+which spelling wins a tie. Splits and joins beside an apostrophe or a dot have only example tests.
+test/scale.stet runs the package at full size.

@@ -29,6 +29,7 @@ fn main() {
   )
   check_is_rewritten(corrector, "2,000 stray spaces", "b a k e ".repeat(500))
   check_is_rewritten(corrector, "100,000 apostrophes", "{damaged[0]}, {"1'".repeat(100_000)}")
+  check_is_rewritten(corrector, "20,000 inch marks", "{`27"... `.repeat(20_000)}{damaged[0]}")
 
   // Its cost could overflow, at the highest prices.
   too_long = "{damaged[0]} {"z".repeat(100_000_000)}"
