@@ -1,9 +1,10 @@
 # Notes
 
 ## Open questions about the spec
-- **Is a mark attached to a word through another mark that can open a quote?** We chose no, for inch
-  marks as for closing ones. So `27","chocolte" caek` has an inch mark and then a quote. The price
-  is that `10"«cake» chocolte"` is read the same way, and "chocolte" is corrected.
+- **Is a word on its way if its last letter is still being composed?** We chose no, since beginnings
+  match as words do, and é is another letter than e. So `cafe` isn't on its way to "café", and is
+  offered it. The price is that Korean `하` isn't on its way to "한" either, so a search box should
+  wait until the keyboard has finished a syllable.
 
 ## Rules that must always hold
 1. I'm only offered a rewrite that beats what I typed by the service's margin.
@@ -14,6 +15,8 @@
 4. Applying a rewrite's changes to my query gives exactly the text that was suggested.
 5. The best rewrite comes first, none is listed twice, and no better one is left out.
 6. Whatever I type, I get an answer and not a crash.
+7. While I'm typing, a last word that could still become a known word is never respelled or split.
+   All the rules above hold while I'm typing too.
 
 ## Other rules that a user would notice
 - A word is a run of letters, digits and accents. An apostrophe, a dot, `_`, `@` or an invisible
@@ -41,6 +44,9 @@
 - Quotes nest. A mark that can open a quote never closes one if it's attached to the next word,
   directly or through punctuation, and has no word right before it. So `pan" "chocolte"` and
   `pan" "#chocolte"` keep "chocolte", and the quote in `"cake!",recpie` stays open.
+- A mark isn't attached to a word through another mark that can open a quote. So
+  `27","chocolte" caek` has an inch mark and then a quote, and "chocolte" is corrected in
+  `10"«cake» chocolte"`.
 - Quoted and protected words still count as their neighbors' context.
 - A protected entry of several words protects each of them, wherever it appears. Protecting "Acme"
   protects "Acme's" too.
@@ -52,3 +58,10 @@
 - A count of 0 adds nothing, and repeated counts add up. Their order makes no difference to the
   advice, even among rewrites that tie.
 - A word that's outside the vocabulary may stay in a rewrite, as it was typed.
+- While the user is typing, a last word with nothing after it is open. If it begins a vocabulary
+  word or a protected one, it's on its way, and can only be joined to what's before it, with no
+  edit. Otherwise it may be completed. README.md gives the costs and the limits.
+- Only the words in the protected list have beginnings. With "Acme" protected, `acm` is on its way,
+  and `l'acm` isn't.
+- A piece that only begins a protected word isn't protected. So with "Flickr" protected,
+  `photosflick` can be completed to "photos flicker".
