@@ -88,7 +88,8 @@ NOTES.md says which marks are quotes, and which words are the same.
 - A `"` or a `”` is an inch mark if it comes straight after a digit, no quote is open, and it isn't
   attached to a next word, directly or through punctuation. It's like any other punctuation, so
   `27" monitr` is corrected. The marks in `24"x36"` are read as a quote, and the quote in
-  `"27" monitr"` ends at the 27.
+  `"27" monitr"` ends at the 27. A quote with two sizes in it, as in `"a 5" b 6" c"`, ends at the
+  first.
 - Any other stray mark that can open a quote does so, since it can't be told from one. So nothing is
   corrected in `monitor" chocolte`. A later mark with a space after it closes that quote, so
   "chocolte" is corrected in `monitor" " chocolte "`.

@@ -41,6 +41,10 @@ test "a mark after a digit still closes a quote that's open" {
   expect offers(`"monitr 27" chocolte`).map(offer => offer.0) == [`"monitr 27" chocolate`]
 }
 
+test "a quote with two sizes in it ends at the first" {
+  expect offers(`"monitr 5" b 6" chocolte"`).map(offer => offer.0) == [`"monitr 5" b 6" chocolate"`]
+}
+
 test "a mark still opens a quote if it's attached to a word, or doesn't follow a digit" {
   expect offers(each(`27"chocolte caek"`, `27"#chocolte caek"`, `monitor" chocolte`)) == []
 }
