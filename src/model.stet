@@ -29,6 +29,10 @@ pub data Entry {
 
 pub data Follower { word: WordId, cost: Points }
 
+// The words that begin with some letters. Their ids are first..end, and `commonest` costs the least
+// on its own.
+pub data Beginning { first: WordId, end: WordId, commonest: WordId }
+
 // The entries are in order of their keys, so nothing depends on the order of the counts.
 pub type Model {
   pub readonly entries: List<Entry>,
@@ -141,6 +145,25 @@ pub spec fn Model.cost_after(self, previous: WordId?, word: WordId?) -> Int {
   before = @entries.get(previous else -1) else return alone
   before.followers.first_where(follower => follower.word == word)?.cost
     else (before.backoff + alone)
+}
+
+// Returns the words whose keys begin with this one, or none if there aren't any.
+pub fn Model.beginning(self, key: Str) -> Beginning? {
+  first = @entries.partition_point(entry => entry.key < key)
+  end = @entries.partition_point(entry => entry.key < key or entry.key.starts_with(key))
+  offset = try @entries[first..end].find_min_by(entry => entry.cost)
+  Beginning { first, end, commonest: first + offset }
+}
+
+// Returns the cost of whichever of these words is cheapest after the previous one. One letter can
+// begin a great many, but only a counted follower can beat the commonest.
+pub fn Model.least_cost(self, previous: WordId?, beginning: Beginning) -> Int {
+  var least = @cost(previous, beginning.commonest)
+  followers = @entries[previous else return least].followers
+  first = followers.partition_point(each => each.word < beginning.first)
+  end = followers.partition_point(each => each.word < beginning.end)
+  for follower in followers[first..end] { least = min(least, @cost(previous, follower.word)) }
+  least
 }
 
 fn Entry.follower_cost(self, word: WordId) -> Int? {

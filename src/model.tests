@@ -57,3 +57,30 @@ test "the chances of what comes next add up to 1, even if the counts disagree" (
 }
 
 fn chance(cost: Int) -> F64 { F64(0.5).pow(F64(cost) / 100.0) }
+
+test "a beginning has just the words that begin with it" {
+  model = model_of([("ca", 1), ("cafe", 2), ("Café", 9), ("cake", 3), ("cb", 50), ("c", 50)], [])
+  expect model.beginning("ca") == Beginning { first: 1, end: 5, commonest: 3 }
+  expect model.beginning("cafe") == Beginning { first: 2, end: 3, commonest: 2 }
+  expect model.beginning(each("b", "cab", "cakes", "d")) is none
+  expect model_of([], []).beginning("c") is none
+}
+
+type Nested = a | aa | ab | abb | b | ba
+
+test "a beginning costs what the cheapest of its words does, after any word" (
+  word_counts: List<(Nested, u16)>,
+  pair_counts: List<(Nested, Nested, u16)>,
+  previous: Nested,
+  typed: Nested,
+) {
+  model = model_of(
+    word_counts.map(((word, count)) => (word.name, Int(count))),
+    pair_counts.map(((first, second, count)) => (first.name, second.name, Int(count))),
+  )
+
+  begun = model.entries.filter(entry => entry.key.starts_with(typed.name))
+  expect model.beginning(typed.name)
+      .map(found => model.least_cost(model.id_of(previous.name), found))
+    == begun.map(entry => model.cost_of(previous.name, entry.key)).min()
+}
