@@ -18,6 +18,7 @@ import ./src/prices
 import ./src/quotes
 import ./src/search
 import ./src/trie { Trie }
+import ./src/typing { Ending }
 import ./src/words { Word }
 
 pub type Counts = counts.Counts
@@ -51,26 +52,28 @@ pub fn Corrector.new(counts: Counts) -> Corrector {
 }
 
 pub fn Corrector.correct(self, query: Str, options: Options = Options {}) -> Advice {
+  spec open = typing.ending_of(query, words.scan(query), @model, options)
+
   claim every rewrite in result.rewrites() { rewrite.gain >= options.margin and rewrite.gain > 0 }
 
   // The gain is the query's cost, less that of the rewrite's words and of the edits that make them.
   claim every rewrite in result.rewrites() {
     any path: List<Edge> {
-      Graph(words.scan(query), @model, @trie, options).has_path(path)
+      Graph(words.scan(query), open, @model, @trie, options).has_path(path)
         and keys_of(path, words.scan(query), @model)
           == changes.keys_after(words.scan(query), rewrite.changes, @model)
         and rewrite.gain
-          == saving(words.scan(query), rewrite.changes, @model, options) - edits_cost(path)
+          == saving(words.scan(query), open, rewrite.changes, @model, options) - edits_cost(path)
     }
   }
 
   // No reading respells a protected word that it has split off or joined up.
   claim is_too_long(words.scan(query)) or every from: Size {
     every edge: Edge {
-      if Graph(words.scan(query), @model, @trie, options).has_edge(from, edge) {
+      if Graph(words.scan(query), open, @model, @trie, options).has_edge(from, edge) {
         edge.spares_names(
           from,
-          Graph(words.scan(query), @model, @trie, options).layout,
+          Graph(words.scan(query), open, @model, @trie, options).layout,
           @model,
           options,
         )
@@ -80,7 +83,7 @@ pub fn Corrector.correct(self, query: Str, options: Options = Options {}) -> Adv
 
   // However its edits are counted, a rewrite's own words beat the query's by the margin.
   claim every rewrite in result.rewrites() {
-    saving(words.scan(query), rewrite.changes, @model, options) >= max(options.margin, 1)
+    saving(words.scan(query), open, rewrite.changes, @model, options) >= max(options.margin, 1)
   }
 
   claim every rewrite in result.rewrites() {
@@ -133,8 +136,8 @@ pub fn Corrector.correct(self, query: Str, options: Options = Options {}) -> Adv
 
   // No reading that meets the margin is left out, unless the list is full of ones that are as good.
   claim is_too_long(words.scan(query)) or every path: List<Edge> {
-    if Graph(words.scan(query), @model, @trie, options).has_path(path) {
-      is_given_its_due(path, result.rewrites(), words.scan(query), @model, options)
+    if Graph(words.scan(query), open, @model, @trie, options).has_path(path) {
+      is_given_its_due(path, result.rewrites(), words.scan(query), open, @model, options)
     }
   }
 
@@ -145,7 +148,8 @@ pub fn Corrector.correct(self, query: Str, options: Options = Options {}) -> Adv
 
   typed = words.scan(query)
   if is_too_long(typed) { return :leave_alone }
-  graph = Graph(typed, @model, @trie, options)
+  ending = typing.ending_of(query, typed, @model, options)
+  graph = Graph(typed, ending, @model, @trie, options)
   typed_cost = search.path_cost(graph.as_typed, @model)
   proof edges_pay_for_their_keys(graph.layout, typed, @model, options)
   proof cost_splits(graph.as_typed, typed, @model, options)
@@ -163,7 +167,7 @@ pub fn Corrector.correct(self, query: Str, options: Options = Options {}) -> Adv
     invariant every i, rewrite in rewrites {
       keys_of(phrases[i].edges, typed, @model) == changes.keys_after(typed, rewrite.changes, @model)
         and rewrite.gain
-          == saving(typed, rewrite.changes, @model, options) - edits_cost(phrases[i].edges)
+          == saving(typed, ending, rewrite.changes, @model, options) - edits_cost(phrases[i].edges)
         and edits_cost(phrases[i].edges) >= 0
     }
 
@@ -189,7 +193,9 @@ pub fn Corrector.correct(self, query: Str, options: Options = Options {}) -> Adv
   }
 
   prove every path: List<Edge> {
-    if graph.has_path(path) { is_given_its_due(path, rewrites, typed, @model, options) }
+    if graph.has_path(path) {
+      is_given_its_due(path, rewrites, typed, ending, @model, options)
+    }
   } by {
     cost_splits(path, typed, @model, options)
   }
@@ -198,21 +204,28 @@ pub fn Corrector.correct(self, query: Str, options: Options = Options {}) -> Adv
 }
 
 // How much less the query's words cost once the changes are made, before those are paid for.
-spec fn saving(typed: [Word], made: [Change], model: Model, options: Options) -> Int {
-  prices.phrase(typed.map(word => word.key), model, options.costs)
-    - prices.phrase(changes.keys_after(typed, made, model), model, options.costs)
+spec fn saving(
+  typed: [Word],
+  ending: Ending,
+  made: [Change],
+  model: Model,
+  options: Options,
+) -> Int {
+  prices.reading(typed.map(word => word.key), typed, ending, model, options.costs)
+    - prices.reading(changes.keys_after(typed, made, model), typed, ending, model, options.costs)
 }
 
 spec fn is_given_its_due(
   path: [Edge],
   rewrites: [Rewrite],
   typed: [Word],
+  ending: Ending,
   model: Model,
   options: Options,
 ) -> Bool {
   keys = keys_of(path, typed, model)
-  gain = prices.phrase(typed.map(word => word.key), model, options.costs)
-    - prices.phrase(keys, model, options.costs)
+  gain = prices.reading(typed.map(word => word.key), typed, ending, model, options.costs)
+    - prices.reading(keys, typed, ending, model, options.costs)
     - edits_cost(path)
   gain < max(options.margin, 1)
     or (any rewrite in rewrites {

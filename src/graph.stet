@@ -6,10 +6,11 @@
 // word has other letters respells them. A path from the first node to the last is a whole phrase.
 
 import unicode
-import ./model { Model, WordId }
+import ./model { Beginning, Model, WordId }
 import ./options { Costs, Options }
 import ./prices
 import ./trie { Edits, Match, Trie }
+import ./typing { Ending }
 import ./words { Word }
 
 // The shortest stretches that may take edits. A short one is near so many words that a correction
@@ -34,8 +35,17 @@ pub type Reading =
   | kept(Size)                   // The typed word at this index, as it is.
   | replaced(WordId, WordRange)  // A vocabulary word, in place of letters from these typed words.
 
-// The cost is that of the edge's edits, or of spelling out its word if that's unknown.
-pub data Edge { to: Size, word: WordId?, cost: Int, reading: Reading }
+// The cost is that of the edge's edits, or of spelling out its word if that's unknown. An edge that
+// keeps a word that's on its way stands for the cheapest of the words that it `begins`.
+pub data Edge { to: Size, word: WordId?, cost: Int, reading: Reading, begins: Beginning? = none }
+
+// Returns what it costs to take the edge after this word.
+pub fn Edge.total_cost(self, previous: WordId?, model: Model) -> Int {
+  claim result == @cost_after(previous, model)
+
+  beginning = @begins else return model.cost(previous, @word) + @cost
+  model.least_cost(previous, beginning) + @cost
+}
 
 // `edges` has those that leave each node, and `as_typed` is the path that changes nothing.
 pub type Graph {
@@ -45,7 +55,11 @@ pub type Graph {
 }
 
 // Typed word i is letters[starts[i]..starts[i + 1]].
-pub type Layout { pub readonly letters: List<Char>, pub readonly starts: List<Size> }
+pub type Layout {
+  pub readonly letters: List<Char>,
+  pub readonly starts: List<Size>,
+  pub readonly ending: Ending,
+}
   claim @starts.size > 0 and @starts[0] == 0 and @starts[@starts.size - 1] == @letters.size
   claim @letters.size <= most_bytes
   claim are_spaced(@starts)
@@ -64,10 +78,16 @@ pub fn is_too_long(typed: [Word]) -> Bool {
 }
 
 // The trie has to hold the model's keys.
-pub fn Graph.new(typed: [Word], model: Model, trie: Trie, options: Options) -> Graph {
+pub fn Graph.new(
+  typed: [Word],
+  ending: Ending,
+  model: Model,
+  trie: Trie,
+  options: Options,
+) -> Graph {
   proved require holds_keys(trie, model)
   proved require not is_too_long(typed) and every word in typed { not word.key.is_empty() }
-  claim result.is_of(typed, model, options)
+  claim result.is_of(typed, model, options) and result.layout.ending == ending
   claim result.as_typed.size == typed.size and every i, edge in result.as_typed {
     edge.reading == :kept(i)
       and edge.is_sound(result.layout.starts[i], result.layout, typed, model, options)
@@ -77,7 +97,7 @@ pub fn Graph.new(typed: [Word], model: Model, trie: Trie, options: Options) -> G
   claim terminates
 
   fixed = typed.map(word => word.is_quoted or options.protected.has_key(word.key))
-  layout = Layout(typed)
+  layout = Layout(typed, ending)
   var edges = List.filled(layout.letters.size + 1, List<Edge>()), as_typed = List<Edge>()
   var is_reached = List.filled(edges.size, false), run_end = 0
   for index, word in typed {
@@ -97,7 +117,7 @@ pub fn Graph.new(typed: [Word], model: Model, trie: Trie, options: Options) -> G
     prove kept.is_sound(start, layout, typed, model, options)
     as_typed.push(kept)
     edges[start].push(kept)
-    if fixed[index] { continue }
+    if fixed[index] or layout.is_on_its_way(index) { continue }
 
     if index >= run_end { run_end = end_of_run(typed, fixed, layout, index) }
 
@@ -116,9 +136,9 @@ pub fn Graph.new(typed: [Word], model: Model, trie: Trie, options: Options) -> G
   Graph { edges, as_typed, layout }
 }
 
-fn Layout.new(typed: [Word]) -> Layout {
+fn Layout.new(typed: [Word], ending: Ending) -> Layout {
   proved require not is_too_long(typed) and every word in typed { not word.key.is_empty() }
-  claim result.lays_out(typed)
+  claim result.lays_out(typed) and result.ending == ending
 
   var letters = List<Char>(), starts: List<Size> = [0]
   for index, word in typed {
@@ -134,10 +154,14 @@ fn Layout.new(typed: [Word]) -> Layout {
     starts.push(letters.size)
   }
 
-  Layout { letters, starts }
+  Layout { letters, starts, ending }
 }
 
 fn Layout.word_size(self, index: Size) -> Int { @starts[index + 1] - @starts[index] }
+
+fn Layout.is_on_its_way(self, index: Size) -> Bool {
+  @ending is :on_its_way(_) and index == @starts.size - 2
+}
 
 // A space is never added or removed here, since that would change a number.
 fn Layout.is_between_digits(self, at: Size) -> Bool {
@@ -149,18 +173,20 @@ fn kept_edge(layout: Layout, index: Size, word: WordId?, costs: Costs) -> Edge {
   claim result.reading == :kept(index)
     and result.word == word
     and result.to == layout.starts[index + 1]
-  claim result.cost
-    == if word is none { prices.unknown_word(result.to - layout.starts[index], costs) } else { 0 }
+  claim result.begins
+    == if result.to == layout.letters.size { layout.ending.beginning() } else { none }
+  claim result.cost == result.letters_cost(result.to - layout.starts[index], costs)
   claim 0 <= result.cost <= (result.to - layout.starts[index]) * most_per_letter
 
   size = layout.word_size(index)
-  cost = if word is none {
+  begins = if layout.is_on_its_way(index) { layout.ending.beginning() } else { none }
+  cost = if word is none and begins is none {
     (size + max(size - long_word_size, 0)) * costs.unknown_letter
   } else {
     0
   }
 
-  Edge { to: layout.starts[index + 1], word, cost, reading: :kept(index) }
+  Edge { to: layout.starts[index + 1], word, cost, reading: :kept(index), begins }
 }
 
 // Returns the index after the last word that the one at `first` could be joined with.
@@ -237,6 +263,7 @@ fn new_edge(
   last = first + joins
   is_split = to < ends[joins]
   if is_split and layout.is_between_digits(to) { return none }
+  if layout.is_on_its_way(last) and (is_split or found.edits > 0) { return none }
 
   is_whole_word = from == layout.starts[first] and joins == 0 and not is_split
   if found.edits == 0 and is_whole_word { return none }
@@ -370,14 +397,27 @@ pub spec fn Edge.spares_names(
 // Whether the edge costs what README.md says.
 pub spec fn Edge.is_priced(self, from: Size, layout: Layout, model: Model, costs: Costs) -> Bool {
   :replaced(id, range) = @reading else {
-    return @cost == if @word is none { prices.unknown_word(@to - from, costs) } else { 0 }
+    return @cost == @letters_cost(@to - from, costs)
+      and @begins == if @to == layout.letters.size { layout.ending.beginning() } else { none }
   }
 
   entry = model.entries.get(id) else return false
   if not from <= @to <= layout.letters.size { return false }
   spaces = (range.last - range.first) * costs.join
     + (if layout.starts.get(range.last + 1) == @to { 0 } else { costs.split })
-  @cost == spaces + prices.respelling(layout.letters[from..@to], entry.key.chars.remaining(), costs)
+  @begins is none
+    and @cost
+      == spaces + prices.respelling(layout.letters[from..@to], entry.key.chars.remaining(), costs)
+}
+
+// What a kept word pays for its letters.
+pub spec fn Edge.letters_cost(self, letter_count: Int, costs: Costs) -> Int {
+  if @word is none and @begins is none { prices.unknown_word(letter_count, costs) } else { 0 }
+}
+
+pub spec fn Edge.cost_after(self, previous: WordId?, model: Model) -> Int {
+  beginning = @begins else return model.cost_after(previous, @word) + @cost
+  model.least_cost_after(previous, beginning.first, beginning.end) + @cost
 }
 
 // Whether the graph is of these words, and each of its edges keeps the rules.
@@ -426,7 +466,7 @@ pub spec fn node_after(path: [Edge]) -> Size { path.last()?.to else 0 }
 pub spec fn cost_of(path: [Edge], model: Model) -> Int {
   last = path.last() else return 0
   earlier = path[..path.size - 1]
-  cost_of(earlier, model) + model.cost_after(earlier.last()?.word, last.word) + last.cost
+  cost_of(earlier, model) + last.cost_after(earlier.last()?.word, model)
 }
 
 // The typed words that the edge reads some of.

@@ -9,7 +9,13 @@ fn graph_of(vocabulary: Str, query: Str) -> (Graph, Model) {
   counts.add_text(vocabulary)
   model = Model(counts)
   options = Options { protected: Protected(["Acme", "wi-fi"]), costs: countable_costs }
-  graph = Graph(words.scan(query), model, Trie(model.entries.map(entry => entry.key[..])), options)
+  graph = Graph(
+    words.scan(query),
+    :closed,
+    model,
+    Trie(model.entries.map(entry => entry.key[..])),
+    options,
+  )
   (graph, model)
 }
 

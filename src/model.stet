@@ -166,6 +166,15 @@ pub fn Model.least_cost(self, previous: WordId?, beginning: Beginning) -> Int {
   least
 }
 
+// The same cost, as the claims describe it, for the words with ids in first..end.
+pub spec fn Model.least_cost_after(self, previous: WordId?, first: WordId, end: WordId) -> Int {
+  decreases end
+
+  cost = @cost_after(previous, first)
+  if end <= first + 1 { return cost }
+  min(@least_cost_after(previous, first, end - 1), @cost_after(previous, end - 1))
+}
+
 fn Entry.follower_cost(self, word: WordId) -> Int? {
   proved require are_sorted(@followers)
   claim result == @followers.first_where(follower => follower.word == word)?.cost

@@ -16,6 +16,7 @@ pub data Options {
   max_rewrites: RewriteCount = 5,
   protected: Protected = Protected([]),
   costs: Costs = Costs {},
+  is_typing: Bool = false,  // Whether the user is still typing, so the last word may be unfinished.
 }
 
 pub data Costs {
@@ -58,6 +59,12 @@ pub fn Protected.has_piece(self, letters: [Char]) -> Bool {
   if @keys.is_empty() { return false }
   piece = Text.from_chars(letters)
   @has_key(piece) or words.scan(piece).any(word => @has_key(word.key))
+}
+
+// Whether a typed word with this key is the beginning, or the whole, of a word in the list.
+pub fn Protected.has_beginning(self, key: Str) -> Bool {
+  typed = dotted(key)
+  @keys.any(name => name.starts_with(typed))
 }
 
 // I is the capital of i, but in Turkish it's that of ı. We don't know the language, so protecting

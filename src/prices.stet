@@ -2,6 +2,8 @@
 
 import ./model { Model }
 import ./options { Costs }
+import ./typing { Ending }
+import ./words { Word }
 
 // What a phrase costs before any edits. Each word pays for how unlikely it is after the one before,
 // and one that isn't in the vocabulary also pays for its letters.
@@ -12,6 +14,23 @@ pub spec fn phrase(keys: [Text], model: Model, costs: Costs) -> Int {
   letters = if model.find(key) is none { unknown_word(utf8_chars(key).size, costs) } else { 0 }
 
   phrase(earlier, model, costs) + model.cost_after(previous, model.find(key)) + letters
+}
+
+// The same, for a reading of the typed words. If it keeps a last word that's on its way, that costs
+// what the cheapest word that it begins would in its place.
+pub spec fn reading(
+  keys: [Text],
+  typed: [Word],
+  ending: Ending,
+  model: Model,
+  costs: Costs,
+) -> Int {
+  beginning = ending.beginning() else return phrase(keys, model, costs)
+  if keys.is_empty() or keys.last() != typed.last()?.key { return phrase(keys, model, costs) }
+  earlier = keys[..keys.size - 1]
+  previous = if earlier.last() is some(before) { model.find(before) } else { none }
+
+  phrase(earlier, model, costs) + model.least_cost_after(previous, beginning.first, beginning.end)
 }
 
 pub spec fn unknown_word(letter_count: Int, costs: Costs) -> Int {

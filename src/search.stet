@@ -125,7 +125,7 @@ pub fn path_cost(edges: [Edge], model: Model) -> Int {
       and model.knows(previous)
     invariant 0 <= cost <= node_after(edges[..i]) * most_per_node
 
-    cost += edge.cost + model.cost(previous, edge.word)
+    cost += edge.total_cost(previous, model)
     previous = edge.word
   }
 
@@ -170,7 +170,7 @@ fn cheapest(exits: [Exit], previous: WordId?, model: Model) -> Int? {
   claim if result is some(least) { is_cheapest(least, exits, previous, model) }
   claim never panics
 
-  exits.map(exit => model.cost(previous, exit.edge.word) + exit.edge.cost + exit.rest).min()
+  exits.map(exit => exit.edge.total_cost(previous, model) + exit.rest).min()
 }
 
 // The steps that the search may take next.
@@ -218,7 +218,7 @@ fn Frontier.extend(
         + i * work.below(node_count - node_after(path) - 1)
 
     proof work.grows(node_count - exit.edge.to, node_count - node_after(path) - 1)
-    cost = cost_so_far + model.cost(previous, exit.edge.word) + exit.edge.cost
+    cost = cost_so_far + exit.edge.total_cost(previous, model)
     total = cost + exit.rest
     if total > @max_cost { continue }
     @steps.push(

@@ -7,7 +7,7 @@ fn phrases_of(content: Str, query: Str, max_cost: Int, count: Int) -> List<(Text
   for line in content.lines() { counts.add_text(line) }
   model = Model(counts)
   typed = words.scan(query)
-  graph = Graph(typed, model, Trie(model.entries.map(entry => entry.key[..])), Options {})
+  graph = Graph(typed, :closed, model, Trie(model.entries.map(entry => entry.key[..])), Options {})
   best_phrases(graph, typed, model, max_cost, count).map(phrase => {
     expect phrase.cost == path_cost(phrase.edges, model)
     (phrase.edges.map(edge => key_of(edge, typed, model)).join(" "), phrase.cost)

@@ -4,8 +4,9 @@
 pub data Content { words: Map<Text, Int>, pairs: Map<(Text, Text), Int> }
 pub data Prices { edit: Int, vowels: Int, split: Int, join: Int, unknown_letter: Int }
 
-// `can_join` says that only whitespace separates it from the word before.
-pub data Typed { text: Text, is_fixed: Bool, can_join: Bool }
+// `can_join` says that only whitespace separates it from the word before, and `is_open` that the
+// user is still typing it.
+pub data Typed { text: Text, is_fixed: Bool, can_join: Bool, is_open: Bool = false }
 
 // One letter of the query, which is at `offset` in typed word number `word`.
 data Letter { byte: u8, word: Int, offset: Int }
@@ -40,9 +41,10 @@ pub fn gains(
     readings[to] = here
   }
 
-  original = phrase_cost(content, prices, typed.map(each => each.text))
+  last = typed[typed.size - 1]
+  original = phrase_cost(content, prices, typed.map(each => each.text), last)
   Map.of_pairs(readings[letters.size].map((phrase, edits) => {
-    (phrase, original - phrase_cost(content, prices, phrase) - edits)
+    (phrase, original - phrase_cost(content, prices, phrase, last) - edits)
   }))
 }
 
@@ -73,10 +75,14 @@ fn words_for(
     if stretch[i].offset == 0 and bytes[i - 1].is_digit() and bytes[i].is_digit() { return found }
   }
 
+  on_its_way = is_on_its_way(typed[last.word], content, protected)
+  if on_its_way and (touched.size == 1 or is_split) { return found }
+
   spaces = (touched.size - 1) * prices.join + (if is_split { prices.split } else { 0 })
   may_edit = touched.all(each => each.text.size > 1)
     and bytes.all(byte => byte.is_letter())
     and bytes != protected.bytes
+    and not on_its_way
   for word, _ in content.words {
     allowed = if may_edit and word.bytes.all(byte => byte.is_letter()) {
       edit_limit(is_whole, bytes.size)
@@ -94,6 +100,12 @@ fn words_for(
   }
 
   found
+}
+
+pub fn is_on_its_way(word: Typed, content: Content, protected: Str) -> Bool {
+  word.is_open
+    and (protected.starts_with(word.text)
+      or content.words.any((known, _) => known.starts_with(word.text)))
 }
 
 table edit_limit(is_whole: Bool, size: Int) -> Int {
@@ -119,10 +131,18 @@ fn is_within(a: [u8], b: [u8], edits: Int) -> Bool {
     or is_within(a, b[1..], edits - 1)
 }
 
-fn phrase_cost(content: Content, prices: Prices, phrase: [Text]) -> Int {
+fn phrase_cost(content: Content, prices: Prices, phrase: [Text], last: Typed) -> Int {
   var cost = 0
   for i, word in phrase {
-    cost += word_cost(content, if i == 0 { "" } else { phrase[i - 1] }, word)
+    previous = if i == 0 { "" } else { phrase[i - 1] }
+    if last.is_open and i == phrase.size - 1 and word == last.text {
+      begun = content.words.keys().filter(known => known.starts_with(word))
+      if begun.map(known => word_cost(content, previous, known)).min() is some(least) {
+        return cost + least
+      }
+    }
+
+    cost += word_cost(content, previous, word)
     if content.words.has(word) { continue }
     for place in 1..=word.size {
       cost += prices.unknown_letter * (if place > 12 { 2 } else { 1 })

@@ -99,6 +99,18 @@ fn random_world(edit rng: Rng) -> World {
   World { script, content, protected, query, typed, spans, options }
 }
 
+// The same world, with a user who's still typing. Most often the last word is open.
+fn World.while_typing(take self, edit rng: Rng) -> World {
+  @options.is_typing = true
+  if rng.chance(0.15) {
+    @query.add(pick(edit rng, [" ", "!", "'", "’", ".", "\u{a0}"]))
+  } else {
+    @typed[@typed.size - 1].is_open = true
+  }
+
+  self
+}
+
 fn corrector_of(content: Content, script: Script) -> Corrector {
   var counts = Counts()
   for word, count in content.words { counts.add_word(script.spelled(word), count) }
@@ -163,6 +175,29 @@ test "it agrees on 500 fixed worlds, and many of those have several rewrites" {
   var rng = random.new(1), with_several = 0
   for _ in 0..500 { with_several += Int(compare(random_world(edit rng)) > 1) }
   expect with_several > 150
+}
+
+test "it offers the same rewrites as the plain corrector while the user is typing" (seed: u32) {
+  set_time_limit(120s)
+  var rng = random.new(seed)
+  _ = compare(random_world(edit rng).while_typing(edit rng))
+}
+
+test "it agrees on 500 fixed worlds while the user is typing, with both kinds of open word" {
+  set_time_limit(120s)
+  var rng = random.new(2), on_its_way = 0, mistyped_last = 0
+  for _ in 0..500 {
+    world = random_world(edit rng).while_typing(edit rng)
+    last = world.typed[world.typed.size - 1]
+    if compare(world) == 0 or not last.is_open { continue }
+    if plain.is_on_its_way(last, world.content, world.protected) {
+      on_its_way += 1
+    } else {
+      mistyped_last += 1
+    }
+  }
+
+  expect on_its_way > 75 and mistyped_last > 75
 }
 
 test "the order of the counts makes no difference" (seed: u32) {

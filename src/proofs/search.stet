@@ -32,7 +32,7 @@ spec fn is_cheapest(least: Int, exits: [Exit], previous: WordId?, model: Model) 
 }
 
 spec fn Exit.cost_after(self, previous: WordId?, model: Model) -> Int {
-  model.cost_after(previous, @edge.word) + @edge.cost + @rest
+  @edge.cost_after(previous, model) + @rest
 }
 
 spec fn Exit.is_small(self, model: Model) -> Bool {

@@ -1,0 +1,34 @@
+// Says whether a query ends with an open word, which is one that its user may still be typing.
+
+import ./chars
+import ./model { Beginning, Model }
+import ./options { Options }
+import ./words { Word }
+
+pub type Ending =
+  | closed                  // There's no open word.
+  | on_its_way(Beginning?)  // It begins these vocabulary words, or else only protected ones.
+  | mistyped                // It begins no word that's known.
+
+pub fn ending_of(query: Str, typed: [Word], model: Model, options: Options) -> Ending {
+  if not options.is_typing { return :closed }
+  last = typed.last() else return :closed
+  if last.end < query.size and not ends_with_connector(query, last.end) { return :closed }
+
+  // This takes in the apostrophe of "doesn'", which isn't part of the word until a letter follows.
+  key = words.key(query[last.start..])
+  beginning = model.beginning(key)
+  if beginning is not none or options.protected.has_beginning(key) { return :on_its_way(beginning) }
+  if last.end == query.size { :mistyped } else { :closed }
+}
+
+// Returns the vocabulary words that the last word stands for if it's kept.
+pub fn Ending.beginning(self) -> Beginning? {
+  :on_its_way(beginning) = self else return none
+  beginning
+}
+
+// Whether all that's left from this offset is one character that can stand inside a word.
+fn ends_with_connector(query: Str, at: Size) -> Bool {
+  chars.at(query, at) is some(c) and chars.is_connector(c) and at + c.utf8_size() == query.size
+}
