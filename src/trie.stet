@@ -9,10 +9,15 @@ pub type Edits = Int where 0 <= it <= most_edits
 // The word at this position in the trie's list is `edits` away from the first `size` letters.
 pub data Match { word: Size, size: Size, edits: Edits }
 
-// The root is the first node, and each node's children lie side by side.
-// `prefixes` has the letters that lead to each node.
+// The words at first..end in the trie's list begin with the same `size` letters, and those are
+// `edits` away from all the letters that were typed.
+pub data Stem { first: Size, end: Size, size: Size, edits: Edits }
+
+// The root is the first node, and each node's children lie side by side. `ranges` has the words
+// that pass through each node, and `prefixes` has the letters that lead to it.
 pub type Trie {
   nodes: List<Node>,
+  ranges: List<(Size, Size)>,
   pub readonly words: ProofOnly<List<List<Char>>>,
   prefixes: ProofOnly<List<List<Char>>>,
 }
@@ -100,7 +105,7 @@ pub fn Trie.new(words: [Str]) -> Trie {
   // For each node that has no children yet, the queue holds the range of words that pass through
   // it. `rests` holds what's left of each word below the deepest node that's been made for it.
   var nodes: List<Node> = [Node { letter: ' ' }], rests = words.map(word => word.chars)
-  var queue = Deque<(Size, Size, Size)>()
+  var queue = Deque<(Size, Size, Size)>(), ranges = List<(Size, Size)>()
   spec whole = words.map(word => word.chars.remaining())
   spec var prefixes: List<List<Char>> = [[]]
   queue.push_back((0, 0, words.size))
@@ -118,6 +123,8 @@ pub fn Trie.new(words: [Str]) -> Trie {
 
     invariant are_apart(queue.items())
 
+    // Nodes leave the queue in the order that they were made.
+    ranges.push((from, to))
     first_child = nodes.size
     for word in from..to {
       invariant every each in queue.items() {
@@ -156,7 +163,7 @@ pub fn Trie.new(words: [Str]) -> Trie {
     nodes[parent].end_child = nodes.size
   }
 
-  Trie { nodes, words: proof_only(whole), prefixes: proof_only(prefixes) }
+  Trie { nodes, ranges, words: proof_only(whole), prefixes: proof_only(prefixes) }
 }
 
 // Returns a match for each word and each nonempty prefix of the letters that are within max_edits
@@ -169,51 +176,76 @@ pub fn Trie.matches(self, letters: [Char], max_edits: Edits) -> List<Match> {
   var found = List<Match>()
   var pending: List<Visit> = [root_visit(letters)]
   while pending.pop() is some(visit) {
-    invariant every each in pending {
-      each.depth <= each.node < @nodes.size
-        and each.is_at(@prefixes[each.node], letters)
-        and (each.depth == 0 or @prefixes[each.node].last() == @nodes[each.node].letter)
-    }
-
+    invariant every each in pending { @is_visited_by(each, letters) }
     invariant every each in found { each.is_right(@words, letters) }
     decreases work_left(pending, @nodes.size)
 
-    node = @nodes[visit.node]
-    if node.word is some(word) {
+    if @nodes[visit.node].word is some(word) {
       for i, edits in visit.band {
         size = visit.depth + i - most_edits
         if edits <= max_edits and size > 0 { found.push(Match { word, size, edits }) }
       }
     }
 
-    // Once the edits are used up, only a letter that was typed near here can lead anywhere.
-    has_spare_edit = visit.band.any(edits => edits < max_edits)
-    from = min(max(visit.depth - max_edits, 0), letters.size)
-    nearby = letters[from..min(visit.depth + max_edits + 1, letters.size)]
-    spec work_before = work_left(pending, @nodes.size)
-    spec most_per_child = work.below(@nodes.size - visit.node - 1)
-    proof work.outweighs(@nodes.size - visit.node, node.end_child - node.first_child)
-    for child in node.first_child..node.end_child {
-      invariant every each in pending {
-        each.depth <= each.node < @nodes.size
-          and each.is_at(@prefixes[each.node], letters)
-          and (each.depth == 0 or @prefixes[each.node].last() == @nodes[each.node].letter)
-      }
-
-      invariant work_left(pending, @nodes.size)
-        <= work_before + (child - node.first_child) * most_per_child
-
-      proof work.grows(@nodes.size - child, @nodes.size - visit.node - 1)
-      letter = @nodes[child].letter
-      if not has_spare_edit and not nearby.has(letter) { continue }
-      band = next_band(visit, node.letter, letter, letters, proof_only(@prefixes[visit.node]))
-      if band.any(edits => edits <= max_edits) {
-        pending.push(Visit { node: child, depth: visit.depth + 1, band, parent_band: visit.band })
-      }
-    }
+    @add_children(visit, letters, max_edits, edit pending)
   }
 
   found
+}
+
+// Returns each beginning of a word that's within max_edits of all the letters.
+pub fn Trie.stems(self, letters: [Char], max_edits: Edits) -> List<Stem> {
+  var found = List<Stem>()
+  var pending: List<Visit> = [root_visit(letters)]
+  while pending.pop() is some(visit) {
+    if visit.band.get(letters.size - visit.depth + most_edits) is some(edits)
+        and edits <= max_edits {
+      (first, end) = @ranges[visit.node]
+      if first < end { found.push(Stem { first, end, size: visit.depth, edits }) }
+    }
+
+    @add_children(visit, letters, max_edits, edit pending)
+  }
+
+  found
+}
+
+// Adds a visit for each of the node's children that's still within max_edits.
+fn Trie.add_children(
+  self,
+  visit: Visit,
+  letters: [Char],
+  max_edits: Edits,
+  edit pending: List<Visit>,
+) {
+  node = @nodes[visit.node]
+
+  // Once the edits are used up, only a letter that was typed near here can lead anywhere.
+  has_spare_edit = visit.band.any(edits => edits < max_edits)
+  from = min(max(visit.depth - max_edits, 0), letters.size)
+  nearby = letters[from..min(visit.depth + max_edits + 1, letters.size)]
+  spec work_before = work_left(pending, @nodes.size)
+  spec most_per_child = work.below(@nodes.size - visit.node - 1)
+  proof work.outweighs(@nodes.size - visit.node, node.end_child - node.first_child)
+  for child in node.first_child..node.end_child {
+    invariant every each in pending { @is_visited_by(each, letters) }
+    invariant work_left(pending, @nodes.size)
+      <= work_before + (child - node.first_child) * most_per_child
+
+    proof work.grows(@nodes.size - child, @nodes.size - visit.node - 1)
+    letter = @nodes[child].letter
+    if not has_spare_edit and not nearby.has(letter) { continue }
+    band = next_band(visit, node.letter, letter, letters, proof_only(@prefixes[visit.node]))
+    if band.any(edits => edits <= max_edits) {
+      pending.push(Visit { node: child, depth: visit.depth + 1, band, parent_band: visit.band })
+    }
+  }
+}
+
+spec fn Trie.is_visited_by(self, visit: Visit, letters: [Char]) -> Bool {
+  visit.depth <= visit.node < @nodes.size
+    and visit.is_at(@prefixes[visit.node], letters)
+    and (visit.depth == 0 or @prefixes[visit.node].last() == @nodes[visit.node].letter)
 }
 
 spec fn work_left(pending: [Visit], node_count: Size) -> Int {
