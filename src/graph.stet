@@ -4,6 +4,7 @@
 // is a node. An edge reads a stretch of those letters as one word. So an edge that ends inside a
 // typed word splits it, one that passes the end of a typed word joins it to the next, and one whose
 // word has other letters respells them. A path from the first node to the last is a whole phrase.
+// If the last word is open and mistyped, an edge to the last node may also complete its letters.
 
 import unicode
 import ./model { Beginning, Model, WordId }
@@ -18,6 +19,7 @@ import ./words { Word }
 const min_size_for_one_edit = 2
 const min_size_for_two_edits = 5
 const min_piece_size_for_an_edit = 4
+const min_size_to_complete = 2
 
 // Few real words are longer than this, so each further letter of an unknown one costs double.
 // Otherwise a long phrase with no spaces would pass for one new word.
@@ -129,6 +131,10 @@ pub fn Graph.new(
         prove edge.is_sound(from, layout, typed, model, options)
         is_reached[edge.to] = true
         edges[from].push(edge)
+      }
+
+      if ending is :mistyped and run_end == typed.size {
+        edges[from].append(completions(layout, model, trie, options, from, index))
       }
     }
   }
@@ -271,13 +277,11 @@ fn new_edge(
   costs = options.costs
   var cost = joins * costs.join + Int(is_split) * costs.split
   if found.edits > 0 {
-    // Otherwise a join and an edit could drop the "b" from "plan b".
-    for index in first..=last {
-      if layout.word_size(index) == 1 { return none }
+    letters = layout.letters[from..to]
+    if not may_respell(layout, letters, WordRange { first, last }, is_whole_word, options) {
+      return none
     }
 
-    letters = layout.letters[from..to]
-    if not is_whole_word and options.protected.has_piece(letters) { return none }
     cost += try respelling_cost(letters, model.entries[found.word].key, found.edits, costs)
   }
 
@@ -286,6 +290,55 @@ fn new_edge(
     layout.letters[from..to],
   )
   Edge { to, word: found.word, cost, reading: :replaced(found.word, WordRange { first, last }) }
+}
+
+// Returns an edge for each way that the letters from here to the end can begin a word. A word that
+// has several near beginnings gets an edge for each, and the search takes the cheapest.
+fn completions(
+  layout: Layout,
+  model: Model,
+  trie: Trie,
+  options: Options,
+  from: Size,
+  first: Size,
+) -> List<Edge> {
+  letters = layout.letters[from..]
+  if letters.size < min_size_to_complete { return [] }
+  stems = trie.stems(letters, Int(letters.size >= min_piece_size_for_an_edit))
+  range = WordRange { first, last: layout.starts.size - 2 }
+  is_whole_word = from == layout.starts[range.last]
+  if stems.is_empty() or not may_respell(layout, letters, range, is_whole_word, options) {
+    return []
+  }
+
+  var edges = List<Edge>()
+  for stem in stems {
+    beginning = Text.from_chars(model.entries[stem.first].key.char_list()[..stem.size])
+    price = respelling_cost(letters, beginning, stem.edits, options.costs) else continue
+    cost = (range.last - first) * options.costs.join + price
+    for id in stem.first..stem.end {
+      if not model.entries[id].key.chars.all(words.is_spelled) { continue }
+      edges.push(Edge { to: layout.letters.size, word: id, cost, reading: :replaced(id, range) })
+    }
+  }
+
+  edges
+}
+
+// Whether these letters, which come from this range of typed words, may be read as other letters.
+fn may_respell(
+  layout: Layout,
+  letters: [Char],
+  range: WordRange,
+  is_whole_word: Bool,
+  options: Options,
+) -> Bool {
+  // Otherwise a join and an edit could drop the "b" from "plan b".
+  for index in range.first..=range.last {
+    if layout.word_size(index) == 1 { return false }
+  }
+
+  is_whole_word or not options.protected.has_piece(letters)
 }
 
 fn allowed_edits(size: Int, is_whole_word: Bool) -> Edits {

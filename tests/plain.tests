@@ -97,6 +97,28 @@ fn words_for(
         found.push((word, spaces + prices.vowels))
       }
     }
+
+    if may_edit
+        and typed[last.word].is_open
+        and not is_split
+        and word.bytes.all(byte => byte.is_letter()) {
+      for price in completion_prices(bytes, word, prices) { found.push((word, spaces + price)) }
+    }
+  }
+
+  found
+}
+
+// Returns the price of each way that a last piece may stand for a word that it doesn't finish.
+fn completion_prices(piece: [u8], word: Str, prices: Prices) -> List<Int> {
+  var found = List<Int>()
+  for size in 0..=word.size {
+    beginning = word.bytes[..size]
+    if piece.size >= 2 and piece == beginning { found.push(0) }
+    if piece.size >= 4 and is_within(piece, beginning, 1) {
+      found.push(prices.edit)
+      if without_vowels(piece) == without_vowels(beginning) { found.push(prices.vowels) }
+    }
   }
 
   found

@@ -98,3 +98,42 @@ test "a word that only begins protected words costs what a finished one does" {
   finished = offers("chocolat e", is_typing: false)
   expect finished != [] and offers("chocolat e", protected: "Etsy") == finished
 }
+
+test "a mistyped word is completed, with one edit if it has four letters" {
+  expect offers("chocl") == [("chocolate", 999)]
+  expect offers("chocolate cooik") == [("chocolate cookies", 841)]
+  expect offers("chocolate cuok") == [("chocolate cookies", 1091)]
+  expect offers("chocolate cik") == []
+}
+
+test "a piece of two letters or more is completed after a split" {
+  expect offers("peace ofca")
+    == [("piece of cake", 1616), ("peace of cake", 1087), ("piece of case", 686)]
+  expect offers("chocolatec") == [("chocolate", 2249)]
+}
+
+test "a join is completed, unless it takes in a word of one letter" {
+  expect offers("choco late") == [("chocolate", 3329)]
+  expect offers("choco lat") == [("chocolate", 3079)]
+  expect offers(each("choco l", "c hocol", "cho c ol")).all(offer => offer.0 != "chocolate")
+}
+
+test "a quoted or protected word isn't completed, and nor is a protected piece" {
+  expect offers(`chocolate "cooik`) == []
+  expect offers("chocolate cooik", protected: "Cooik") == []
+  expect offers("it deosn's", protected: "deosn") == []
+  query = each("chipcook", "chip co ok")
+  expect offers(query).first()?.0 == "chip cookies"
+  expect offers(query, protected: "Cook").all(offer => not offer.0.contains("cookies"))
+}
+
+test "nothing with a digit or a symbol is completed, or is a completion" {
+  expect offers("iphone15") == [("iphone 15", 2086)]
+  expect offers("iphone1") == []
+  expect offers("iphone15ca").first()?.0 == "iphone 15 case"
+  expect offers(each("choc0", "choc.l")) == []
+
+  expect offers("worknod", extra: "nodejs").first()?.0 == "work nodejs"
+  extra = each("node.js", "node_js", "node@js", "node18")
+  expect offers("worknod", extra: extra).all(offer => not offer.0.contains(extra))
+}
