@@ -21,6 +21,9 @@ fn main() {
   check_queries(corrector, "right queries", right, right, 97)
   check_queries(corrector, "damaged queries", damaged, right, 90)
 
+  check_keystrokes(corrector, "right keystrokes", right, 97)
+  check_keystrokes(corrector, "damaged keystrokes", damaged, 0)
+
   check_is_rewritten(corrector, "1,000 damaged words", damaged[..250].join(" "))
   check_is_rewritten(
     corrector,
@@ -69,11 +72,46 @@ fn check_queries(
   if hits * 100 < min_percent * queries.size { fail CheckFailed { what } }
 }
 
+// Types each query letter by letter.
+fn check_keystrokes(corrector: Corrector, what: Str, queries: [Text], min_percent: Int) {
+  var times = List<Duration>(), short_times = List<Duration>(), undisturbed = 0
+  for query in queries {
+    var offers = 0
+    for size in 1..=query.size {
+      start = Clock.monotonic()
+      offers += corrector.correct(query[..size], Options { is_typing: true }).rewrites().size
+      took = Clock.monotonic() - start
+      times.push(took)
+      if query[..size].split(' ').last()?.size is some(1 | 2) { short_times.push(took) }
+    }
+
+    undisturbed += Int(offers == 0)
+  }
+
+  Console.print("{what}: {undisturbed} of {queries.size} were never offered anything")
+  print_times("all", times)
+  print_times("with a last word of one or two letters", short_times)
+  if undisturbed * 100 < min_percent * queries.size { fail CheckFailed { what } }
+}
+
+fn print_times(what: Str, times: [Duration]) {
+  var total = 0s, slowest = 0s
+  for time in times {
+    total += time
+    slowest = max(slowest, time)
+  }
+
+  Console.print("  {what}: {total / times.size} each, and {slowest} at most")
+}
+
 fn check_is_rewritten(corrector: Corrector, what: Str, query: Str) {
-  start = Clock.monotonic()
-  advice = corrector.correct(query, Options { protected: Protected(["O'Neil"]) })
-  Console.print("{what}: {query.size} bytes in {Clock.monotonic() - start}")
-  if advice is :leave_alone { fail CheckFailed { what } }
+  for is_typing in [false, true] {
+    start = Clock.monotonic()
+    advice = corrector.correct(query, Options { protected: Protected(["O'Neil"]), is_typing })
+    mode = if is_typing { "while typing" } else { "finished" }
+    Console.print("{what}, {mode}: {query.size} bytes in {Clock.monotonic() - start}")
+    if advice is :leave_alone { fail CheckFailed { what } }
+  }
 }
 
 // The words come out in order of size, so that the short ones can be the common ones.
