@@ -3,7 +3,7 @@
 // A backward pass works out exactly what it costs to finish from each edge. A best-first search can
 // then go straight to the phrases in order of cost, with no beam that might drop the right one.
 
-part proofs/search
+part shortcut, proofs/search
 
 import ./graph { Edge, Graph, cost_of, keys_of, most_bytes, most_per_letter, node_after }
 import ./model { Model, WordId, most_points }
@@ -138,14 +138,14 @@ fn exits_by_node(graph: Graph, model: Model) -> List<List<Exit>> {
     and every node in 0..result.size { are_exits(result, node, graph, model) }
   claim never panics
 
-  var exits = List.filled(graph.edges.size, List<Exit>())
+  var exits = List.filled(graph.edges.size, List<Exit>()), shortcuts = Map<Size, Shortcut>()
   for node, edges in reverse graph.edges {
     invariant exits.size == graph.edges.size
     invariant every done in node..exits.size { are_exits(exits, done, graph, model) }
 
     leaving = edges.filter_map(edge => {
-      is_last = edge.to == exits.size - 1
-      Exit { edge, rest: if is_last { 0 } else { try cheapest(exits[edge.to], edge.word, model) } }
+      if edge.to == exits.size - 1 { return Exit { edge, rest: 0 } }
+      Exit { edge, rest: try cheapest(exits[edge.to], shortcuts.get(edge.to), edge.word, model) }
     })
 
     prove every exit in leaving { graph.has_edge(node, exit.edge) and node < exit.edge.to }
@@ -156,6 +156,7 @@ fn exits_by_node(graph: Graph, model: Model) -> List<List<Exit>> {
       }
     }
 
+    if shortcut_for(leaving, model) is some(shortcut) { shortcuts[node] = shortcut }
     exits[node] = leaving
     prove are_exits(exits, node, graph, model)
   }
@@ -164,13 +165,23 @@ fn exits_by_node(graph: Graph, model: Model) -> List<List<Exit>> {
 }
 
 // Returns the least that it costs to finish by one of these exits, after the previous word.
-fn cheapest(exits: [Exit], previous: WordId?, model: Model) -> Int? {
+fn cheapest(exits: [Exit], shortcut: read Shortcut?, previous: WordId?, model: Model) -> Int? {
   proved require model.knows(previous) and every exit in exits { exit.is_small(model) }
   claim (result is none) == exits.is_empty()
   claim if result is some(least) { is_cheapest(least, exits, previous, model) }
   claim never panics
 
-  exits.map(exit => exit.edge.total_cost(previous, model) + exit.rest).min()
+  if shortcut is some(known)
+      and previous is some(id)
+      and model.entries[id].followers.size < exits.size {
+    return known.cheapest(exits, id, model)
+  }
+
+  exits.map(exit => exit.total_cost(previous, model)).min()
+}
+
+fn Exit.total_cost(self, previous: WordId?, model: Model) -> Int {
+  @edge.total_cost(previous, model) + @rest
 }
 
 // The steps that the search may take next.

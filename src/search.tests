@@ -1,3 +1,4 @@
+import random
 import ./counts { Counts }
 import ./options { Options }
 import ./trie { Trie }
@@ -44,4 +45,27 @@ test "a query with no words has no phrases" { expect best("cake", " ? ", 9).is_e
 
 test "a long run of ties doesn't make it try every combination" {
   expect Set.of(best("cart\ncast", "caxt, ".repeat(200), 5)).size == 5
+}
+
+test "a shortcut finds the cheapest exit, after any word" (seed: u32) {
+  var rng = random.new(seed), counts = Counts()
+  for word in 0..40 { counts.add_word("w{word}", 1 + rng.below(500)) }
+  for _ in 0..rng.below(300) {
+    counts.add_pair("w{rng.below(40)}", "w{rng.below(40)}", 1 + rng.below(500))
+  }
+
+  // Some words have several exits and some have none, and an exit may keep an unknown word.
+  model = Model(counts)
+  exits = List.filled_by(min_exits_for_shortcut, _ => {
+    word: WordId? = if rng.chance(0.05) { none } else { rng.below(40) }
+    Exit {
+      edge: Edge { to: 1, word, cost: rng.below(600), reading: :kept(0) },
+      rest: rng.below(600),
+    }
+  })
+
+  shortcut = shortcut_for(exits, model) else panic("there are enough exits")
+  for previous in 0..40 {
+    expect shortcut.cheapest(exits, previous, model) == cheapest(exits, none, previous, model)
+  }
 }

@@ -34,6 +34,8 @@ fn main() {
   check_is_rewritten(corrector, "100,000 apostrophes", "{damaged[0]}, {"1'".repeat(100_000)}")
   check_is_rewritten(corrector, "20,000 inch marks", "{`27"... `.repeat(20_000)}{damaged[0]}")
 
+  check_many_completions(vocabulary, phrases[..query_count])
+
   // Its cost could overflow, at the highest prices.
   too_long = "{damaged[0]} {"z".repeat(100_000_000)}"
   if corrector.correct(too_long) is not :leave_alone {
@@ -89,9 +91,33 @@ fn check_keystrokes(corrector: Corrector, what: Str, queries: [Text], min_percen
   }
 
   Console.print("{what}: {undisturbed} of {queries.size} were never offered anything")
-  print_times("all", times)
-  print_times("with a last word of one or two letters", short_times)
+  print_times("  all", times)
+  print_times("  with a last word of one or two letters", short_times)
   if undisturbed * 100 < min_percent * queries.size { fail CheckFailed { what } }
+}
+
+// One word in twelve is made to begin with "con", which is more than do in English. Of all those,
+// "bakel" is only ever followed by one.
+fn check_many_completions(vocabulary: [Text], phrases: [Text]) {
+  var counts = Counts()
+  for i, word in vocabulary {
+    counts.add_word(if i % 12 == 0 { "con{word}" } else { word }, 1)
+  }
+
+  for phrase in phrases { counts.add_text(phrase) }
+  for _ in 0..100 { counts.add_text("bakel conure") }
+  corrector = Corrector(counts)
+
+  what = "keystrokes with {vocabulary.size / 12} completions"
+  var times = List<Duration>()
+  for query in ["bakelco", "bakel conq", "bakel xcon", "bakel co nq"] {
+    start = Clock.monotonic()
+    advice = corrector.correct(query, Options { is_typing: true })
+    times.push(Clock.monotonic() - start)
+    if advice.rewrites().first()?.text != "bakel conure" { fail CheckFailed { what } }
+  }
+
+  print_times(what, times)
 }
 
 fn print_times(what: Str, times: [Duration]) {
@@ -101,7 +127,7 @@ fn print_times(what: Str, times: [Duration]) {
     slowest = max(slowest, time)
   }
 
-  Console.print("  {what}: {total / times.size} each, and {slowest} at most")
+  Console.print("{what}: {total / times.size} each, and {slowest} at most")
 }
 
 fn check_is_rewritten(corrector: Corrector, what: Str, query: Str) {

@@ -137,3 +137,17 @@ test "nothing with a digit or a symbol is completed, or is a completion" {
   extra = each("node.js", "node_js", "node@js", "node18")
   expect offers("worknod", extra: extra).all(offer => not offer.0.contains(extra))
 }
+
+test "the word before picks the best of hundreds of completions" {
+  var counts = Counts()
+  for first in "abcdefghijklmnopqrstuvwxyz".chars {
+    for second in "abcdefghijklmnopqrstuvwxyz".chars { counts.add_word("con{first}{second}x", 50) }
+  }
+
+  counts.add_word("control", 5000)
+  for _ in 0..30 { counts.add_text("baby conure") }
+  counts.add_word("bay", 100)
+  options = Options { is_typing: true, max_rewrites: 2 }
+  expect Corrector(counts).correct("bayb xcon", options).rewrites().map(each => each.text)
+    == ["baby conure", "bay control"]
+}
