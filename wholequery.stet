@@ -9,8 +9,8 @@ pub module
 import ./src/changes
 import ./src/counts
 import ./src/graph {
-  Edge, Graph, cost_splits, edges_pay_for_their_keys, edits_cost, holds_keys, is_fixed, is_too_long,
-  keys_of, paths_read_in_order,
+  Edge, Graph, cost_splits, edges_pay_for_their_keys, edits_cost, ends_with_last_word, holds_keys,
+  is_fixed, is_too_long, keys_of, open_word_survives, paths_read_in_order,
 }
 import ./src/model { Model }
 import ./src/options
@@ -78,6 +78,29 @@ pub fn Corrector.correct(self, query: Str, options: Options = Options {}) -> Adv
           options,
         )
       }
+    }
+  }
+
+  // No reading respells, splits or completes a last word that could still become a known one.
+  claim is_too_long(words.scan(query)) or every from: Size {
+    every edge: Edge {
+      if Graph(words.scan(query), open, @model, @trie, options).has_edge(from, edge) {
+        edge.spares_open_word(
+          from,
+          Graph(words.scan(query), open, @model, @trie, options).layout,
+          @model,
+        )
+      }
+    }
+  }
+
+  // Whoever is typing such a word finds all its letters at the end of each rewrite's last word.
+  claim if typing.is_on_its_way(query, words.scan(query), @model, options) {
+    every rewrite in result.rewrites() {
+      ends_with_last_word(
+        changes.keys_after(words.scan(query), rewrite.changes, @model),
+        words.scan(query),
+      )
     }
   }
 
@@ -152,7 +175,7 @@ pub fn Corrector.correct(self, query: Str, options: Options = Options {}) -> Adv
   graph = Graph(typed, ending, @model, @trie, options)
   typed_cost = search.path_cost(graph.as_typed, @model)
   proof edges_pay_for_their_keys(graph.layout, typed, @model, options)
-  proof cost_splits(graph.as_typed, typed, @model, options)
+  proof cost_splits(graph.as_typed, graph.layout, typed, @model, options)
   prove keys_of(graph.as_typed, typed, @model) == typed.map(word => word.key)
   prove edits_cost(graph.as_typed) == 0
 
@@ -171,7 +194,14 @@ pub fn Corrector.correct(self, query: Str, options: Options = Options {}) -> Adv
         and edits_cost(phrases[i].edges) >= 0
     }
 
-    proof cost_splits(phrase.edges, typed, @model, options)
+    invariant if ending is :on_its_way(_) {
+      every rewrite in rewrites {
+        ends_with_last_word(changes.keys_after(typed, rewrite.changes, @model), typed)
+      }
+    }
+
+    proof cost_splits(phrase.edges, graph.layout, typed, @model, options)
+    proof open_word_survives(phrase.edges, graph.layout, typed, @model, options)
     proof paths_read_in_order(graph, phrase.edges, typed, @model, options)
     made = changes.of_path(phrase.edges, typed, @model, proof_only(options))
     prove every change in made {
@@ -197,7 +227,7 @@ pub fn Corrector.correct(self, query: Str, options: Options = Options {}) -> Adv
       is_given_its_due(path, rewrites, typed, ending, @model, options)
     }
   } by {
-    cost_splits(path, typed, @model, options)
+    cost_splits(path, graph.layout, typed, @model, options)
   }
 
   if rewrites.is_empty() { :leave_alone } else { :did_you_mean(rewrites) }

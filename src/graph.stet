@@ -7,10 +7,10 @@
 // If the last word is open and mistyped, an edge to the last node may also complete its letters.
 
 import unicode
-import ./model { Beginning, Model, WordId }
+import ./model { Beginning, Model, WordId, most_points }
 import ./options { Costs, Options }
 import ./prices
-import ./trie { Edits, Match, Trie }
+import ./trie { Edits, Match, Stem, Trie }
 import ./typing { Ending }
 import ./words { Word }
 
@@ -43,7 +43,10 @@ pub data Edge { to: Size, word: WordId?, cost: Int, reading: Reading, begins: Be
 
 // Returns what it costs to take the edge after this word.
 pub fn Edge.total_cost(self, previous: WordId?, model: Model) -> Int {
+  proved require model.knows(previous) and model.knows(@word) and model.knows_beginning(@begins)
+  proved require 0 <= @cost <= Int.max_value() - 2 * most_points
   claim result == @cost_after(previous, model)
+  claim never panics
 
   beginning = @begins else return model.cost(previous, @word) + @cost
   model.least_cost(previous, beginning) + @cost
@@ -198,8 +201,10 @@ fn kept_edge(layout: Layout, index: Size, word: WordId?, costs: Costs) -> Edge {
 // Returns the index after the last word that the one at `first` could be joined with.
 fn end_of_run(typed: [Word], fixed: [Bool], layout: Layout, first: Size) -> Size {
   require first < typed.size, fixed.size == typed.size
+  proved require layout.starts.size == typed.size + 1
   claim first < result <= typed.size and every i in first + 1..result { not fixed[i] }
   claim every i in first + 1..result { typed[i].follows_space }
+  claim never panics
 
   for index in first + 1..typed.size {
     if fixed[index] or not typed[index].follows_space { return index }
@@ -244,6 +249,7 @@ fn new_edge(
 ) -> Edge? {
   proved require first < run_end < layout.starts.size
     and layout.starts[first] <= from < layout.starts[first + 1]
+  proved require not layout.is_on_its_way(first)
   proved require found.word < model.entries.size and 0 < found.size <= layout.starts[run_end] - from
   proved require found.edits == prices.distance(
     model.entries[found.word].key.chars.remaining(),
@@ -258,6 +264,7 @@ fn new_edge(
 
   claim if result is some(edge) { edge.lies_at(from, layout.starts) }
   claim if result is some(edge) { edge.spares_names(from, layout, model, options) }
+  claim if result is some(edge) { edge.spares_open_word(from, layout, model) }
   claim if result is some(edge) { edge.is_priced(from, layout, model, options.costs) }
   claim if result is some(edge) { 0 <= edge.cost <= (edge.to - from) * most_per_letter }
   claim never panics
@@ -302,6 +309,13 @@ fn completions(
   from: Size,
   first: Size,
 ) -> List<Edge> {
+  proved require holds_keys(trie, model) and layout.ending is :mistyped
+  proved require first + 1 < layout.starts.size
+    and layout.starts[first] <= from < layout.starts[first + 1]
+  claim every edge in result { edge.is_completion(from, first, layout, model, options) }
+  claim never panics
+  claim terminates
+
   letters = layout.letters[from..]
   if letters.size < min_size_to_complete { return [] }
   stems = trie.stems(letters, Int(letters.size >= min_piece_size_for_an_edit))
@@ -313,12 +327,23 @@ fn completions(
 
   var edges = List<Edge>()
   for stem in stems {
-    beginning = Text.from_chars(model.entries[stem.first].key.char_list()[..stem.size])
-    price = respelling_cost(letters, beginning, stem.edits, options.costs) else continue
+    invariant every edge in edges { edge.is_completion(from, first, layout, model, options) }
+
+    price = stem_cost(letters, model.entries[stem.first].key, stem, options.costs) else continue
     cost = (range.last - first) * options.costs.join + price
     for id in stem.first..stem.end {
+      invariant every edge in edges { edge.is_completion(from, first, layout, model, options) }
+
       if not model.entries[id].key.chars.all(words.is_spelled) { continue }
-      edges.push(Edge { to: layout.letters.size, word: id, cost, reading: :replaced(id, range) })
+      edge = Edge { to: layout.letters.size, word: id, cost, reading: :replaced(id, range) }
+      prove price == prices.respelling(
+        letters,
+        model.entries[id].key.chars.remaining()[..stem.size],
+        options.costs,
+      )
+      prove edge.is_priced(from, layout, model, options.costs)
+      prove edge.is_completion(from, first, layout, model, options)
+      edges.push(edge)
     }
   }
 
@@ -333,6 +358,10 @@ fn may_respell(
   is_whole_word: Bool,
   options: Options,
 ) -> Bool {
+  proved require range.last + 1 < layout.starts.size
+  claim if result { is_whole_word or not options.protected.has_piece(letters) }
+  claim never panics
+
   // Otherwise a join and an edit could drop the "b" from "plan b".
   for index in range.first..=range.last {
     if layout.word_size(index) == 1 { return false }
@@ -356,6 +385,22 @@ fn respelling_cost(letters: [Char], key: Str, edits: Edits, costs: Costs) -> Int
   if not letters.all(words.is_spelled) or not key.chars.all(words.is_spelled) { return none }
   by_edits = edits * costs.edit
   if differ_only_in_vowels(letters, key) { min(by_edits, costs.vowels) } else { by_edits }
+}
+
+// The same, for the beginning that a stem's words share. The key is that of any one of them.
+fn stem_cost(letters: [Char], key: Str, stem: Stem, costs: Costs) -> Int? {
+  proved require stem.size <= key.chars.remaining().size
+    and stem.edits == prices.distance(key.chars.remaining()[..stem.size], letters)
+  claim if result is some(cost) {
+    cost == prices.respelling(letters, key.chars.remaining()[..stem.size], costs)
+      and 0 <= cost <= 2 * costs.edit
+  }
+
+  claim never panics
+
+  beginning = Text.from_chars(key.char_list()[..stem.size])
+  prove beginning.chars.remaining() == key.chars.remaining()[..stem.size]
+  respelling_cost(letters, beginning, stem.edits, costs)
 }
 
 // Words such as "peace" and "piece" often sound alike, so they're easily mistaken for each other.
@@ -447,6 +492,19 @@ pub spec fn Edge.spares_names(
   if options.protected.has_piece(piece) { entry.key.chars.remaining() == piece }
 }
 
+// Whether the edge either leaves a word that's on its way as it is, or joins all of it to earlier
+// letters with no edit.
+pub spec fn Edge.spares_open_word(self, from: Size, layout: Layout, model: Model) -> Bool {
+  :replaced(id, _) = @reading else return true
+  start = layout.starts.get(layout.starts.size - 2) else return false
+  if layout.ending is not :on_its_way(_) or @to <= start { return true }
+  entry = model.entries.get(id) else return false
+  from < start
+    and @to == layout.letters.size
+    and from < @to
+    and entry.key.chars.remaining() == layout.letters[from..]
+}
+
 // Whether the edge costs what README.md says.
 pub spec fn Edge.is_priced(self, from: Size, layout: Layout, model: Model, costs: Costs) -> Bool {
   :replaced(id, range) = @reading else {
@@ -458,9 +516,14 @@ pub spec fn Edge.is_priced(self, from: Size, layout: Layout, model: Model, costs
   if not from <= @to <= layout.letters.size { return false }
   spaces = (range.last - range.first) * costs.join
     + (if layout.starts.get(range.last + 1) == @to { 0 } else { costs.split })
+  piece = layout.letters[from..@to]
+  meant = entry.key.chars.remaining()
+  may_complete = layout.ending is :mistyped and @to == layout.letters.size
   @begins is none
-    and @cost
-      == spaces + prices.respelling(layout.letters[from..@to], entry.key.chars.remaining(), costs)
+    and (@cost == spaces + prices.respelling(piece, meant, costs)
+      or may_complete and any size in 0..=meant.size {
+        @cost == spaces + prices.respelling(piece, meant[..size], costs)
+      })
 }
 
 // What a kept word pays for its letters.
@@ -469,6 +532,8 @@ pub spec fn Edge.letters_cost(self, letter_count: Int, costs: Costs) -> Int {
 }
 
 pub spec fn Edge.cost_after(self, previous: WordId?, model: Model) -> Int {
+  claim @cost <= result <= @cost + 2 * most_points
+
   beginning = @begins else return model.cost_after(previous, @word) + @cost
   model.least_cost_after(previous, beginning.first, beginning.end) + @cost
 }
@@ -490,11 +555,39 @@ pub spec fn Edge.is_sound(
   model: Model,
   options: Options,
 ) -> Bool {
+  @is_allowed(typed, model, options) and @keeps_rules(from, layout, model, options)
+}
+
+// The rules that only depend on the letters.
+pub spec fn Edge.keeps_rules(
+  self,
+  from: Size,
+  layout: Layout,
+  model: Model,
+  options: Options,
+) -> Bool {
   @lies_at(from, layout.starts)
-    and @is_allowed(typed, model, options)
     and @spares_names(from, layout, model, options)
+    and @spares_open_word(from, layout, model)
     and @is_priced(from, layout, model, options.costs)
     and 0 <= @cost <= (@to - from) * most_per_letter
+}
+
+// Whether the edge puts a vocabulary word for the typed ones from `first` on, and keeps the rules.
+spec fn Edge.is_completion(
+  self,
+  from: Size,
+  first: Size,
+  layout: Layout,
+  model: Model,
+  options: Options,
+) -> Bool {
+  @reading is :replaced(id, range)
+    and @word == id
+    and id < model.entries.size
+    and range.first == first
+    and range.last == layout.starts.size - 2
+    and @keeps_rules(from, layout, model, options)
 }
 
 // Whether the edges lead on from each other, from the first node to the last.
@@ -577,23 +670,85 @@ pub spec fn edits_cost(path: [Edge]) -> Int {
   path.sum(edge => if edge.reading is :kept(_) { 0 } else { edge.cost })
 }
 
+// Whether the edges keep the rules, and lead on from each other through all the letters.
+pub spec fn Layout.is_read_by(
+  self,
+  path: [Edge],
+  typed: [Word],
+  model: Model,
+  options: Options,
+) -> Bool {
+  @lays_out(typed) and node_after(path) == @letters.size and every i, edge in path {
+    edge.is_sound(if i == 0 { 0 } else { path[i - 1].to }, self, typed, model, options)
+  }
+}
+
 // A path costs what its phrase does, and its edits.
-pub proof fn cost_splits(path: [Edge], typed: [Word], model: Model, options: Options) {
-  require every edge in path { edge.pays_for_its_key(typed, model, options) }
+pub proof fn cost_splits(
+  path: [Edge],
+  layout: Layout,
+  typed: [Word],
+  model: Model,
+  options: Options,
+) {
+  require layout.is_read_by(path, typed, model, options)
+  claim cost_of(path, model)
+    == prices.reading(keys_of(path, typed, model), typed, layout.ending, model, options.costs)
+      + edits_cost(path)
+
+  if path.last() is some(last) {
+    earlier = path[..path.size - 1]
+    edges_pay_for_their_keys(layout, typed, model, options)
+    prove every i, edge in earlier { edge.to < layout.letters.size and edge.begins is none }
+    finished_cost_splits(earlier, typed, model, options)
+    if last.begins is none { finished_cost_splits(path, typed, model, options) }
+    open_word_survives(path, layout, typed, model, options)
+  }
+}
+
+proof fn finished_cost_splits(path: [Edge], typed: [Word], model: Model, options: Options) {
+  require every edge in path {
+    edge.begins is none and edge.pays_for_its_key(typed, model, options)
+  }
+
   claim cost_of(path, model)
     == prices.phrase(keys_of(path, typed, model), model, options.costs) + edits_cost(path)
 
   if path.size > 0 {
     earlier = path[..path.size - 1]
-    cost_splits(earlier, typed, model, options)
+    finished_cost_splits(earlier, typed, model, options)
   }
+}
+
+// A path ends with the letters of a word that's on its way, and has more before them unless it
+// keeps that word.
+pub proof fn open_word_survives(
+  path: [Edge],
+  layout: Layout,
+  typed: [Word],
+  model: Model,
+  options: Options,
+) {
+  require layout.is_read_by(path, typed, model, options), path.size > 0
+  claim if layout.ending is :on_its_way(_) {
+    ends_with_last_word(keys_of(path, typed, model), typed)
+      and (path[path.size - 1].reading is :kept(_))
+        == (keys_of(path, typed, model).last() == typed.last()?.key)
+  }
+}
+
+pub spec fn ends_with_last_word(keys: [Text], typed: [Word]) -> Bool {
+  key = keys.last() else return false
+  last = typed.last() else return false
+  extra = key.chars.remaining().size - last.key.chars.remaining().size
+  extra >= 0 and key.chars.remaining()[extra..] == last.key.chars.remaining()
 }
 
 pub spec fn Edge.pays_for_its_key(self, typed: [Word], model: Model, options: Options) -> Bool {
   key = @key(typed, model)
   if @word != model.find(key) { return false }
   if @reading is :replaced(_, _) { return @word is not none }
-  @cost == if @word is none { prices.unknown_word(utf8_chars(key).size, options.costs) } else { 0 }
+  @cost == @letters_cost(utf8_chars(key).size, options.costs)
 }
 
 pub proof fn edges_pay_for_their_keys(

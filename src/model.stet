@@ -43,6 +43,21 @@ pub type Model {
   claim every id, entry in @entries { @ids.get(entry.key) == id }
   claim every entry in @entries { entry.key == words.key(entry.spelling) }
   claim every entry in @entries { are_sorted(entry.followers) }
+  claim every entry in @entries { entry.favors_followers(@entries) }
+  claim are_in_key_order(@entries)
+
+spec fn are_in_key_order(entries: [Entry]) -> Bool {
+  every j in 0..entries.size {
+    every i in 0..j { entries[i].key < entries[j].key }
+  }
+}
+
+// Whether no counted pair costs more than it would have without its count.
+spec fn Entry.favors_followers(self, entries: [Entry]) -> Bool {
+  every follower in @followers {
+    follower.word < entries.size and follower.cost <= @backoff + entries[follower.word].cost
+  }
+}
 
 spec fn are_sorted(followers: [Follower]) -> Bool {
   every j in 0..followers.size {
@@ -73,6 +88,7 @@ pub fn Model.new(counts: Counts) -> Model {
 
   for id, pairs in pairs_by_first_word(counts, ids) {
     invariant every entry in entries { are_sorted(entry.followers) }
+    invariant every entry in entries { entry.favors_followers(entries) }
 
     // If the pairs add up to less than the word's count, as they do when a service drops its rare
     // ones, then the rest is also weight for followers that weren't counted.
@@ -149,30 +165,105 @@ pub spec fn Model.cost_after(self, previous: WordId?, word: WordId?) -> Int {
 
 // Returns the words whose keys begin with this one, or none if there aren't any.
 pub fn Model.beginning(self, key: Str) -> Beginning? {
+  claim @is_begun_by(key, result)
+  claim never panics
+  claim terminates
+
+  prove every j in 0..@entries.size {
+    every i in 0..j {
+      is_up_to(@entries[i].key, key) or not is_up_to(@entries[j].key, key)
+    }
+  } by {
+    beginnings_are_adjacent(@entries[i].key, @entries[j].key, key)
+  }
+
   first = @entries.partition_point(entry => entry.key < key)
-  end = @entries.partition_point(entry => entry.key < key or entry.key.starts_with(key))
+  end = @entries.partition_point(entry => is_up_to(entry.key, key))
   offset = try @entries[first..end].find_min_by(entry => entry.cost)
   Beginning { first, end, commonest: first + offset }
+}
+
+// Whether the key comes no later than the last one that has this beginning.
+fn is_up_to(key: Str, beginning: Str) -> Bool { key < beginning or key.starts_with(beginning) }
+
+proof fn beginnings_are_adjacent(earlier: Str, later: Str, beginning: Str) {
+  claim if later.starts_with(beginning) { not later < beginning }
+  claim if earlier < later and is_up_to(later, beginning) { is_up_to(earlier, beginning) }
+
+  if later.starts_with(beginning) {
+    less_past(later, beginning, beginning.size)
+    size = min(earlier.size, beginning.size)
+    if earlier.bytes[..size] == beginning.bytes[..size] {
+      less_past(earlier, beginning, size)
+    } else {
+      less_before(earlier, later, size)
+      less_before(earlier, beginning, size)
+    }
+  }
+}
+
+// Whether these are exactly the words that begin with the key, where none stands for no words.
+pub spec fn Model.is_begun_by(self, key: Str, begun: Beginning?) -> Bool {
+  @knows_beginning(begun) and every id, entry in @entries {
+    entry.key.starts_with(key) == (begun is some(found) and found.first <= id < found.end)
+  }
+}
+
+pub spec fn Model.knows_beginning(self, begun: Beginning?) -> Bool {
+  Beginning { first, end, commonest } = begun else return true
+  first <= commonest < end <= @entries.size
+    and every id in first..end { @entries[commonest].cost <= @entries[id].cost }
 }
 
 // Returns the cost of whichever of these words is cheapest after the previous one. One letter can
 // begin a great many, but only a counted follower can beat the commonest.
 pub fn Model.least_cost(self, previous: WordId?, beginning: Beginning) -> Int {
+  proved require @knows(previous) and @knows_beginning(beginning)
+  claim result == @least_cost_after(previous, beginning.first, beginning.end)
+  claim never panics
+  claim terminates
+
   var least = @cost(previous, beginning.commonest)
   followers = @entries[previous else return least].followers
   first = followers.partition_point(each => each.word < beginning.first)
   end = followers.partition_point(each => each.word < beginning.end)
-  for follower in followers[first..end] { least = min(least, @cost(previous, follower.word)) }
+  for at in first..end {
+    invariant least <= @cost_after(previous, beginning.commonest)
+    invariant every i in first..at { least <= @cost_after(previous, followers[i].word) }
+    invariant least >= @least_cost_after(previous, beginning.first, beginning.end)
+
+    least = min(least, @cost(previous, followers[at].word))
+  }
+
+  prove every id in beginning.first..beginning.end { least <= @cost_after(previous, id) } by {
+    only_followers_gain(self, previous else 0, id)
+    only_followers_gain(self, previous else 0, beginning.commonest)
+  }
+
   least
 }
 
 // The same cost, as the claims describe it, for the words with ids in first..end.
 pub spec fn Model.least_cost_after(self, previous: WordId?, first: WordId, end: WordId) -> Int {
+  claim 0 <= result <= 2 * most_points
+  claim every id in first..end { result <= @cost_after(previous, id) }
+  claim end <= first or any id in first..end { result == @cost_after(previous, id) }
   decreases end
 
   cost = @cost_after(previous, first)
   if end <= first + 1 { return cost }
   min(@least_cost_after(previous, first, end - 1), @cost_after(previous, end - 1))
+}
+
+// A word costs the backoff more after another than it does alone, or less if it's a follower.
+pub proof fn only_followers_gain(model: Model, previous: WordId, word: WordId?) {
+  require previous < model.entries.size
+
+  spec unpaired = model.entries[previous].backoff + model.cost_after(none, word)
+
+  claim model.cost_after(previous, word) <= unpaired
+  claim model.cost_after(previous, word) == unpaired
+    or any follower in model.entries[previous].followers { follower.word == word }
 }
 
 fn Entry.follower_cost(self, word: WordId) -> Int? {

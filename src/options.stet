@@ -34,7 +34,9 @@ pub type Protected { keys: Set<Text>, longest: Size }
 // An entry such as "wi-fi" or "Le Creuset" protects each of its words, wherever that word appears.
 pub fn Protected.new(entries: [Str]) -> Protected {
   claim every entry in entries {
-    every word in words.scan(entry) { result.has_key(word.key) }
+    every word in words.scan(entry) {
+      result.has_key(word.key) and result.keys.has(dotted(word.key))
+    }
   }
 
   keys = entries.flat_map(entry => words.scan(entry).map(word => dotted(word.key)))
@@ -63,6 +65,8 @@ pub fn Protected.has_piece(self, letters: [Char]) -> Bool {
 
 // Whether a typed word with this key is the beginning, or the whole, of a word in the list.
 pub fn Protected.has_beginning(self, key: Str) -> Bool {
+  claim result == any name in @keys { name.starts_with(dotted(key)) }
+
   typed = dotted(key)
   @keys.any(name => name.starts_with(typed))
 }

@@ -6,7 +6,7 @@
 part shortcut, proofs/search
 
 import ./graph { Edge, Graph, cost_of, keys_of, most_bytes, most_per_letter, node_after }
-import ./model { Model, WordId, most_points }
+import ./model { Model, WordId, most_points, only_followers_gain }
 import ./visits { Visit, Visits }
 import ./words { Word }
 import ./work
@@ -142,6 +142,9 @@ fn exits_by_node(graph: Graph, model: Model) -> List<List<Exit>> {
   for node, edges in reverse graph.edges {
     invariant exits.size == graph.edges.size
     invariant every done in node..exits.size { are_exits(exits, done, graph, model) }
+    invariant every done, shortcut in shortcuts {
+      node <= done < exits.size and shortcut.is_for(exits[done], model)
+    }
 
     leaving = edges.filter_map(edge => {
       if edge.to == exits.size - 1 { return Exit { edge, rest: 0 } }
@@ -167,6 +170,7 @@ fn exits_by_node(graph: Graph, model: Model) -> List<List<Exit>> {
 // Returns the least that it costs to finish by one of these exits, after the previous word.
 fn cheapest(exits: [Exit], shortcut: read Shortcut?, previous: WordId?, model: Model) -> Int? {
   proved require model.knows(previous) and every exit in exits { exit.is_small(model) }
+  proved require if shortcut is some(known) { known.is_for(exits, model) }
   claim (result is none) == exits.is_empty()
   claim if result is some(least) { is_cheapest(least, exits, previous, model) }
   claim never panics
@@ -181,6 +185,10 @@ fn cheapest(exits: [Exit], shortcut: read Shortcut?, previous: WordId?, model: M
 }
 
 fn Exit.total_cost(self, previous: WordId?, model: Model) -> Int {
+  proved require model.knows(previous) and @is_small(model)
+  claim result == @cost_after(previous, model)
+  claim never panics
+
   @edge.total_cost(previous, model) + @rest
 }
 
@@ -296,6 +304,7 @@ pub spec fn leads_on(edge: Edge, from: Size, model: Model) -> Bool {
   from < edge.to <= most_bytes
     and 0 <= edge.cost <= (edge.to - from) * most_per_letter
     and model.knows(edge.word)
+    and model.knows_beginning(edge.begins)
     and if edge.reading is :replaced(id, _) { model.knows(id) }
 }
 

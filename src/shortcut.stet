@@ -14,12 +14,18 @@ const min_exits_for_shortcut = 64
 data Shortcut { cheapest_alone: Size, by_word: Map<WordId, Size> }
 
 fn shortcut_for(exits: [Exit], model: Model) -> Shortcut? {
+  proved require every exit in exits { exit.is_small(model) }
+  claim if result is some(shortcut) { shortcut.is_for(exits, model) }
+  claim never panics
+
   if exits.size < min_exits_for_shortcut or exits.any(exit => exit.edge.begins is not none) {
     return none
   }
 
   var by_word = Map<WordId, Size>()
   for at, exit in exits {
+    invariant has_cheapest_by_word(by_word, exits[..at])
+
     word = exit.edge.word else continue
     edit best = by_word.get_or_insert(word, at)
     if exit.edge.cost + exit.rest < exits[best].edge.cost + exits[best].rest { best = at }
@@ -29,12 +35,50 @@ fn shortcut_for(exits: [Exit], model: Model) -> Shortcut? {
 }
 
 fn Shortcut.cheapest(self, exits: [Exit], previous: WordId, model: Model) -> Int {
+  proved require @is_for(exits, model) and previous < model.entries.size
+  proved require every exit in exits { exit.is_small(model) }
+  claim is_cheapest(result, exits, previous, model)
+  claim never panics
+
   var least = exits[@cheapest_alone].total_cost(previous, model)
-  for follower in model.entries[previous].followers {
+  followers = model.entries[previous].followers
+  for done, follower in followers {
+    invariant any exit in exits { least == exit.cost_after(previous, model) }
+    invariant least <= exits[@cheapest_alone].cost_after(previous, model)
+    invariant every exit in exits {
+      every i in 0..done {
+        if exit.edge.word == followers[i].word { least <= exit.cost_after(previous, model) }
+      }
+    }
+
     if @by_word.get(follower.word) is some(at) {
       least = min(least, exits[at].total_cost(previous, model))
     }
   }
 
+  prove every exit in exits { least <= exit.cost_after(previous, model) } by {
+    only_followers_gain(model, previous, exit.edge.word)
+    only_followers_gain(model, previous, exits[@cheapest_alone].edge.word)
+  }
+
   least
+}
+
+spec fn Shortcut.is_for(self, exits: [Exit], model: Model) -> Bool {
+  opaque
+  @cheapest_alone < exits.size and has_cheapest_by_word(@by_word, exits) and every exit in exits {
+    exit.edge.begins is none
+      and exits[@cheapest_alone].cost_after(none, model) <= exit.cost_after(none, model)
+  }
+}
+
+spec fn has_cheapest_by_word(by_word: Map<WordId, Size>, exits: [Exit]) -> Bool {
+  (every word, at in by_word { at < exits.size and exits[at].edge.word == word })
+    and every exit in exits {
+      if exit.edge.word is some(word) {
+        by_word.get(word) is some(at)
+          and at < exits.size
+          and exits[at].edge.cost + exits[at].rest <= exit.edge.cost + exit.rest
+      }
+    }
 }

@@ -23,6 +23,14 @@ pub type Trie {
 }
   claim @nodes.size > 0 and are_linked(@nodes, @words.size)
   claim spell(@nodes, @prefixes, @words)
+  claim @ranges.size == @nodes.size and pass_through(@ranges, @prefixes, @words)
+
+// Whether the words in each node's range begin with its prefix.
+spec fn pass_through(ranges: [(Size, Size)], prefixes: [List<Char>], words: [List<Char>]) -> Bool {
+  ranges.size <= prefixes.size and every i, range in ranges {
+    range.1 <= words.size and every w in range.0..range.1 { prefixes[i].is_prefix_of(words[w]) }
+  }
+}
 
 // Whether each node's prefix is its parent's and then its own letter, and is its word if it has
 // one.
@@ -66,6 +74,13 @@ pub spec fn Match.is_right(self, words: [List<Char>], letters: [Char]) -> Bool {
   @word < words.size
     and 0 < @size <= letters.size
     and @edits == prices.distance(words[@word], letters[..@size])
+}
+
+pub spec fn Stem.is_right(self, words: [List<Char>], letters: [Char]) -> Bool {
+  @first < @end <= words.size
+    and @size <= words[@first].size
+    and @edits == prices.distance(words[@first][..@size], letters)
+    and every w in @first..@end { words[@first][..@size].is_prefix_of(words[w]) }
 }
 
 // Whether the visit's bands are those of this prefix, and of its parent's.
@@ -124,6 +139,10 @@ pub fn Trie.new(words: [Str]) -> Trie {
     invariant are_apart(queue.items())
 
     // Nodes leave the queue in the order that they were made.
+    invariant ranges.size + queue.size == nodes.size
+      and every i, each in queue.items() { each.0 == ranges.size + i }
+    invariant pass_through(ranges, prefixes, whole)
+
     ranges.push((from, to))
     first_child = nodes.size
     for word in from..to {
@@ -131,6 +150,9 @@ pub fn Trie.new(words: [Str]) -> Trie {
         every w in each.1..each.2 { whole[w] == prefixes[each.0] + rests[w].remaining() }
       }
 
+      invariant ranges.size + queue.size == nodes.size
+        and every i, each in queue.items() { each.0 == ranges.size + i }
+      invariant pass_through(ranges, prefixes, whole)
       invariant are_apart(queue.items())
       invariant every w in word..to { whole[w] == prefixes[parent] + rests[w].remaining() }
       invariant every each in queue.items() { each.2 <= word or to <= each.1 }
@@ -195,9 +217,17 @@ pub fn Trie.matches(self, letters: [Char], max_edits: Edits) -> List<Match> {
 
 // Returns each beginning of a word that's within max_edits of all the letters.
 pub fn Trie.stems(self, letters: [Char], max_edits: Edits) -> List<Stem> {
+  claim every each in result { each.is_right(@words, letters) }
+  claim never panics
+  claim terminates
+
   var found = List<Stem>()
   var pending: List<Visit> = [root_visit(letters)]
   while pending.pop() is some(visit) {
+    invariant every each in pending { @is_visited_by(each, letters) }
+    invariant every each in found { each.is_right(@words, letters) }
+    decreases work_left(pending, @nodes.size)
+
     if visit.band.get(letters.size - visit.depth + most_edits) is some(edits)
         and edits <= max_edits {
       (first, end) = @ranges[visit.node]
@@ -218,6 +248,13 @@ fn Trie.add_children(
   max_edits: Edits,
   edit pending: List<Visit>,
 ) {
+  proved require @is_visited_by(visit, letters)
+    and every each in pending { @is_visited_by(each, letters) }
+  claim every each in pending { @is_visited_by(each, letters) }
+  claim work_left(pending, @nodes.size)
+    < work_left(old pending, @nodes.size) + work.below(@nodes.size - visit.node)
+  claim never panics
+
   node = @nodes[visit.node]
 
   // Once the edits are used up, only a letter that was typed near here can lead anywhere.

@@ -11,6 +11,16 @@ pub type Ending =
   | mistyped                // It begins no word that's known.
 
 pub fn ending_of(query: Str, typed: [Word], model: Model, options: Options) -> Ending {
+  proved require words.are_found_in(typed, query)
+  claim (result is :on_its_way(_)) == is_on_its_way(query, typed, model, options)
+  claim if result is :on_its_way(begun) { model.is_begun_by(open_key(query, typed), begun) }
+  claim (result is :mistyped)
+    == (options.is_typing
+      and typed.last()?.end == query.size
+      and not is_on_its_way(query, typed, model, options))
+  claim never panics
+  claim terminates
+
   if not options.is_typing { return :closed }
   last = typed.last() else return :closed
   if last.end < query.size and not ends_with_connector(query, last.end) { return :closed }
@@ -31,4 +41,22 @@ pub fn Ending.beginning(self) -> Beginning? {
 // Whether all that's left from this offset is one character that can stand inside a word.
 fn ends_with_connector(query: Str, at: Size) -> Bool {
   chars.at(query, at) is some(c) and chars.is_connector(c) and at + c.utf8_size() == query.size
+}
+
+// Whether the user is typing a last word that could still become a known one.
+pub spec fn is_on_its_way(query: Str, typed: [Word], model: Model, options: Options) -> Bool {
+  last = typed.last() else return false
+  key = open_key(query, typed)
+  options.is_typing
+    and (last.end == query.size
+      or chars.at(query, last.end) is some(c)
+        and chars.is_connector(c)
+        and last.end + c.utf8_size() == query.size)
+    and ((any entry in model.entries { entry.key.starts_with(key) })
+      or options.protected.has_beginning(key))
+}
+
+// The key of the last word, with whatever follows it.
+spec fn open_key(query: Str, typed: [Word]) -> Text {
+  words.key(query.slice(typed.last()?.start else 0, query.size) else "")
 }

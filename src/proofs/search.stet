@@ -37,6 +37,7 @@ spec fn Exit.cost_after(self, previous: WordId?, model: Model) -> Int {
 
 spec fn Exit.is_small(self, model: Model) -> Bool {
   model.knows(@edge.word)
+    and model.knows_beginning(@edge.begins)
     and 0 <= @edge.cost <= most_bytes * most_per_node
     and 0 <= @rest <= most_bytes * most_per_node
 }
