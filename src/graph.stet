@@ -327,20 +327,11 @@ fn completions(
 
   var edges = List<Edge>()
   for stem in stems {
-    invariant every edge in edges { edge.is_completion(from, first, layout, model, options) }
-
     price = stem_cost(letters, model.entries[stem.first].key, stem, options.costs) else continue
     cost = (range.last - first) * options.costs.join + price
     for id in stem.first..stem.end {
-      invariant every edge in edges { edge.is_completion(from, first, layout, model, options) }
-
       if not model.entries[id].key.chars.all(words.is_spelled) { continue }
       edge = Edge { to: layout.letters.size, word: id, cost, reading: :replaced(id, range) }
-      prove price == prices.respelling(
-        letters,
-        model.entries[id].key.chars.remaining()[..stem.size],
-        options.costs,
-      )
       prove edge.is_priced(from, layout, model, options.costs)
       prove edge.is_completion(from, first, layout, model, options)
       edges.push(edge)

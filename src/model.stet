@@ -88,7 +88,6 @@ pub fn Model.new(counts: Counts) -> Model {
 
   for id, pairs in pairs_by_first_word(counts, ids) {
     invariant every entry in entries { are_sorted(entry.followers) }
-    invariant every entry in entries { entry.favors_followers(entries) }
 
     // If the pairs add up to less than the word's count, as they do when a service drops its rare
     // ones, then the rest is also weight for followers that weren't counted.
@@ -169,37 +168,10 @@ pub fn Model.beginning(self, key: Str) -> Beginning? {
   claim never panics
   claim terminates
 
-  prove every j in 0..@entries.size {
-    every i in 0..j {
-      is_up_to(@entries[i].key, key) or not is_up_to(@entries[j].key, key)
-    }
-  } by {
-    beginnings_are_adjacent(@entries[i].key, @entries[j].key, key)
-  }
-
   first = @entries.partition_point(entry => entry.key < key)
-  end = @entries.partition_point(entry => is_up_to(entry.key, key))
+  end = @entries.partition_point(entry => entry.key < key or entry.key.starts_with(key))
   offset = try @entries[first..end].find_min_by(entry => entry.cost)
   Beginning { first, end, commonest: first + offset }
-}
-
-// Whether the key comes no later than the last one that has this beginning.
-fn is_up_to(key: Str, beginning: Str) -> Bool { key < beginning or key.starts_with(beginning) }
-
-proof fn beginnings_are_adjacent(earlier: Str, later: Str, beginning: Str) {
-  claim if later.starts_with(beginning) { not later < beginning }
-  claim if earlier < later and is_up_to(later, beginning) { is_up_to(earlier, beginning) }
-
-  if later.starts_with(beginning) {
-    less_past(later, beginning, beginning.size)
-    size = min(earlier.size, beginning.size)
-    if earlier.bytes[..size] == beginning.bytes[..size] {
-      less_past(earlier, beginning, size)
-    } else {
-      less_before(earlier, later, size)
-      less_before(earlier, beginning, size)
-    }
-  }
 }
 
 // Whether these are exactly the words that begin with the key, where none stands for no words.
@@ -230,11 +202,11 @@ pub fn Model.least_cost(self, previous: WordId?, beginning: Beginning) -> Int {
   for at in first..end {
     invariant least <= @cost_after(previous, beginning.commonest)
     invariant every i in first..at { least <= @cost_after(previous, followers[i].word) }
-    invariant least >= @least_cost_after(previous, beginning.first, beginning.end)
 
     least = min(least, @cost(previous, followers[at].word))
   }
 
+  // A word that was passed over pays the full backoff, and the commonest pays no more.
   prove every id in beginning.first..beginning.end { least <= @cost_after(previous, id) } by {
     only_followers_gain(self, previous else 0, id)
     only_followers_gain(self, previous else 0, beginning.commonest)

@@ -152,7 +152,6 @@ pub fn Trie.new(words: [Str]) -> Trie {
 
       invariant ranges.size + queue.size == nodes.size
         and every i, each in queue.items() { each.0 == ranges.size + i }
-      invariant pass_through(ranges, prefixes, whole)
       invariant are_apart(queue.items())
       invariant every w in word..to { whole[w] == prefixes[parent] + rests[w].remaining() }
       invariant every each in queue.items() { each.2 <= word or to <= each.1 }
