@@ -64,6 +64,7 @@ A phrase costs points for each word, by how unlikely it is after the word before
 | `margin` | 200 | The least gain that's offered. Raise it for fewer, surer suggestions. |
 | `max_rewrites` | 5 | The most that are listed. |
 | `protected` | none | Words that never change. Nor do those in quotes. |
+| `is_typing` | false | Says that the user is still typing, so the last word may be unfinished. See below. |
 | `costs.edit` | 900 | Adding, dropping or replacing a letter, or swapping two neighbors. |
 | `costs.vowels` | 400 | The most that a word's edits cost if they only exchange a, e, i, o and u. |
 | `costs.split`, `costs.join` | 400, 500 | Adding a space, and removing one. |
@@ -79,9 +80,42 @@ With 500,000 words and 2.9 million pairs, counting and building took 5 seconds a
 query of four words took 4 ms. With 7,500 words, a short query took 0.3 ms. Time grows in step with
 a query's length, and faster than that with how many words are near the typed ones. With the large
 vocabulary, 5 KB took 1 to 3 seconds. It took up to 17 with as many short words in Chinese or Korean
-script, and 27 for a run of "a" when 300 such runs were words. Protecting any word can make that
-last case up to 70% slower. Limiting a query's length is the caller's job. A query with over
-100 MB of words is left alone.
+script, and 7 for a run of "a" when 300 such runs were words. Limiting a query's length is the
+caller's job. A query with over 100 MB of words is left alone.
+
+## While the user is typing
+If your search box asks at every keystroke, pass `Options { is_typing: true }`, so that a half-typed
+word isn't taken for a mistake. Leave it off once the query is submitted. One Corrector serves both.
+
+With it on, the last word is *open* if nothing at all follows it. It's *on its way* if it's the
+beginning, or the whole, of a vocabulary word or a word in the protected list, in any case. A last
+word followed by just one character that can stand inside a word, as in `doesn'`, is open only if
+it's on its way with that character. A query with no open word gets the same answer as without the
+option.
+
+**A word that's on its way** is never respelled, split or completed, so `chocolate cak` is left
+alone.
+- It can only be joined to what comes before it, with no edit, as in `choco late`.
+- Where it's kept, it stays as typed and is context for the other words. It costs what the cheapest
+  vocabulary word that it begins would in its place, and pays nothing for unknown letters. That word
+  is chosen afresh for the query and for each rewrite, so `piece ta` can get "peace ta".
+- If it only begins protected words outside the vocabulary, it costs what a finished word does.
+
+**An open word that isn't on its way** already has a mistake. It has all its usual readings, and can
+also be completed to a whole vocabulary word. Each completion is a rewrite of its own.
+- A reading's last piece, which may come from a split or a join, can stand for any word that it
+  begins if it has 2 letters or more. The untyped letters are free. So `peace ofca` can get "piece
+  of cake".
+- With 4 letters or more, it may instead be one edit from a beginning of the word, at that edit's
+  usual price. So `chocl` can get "chocolate". The cheapest way to a word counts.
+- What can't be respelled isn't completed: a quoted or protected word, a protected piece, a piece
+  that includes a typed word of one letter, and one with a digit or a symbol. Nor is a word with a
+  digit or a symbol ever the result.
+
+With the 500,000 words above, a keystroke in a query of up to four words took 1 to 2 ms on average
+and 15 ms at most, and was no slower when the last word had one or two letters. Time grows with the
+number of completions, so a mistyped word that had 40,000 took up to 50 ms. A very long query can
+take twice as long as it does without the option.
 
 ## Quoted and protected words
 NOTES.md says which marks are quotes, and which words are the same.
@@ -104,11 +138,16 @@ NOTES.md says which marks are quotes, and which words are the same.
   as a whole, or split somewhere else, so `flickre` and `flickrephotos` can still get "flicker".
 
 ## What's proved
-For every query, vocabulary and choice of options:
+For every query, vocabulary and choice of options, with `is_typing` on or off:
 - **`correct` ends, and doesn't panic,** unless memory runs out. That doesn't say how soon it ends.
 - **A rewrite beats the query by the margin.** Its gain is above 0 and at least the margin. The gain
   is the cost of the query's words, less the cost of the rewrite's words and of the edits, splits
-  and joins that make them, at the prices above. Each respelling pays for its true number of edits.
+  and joins that make them, at the prices above. Each respelling pays for its true number of edits,
+  and a completion for those to a beginning of its word. A kept word that's on its way costs exactly
+  what the cheapest vocabulary word that it begins would.
+- **While the user is typing, a last word that's on its way is never respelled, split or
+  completed.** Every reading either keeps it, or joins all of it to earlier letters with no edit.
+  So each rewrite's last word ends with its letters. No vocabulary word that it begins is missed.
 - **No change touches a quoted or protected word.** What's quoted is read from the query's own
   marks. Whatever stray marks came earlier, an opening mark that's attached to the next word and not
   to the last, as in `pan "cake` or `pan "$5`, protects everything up to the next mark. Inch marks
@@ -131,19 +170,19 @@ For every query, vocabulary and choice of options:
 - No more rewrites are listed than were asked for, and a `:did_you_mean` always has one.
 
 The proofs stop at these, which are only tested:
-- **Which readings the graph has.** It should have every respelling, split and join that the limits
-  under "Scores and options" allow, and no others. If one were missing, a better rewrite could be
-  too.
+- **Which readings the graph has.** It should have every respelling, split, join and completion that
+  the limits above allow, and no others. If one were missing, a better rewrite could be too.
 - **How counts become costs.** The proofs take each word's and each pair's cost as it was stored.
 - **Which characters make up words, and which spellings are the same word,** whatever their case,
   accents or apostrophes. That also decides whether a typed word or a piece matches a protected one,
-  and which protected words are of one letter.
+  which words it begins, and which protected words are of one letter.
 - **That a rewrite's text, if it's typed as a query, has the words that were scored.**
 - **That counting and building a Corrector end without a panic.** Building checks at run time that
   its words are sorted and that each cost is in range.
 
 Most of those tests compare the package with a plain corrector that tries every reading, in several
-scripts, in both cases, and with inch marks and each kind of quote. Others try every character in
-Unicode, for which words may be respelled, which cases are protected, what one letter protects and
-which spelling wins a tie. Splits and joins beside an apostrophe or a dot have only example tests.
-test/scale.stet runs the package at full size.
+scripts, in both cases, with inch marks and each kind of quote, and with `is_typing` on and off.
+Others try every character in Unicode, for which words may be respelled, which cases are protected,
+what one letter protects and which spelling wins a tie. Splits, joins and beginnings that involve an
+apostrophe or a dot have only example tests. test/scale.stet runs the package at full size, and
+types queries into it letter by letter.
