@@ -113,8 +113,8 @@ also be completed to a whole vocabulary word. Each completion is a rewrite of it
   digit or a symbol ever the result.
 
 With the 500,000 words above, a keystroke in a query of up to four words took 1 to 2 ms on average
-and 15 ms at most, and was no slower when the last word had one or two letters. Time grows with the
-number of completions, so a mistyped word that had 40,000 took up to 50 ms. A very long query can
+and 15 ms at most. That was also so when the last word had one or two letters. Time grows with the
+number of completions, and a mistyped word that had 40,000 took up to 50 ms. A very long query can
 take twice as long as it does without the option.
 
 ## Quoted and protected words
