@@ -1,22 +1,27 @@
 # Notes
 
 ## Open questions about the spec
-- **Is a word on its way if its last letter is still being composed?** We chose no, since beginnings
-  match as words do, and é is another letter than e. So `cafe` isn't on its way to "café", and is
-  offered it. The price is that Korean `하` isn't on its way to "한" either, so a search box should
-  wait until the keyboard has finished a syllable.
+- **Should matching the typed case turn the Turkish ı into I?** We chose no, though that's Unicode's
+  capital. Here I matches i, so "KAPI" isn't the service's word "kapı" (rule 3). Also, `KAPI` would
+  be offered itself (rule 1), and "sır" and "sir" would both be listed as "SIR" (rule 5). So a word
+  keeps the service's spelling if its capitals would make it another word. The price is that `KAPO`
+  is offered "kapı". To do better, a service would have to name its language.
 
 ## Rules that must always hold
 1. I'm only offered a rewrite that beats what I typed by the service's margin.
 2. A word that I put in quotes, or that the service protects, is never changed, split or joined.
    That holds whatever inch marks come before the quote. Nor is a protected word respelled when
    it's split off or joined up.
-3. Every word that a rewrite brings in is one that the service supplied.
+3. Every word that a rewrite brings in is one that the service supplied. Only its capitals may
+   differ, and only if the service asks to match my case.
 4. Applying a rewrite's changes to my query gives exactly the text that was suggested.
 5. The best rewrite comes first, none is listed twice, and no better one is left out.
 6. Whatever I type, I get an answer and not a crash.
 7. While I'm typing, a last word that could still become a known word is never respelled or split.
    All the rules above hold while I'm typing too.
+8. If my case is matched, I get the same rewrites, in the same order, with the same gains and the
+   same changed spans. Only their capitals may differ.
+9. Whatever a rewrite doesn't change stays exactly as I typed it.
 
 ## Other rules that a user would notice
 - A word is a run of letters, digits and accents. An apostrophe, a dot, `_`, `@` or an invisible
@@ -29,8 +34,13 @@
   in case.
 - The letters of a product code may be corrected, if they can be split off. That fixes `iphnoe5`,
   and also turns `CAKR100` into "cake 100" unless that code is protected.
-- A new word is spelled the way that the service supplied most often, whatever case was typed. If
-  two spellings tie, the one with fewer capitals wins.
+- A new word is spelled the way that the service supplied most often. If two spellings tie, the one
+  with fewer capitals wins. With `match_case`, it then takes capitals from the typed text that its
+  change replaces, as README.md says.
+- A capital is one of Unicode's uppercase or titlecase letters, and a small letter is one of its
+  lowercase letters. So the ß in `STRAßE` is small, and the º in `Nº` is neither.
+- A first character that stands for two letters has only the first made a capital, unless the whole
+  word is in capitals. So ǆ becomes ǅ, and ﬁ becomes Fi.
 - Two words count as neighbors even with punctuation between them, in content and in queries.
 - Context is adjacent pairs only. In "peace of cake", the choice between "peace" and "piece" rests
   on "of" alone, and "cake" has no say.
@@ -61,6 +71,8 @@
 - While the user is typing, a last word with nothing after it is open. If it begins a vocabulary
   word or a protected one, it's on its way, and can only be joined to what's before it, with no
   edit. Otherwise it may be completed. README.md gives the costs and the limits.
+- A letter that's still being composed isn't a beginning. So `cafe` isn't on its way to "café", nor
+  Korean `하` to "한".
 - Only the words in the protected list have beginnings. With "Acme" protected, `acm` is on its way,
   and `l'acm` isn't.
 - A piece that only begins a protected word isn't protected. So with "Flickr" protected,
