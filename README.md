@@ -93,6 +93,10 @@ word followed by just one character that can stand inside a word, as in `doesn'`
 it's on its way with that character. A query with no open word gets the same answer as without the
 option.
 
+A letter that's still being composed isn't a beginning, so `cafe` isn't on its way to "café", nor
+Korean `하` to "한". Your search box should wait until the keyboard has finished a letter or a
+syllable before it asks.
+
 **A word that's on its way** is never respelled, split or completed, so `chocolate cak` is left
 alone.
 - It can only be joined to what comes before it, with no edit, as in `choco late`.

@@ -52,6 +52,11 @@ test "a word without its accent isn't on its way" {
   expect offers("creme", extra: "crème").first()?.0 == "crème"
 }
 
+test "a syllable that's still being composed isn't a beginning" {
+  expect offers("대한민", extra: "대한민국") == []
+  expect offers("대한민구", extra: "대한민국").first()?.0 == "대한민국"
+}
+
 test "a query with no open word is corrected as a finished one" {
   expect corrector().correct("chocolate cak") != :leave_alone
   expect offers("chocolate cak", is_typing: false) == [("chocolate cake", 1271)]
