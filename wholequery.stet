@@ -203,7 +203,8 @@ pub fn Corrector.correct(self, query: Str, options: Options = Options {}) -> Adv
     proof cost_splits(phrase.edges, graph.layout, typed, @model, options)
     proof open_word_survives(phrase.edges, graph.layout, typed, @model, options)
     proof paths_read_in_order(graph, phrase.edges, typed, @model, options)
-    made = changes.of_path(phrase.edges, typed, @model, proof_only(options))
+    spelled = changes.of_path(phrase.edges, typed, @model, proof_only(options))
+    made = if options.match_case { changes.in_typed_case(spelled, query) } else { spelled }
     prove every change in made {
       changes.is_whole(change, typed)
         and query.is_boundary(change.start)

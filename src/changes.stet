@@ -1,5 +1,6 @@
 // Turns a path through the graph into changes to the query, and applies them.
 
+import ./casing
 import ./graph { Edge, is_fixed, keys_of, reads_in_order }
 import ./model { Model }
 import ./options { Options }
@@ -98,6 +99,13 @@ pub fn of_path(
   }
 
   changes
+}
+
+// Returns the changes, each with its words in the case of the text that it replaces.
+pub fn in_typed_case(changes: [Change], query: Str) -> List<Change> {
+  changes.map(change => {
+    Change { ..change, words: casing.matched(change.words, query[change.start..change.end]) }
+  })
 }
 
 // Whether the last change reaches just as far as this edge does, or stops short of it if it's kept.

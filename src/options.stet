@@ -17,6 +17,7 @@ pub data Options {
   protected: Protected = Protected([]),
   costs: Costs = Costs {},
   is_typing: Bool = false,  // Whether the user is still typing, so the last word may be unfinished.
+  match_case: Bool = false,  // Whether new words take the case of the text that they replace.
 }
 
 pub data Costs {

@@ -2,7 +2,7 @@
 // that most queries can be read in many ways.
 
 import random { Rng }
-import wholequery { Change, Corrector, Costs, Counts, Options, Protected }
+import wholequery { Change, Corrector, Costs, Counts, Options, Protected, Rewrite }
 import ./plain { Content, Prices, Typed }
 import ./writing { Gaps, Script, pick }
 
@@ -137,6 +137,18 @@ fn World.check_change(self, change: Change) {
   expect @typed[first + 1..last + 1].all(each => each.can_join)
 }
 
+// Returns what `match_case` should make of a rewrite.
+fn World.in_typed_case(self, take rewrite: Rewrite) -> Rewrite {
+  var text = copy @query
+  for edit change in reverse rewrite.changes {
+    replacement = writing.in_case_of(@query[change.start..change.end], change.replacement())
+    change.words = replacement.words().map(word => "{word}")
+    text.replace_range(change.start, change.end, replacement)
+  }
+
+  Rewrite { ..rewrite, text }
+}
+
 // Returns how many rewrites were offered.
 fn compare(world: World) -> Int {
   Costs { edit: by_edit, vowels, split, join, unknown_letter } = world.options.costs
@@ -145,7 +157,8 @@ fn compare(world: World) -> Int {
   winning = gains.values().filter(gain => gain > 0 and gain >= world.options.margin)
   expected = winning.sorted().reversed()
 
-  advice = corrector_of(world.content, world.script).correct(world.query, world.options)
+  corrector = corrector_of(world.content, world.script)
+  advice = corrector.correct(world.query, world.options)
   rewrites = advice.rewrites()
   expect rewrites.map(rewrite => rewrite.gain) == expected.first_items(world.options.max_rewrites)
   expect (advice is :leave_alone) == expected.is_empty()
@@ -161,6 +174,8 @@ fn compare(world: World) -> Int {
     expect text == rewrite.text
   }
 
+  matched = corrector.correct(world.query, Options { ..world.options, match_case: true })
+  expect matched.rewrites() == rewrites.map(rewrite => world.in_typed_case(rewrite))
   rewrites.size
 }
 

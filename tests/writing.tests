@@ -40,6 +40,34 @@ pub fn Script.plain(self, text: Str) -> Text {
   ascii.lower_ascii()
 }
 
+// Each letter of the scripts that has a case, and its capital.
+const cased_letters: List<(Text, Text)> = [
+  ("a", "A"),
+  ("e", "E"),
+  ("b", "B"),
+  ("c", "C"),
+  ("ç", "Ç"),
+  ("ж", "Ж"),
+  ("\u{10428}", "\u{10400}"),
+]
+
+// Returns a change's new words, which have no capitals, as `match_case` should write them.
+pub fn in_case_of(typed: Str, replacement: Str) -> Text {
+  capitals = cased_letters.sum(((_, capital)) => typed.count(capital))
+  has_small = cased_letters.any(((small, _)) => typed.contains(small))
+  begins_with_capital = cased_letters.any(((_, capital)) => typed.starts_with(capital))
+  var text: Text = replacement
+  for (small, capital) in cased_letters {
+    if capitals >= 2 and not has_small {
+      text = text.replace(small, capital)
+    } else if begins_with_capital and replacement.strip_prefix(small) is some(rest) {
+      text = capital + rest
+    }
+  }
+
+  text
+}
+
 // Each list has the marks of one kind of quote, and each pair's first mark opens it.
 const quote_kinds: List<List<(Text, Text)>> = [
   [("\"", "\"")],
