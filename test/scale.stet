@@ -34,6 +34,9 @@ fn main() {
   check_is_rewritten(corrector, "100,000 apostrophes", "{damaged[0]}, {"1'".repeat(100_000)}")
   check_is_rewritten(corrector, "20,000 inch marks", "{`27"... `.repeat(20_000)}{damaged[0]}")
 
+  check_capitals(corrector, "damaged queries", damaged)
+  check_capitals(corrector, "1,000 damaged words", [damaged[..250].join(" ")])
+
   check_many_completions(vocabulary, phrases[..query_count])
 
   // Its cost could overflow, at the highest prices.
@@ -72,6 +75,22 @@ fn check_queries(
   each_took = (Clock.monotonic() - start) / queries.size
   Console.print("{what}: {hits} of {queries.size} came out as meant, in {each_took} each")
   if hits * 100 < min_percent * queries.size { fail CheckFailed { what } }
+}
+
+// The same queries in capitals should get the same rewrites in capitals.
+fn check_capitals(corrector: Corrector, what: Str, queries: [Text]) {
+  start = Clock.monotonic()
+  plain = queries.flat_map(query => copy corrector.correct(query).rewrites())
+  between = Clock.monotonic()
+  matched = queries.flat_map(query => {
+    copy corrector.correct(query.upper_ascii(), Options { match_case: true }).rewrites()
+  })
+
+  Console.print("{what}: {between - start}, and {Clock.monotonic() - between} in capitals")
+  expected = plain.map(each => (each.text.upper_ascii(), each.gain))
+  if matched.is_empty() or matched.map(each => (each.text, each.gain)) != expected {
+    fail CheckFailed { what: "{what} in capitals" }
+  }
 }
 
 // Types each query letter by letter.
