@@ -61,7 +61,7 @@ pub fn Corrector.correct(self, query: Str, options: Options = Options {}) -> Adv
     any path: List<Edge> {
       Graph(words.scan(query), open, @model, @trie, options).has_path(path)
         and keys_of(path, words.scan(query), @model)
-          == changes.keys_after(words.scan(query), rewrite.changes, @model)
+          == changes.keys_after(words.scan(query), rewrite.changes)
         and rewrite.gain
           == saving(words.scan(query), open, rewrite.changes, @model, options) - edits_cost(path)
     }
@@ -97,10 +97,7 @@ pub fn Corrector.correct(self, query: Str, options: Options = Options {}) -> Adv
   // Whoever is typing such a word finds all its letters at the end of each rewrite's last word.
   claim if typing.is_on_its_way(query, words.scan(query), @model, options) {
     every rewrite in result.rewrites() {
-      ends_with_last_word(
-        changes.keys_after(words.scan(query), rewrite.changes, @model),
-        words.scan(query),
-      )
+      ends_with_last_word(changes.keys_after(words.scan(query), rewrite.changes), words.scan(query))
     }
   }
 
@@ -123,9 +120,12 @@ pub fn Corrector.correct(self, query: Str, options: Options = Options {}) -> Adv
     }
   }
 
+  // Matching the case never turns a new word into one that the service didn't supply.
   claim every rewrite in result.rewrites() {
     every change in rewrite.changes {
-      every word in change.words { @model.has_spelling(word) }
+      every word in change.words {
+        @model.has_word(word) and (options.match_case or @model.has_spelling(word))
+      }
     }
   }
 
@@ -152,8 +152,8 @@ pub fn Corrector.correct(self, query: Str, options: Options = Options {}) -> Adv
   // No two rewrites have the same words.
   claim every j, later in result.rewrites() {
     every i in 0..j {
-      changes.keys_after(words.scan(query), result.rewrites()[i].changes, @model)
-        != changes.keys_after(words.scan(query), later.changes, @model)
+      changes.keys_after(words.scan(query), result.rewrites()[i].changes)
+        != changes.keys_after(words.scan(query), later.changes)
     }
   }
 
@@ -188,7 +188,7 @@ pub fn Corrector.correct(self, query: Str, options: Options = Options {}) -> Adv
       and every i, rewrite in rewrites { rewrite.gain == typed_cost - phrases[i].cost }
 
     invariant every i, rewrite in rewrites {
-      keys_of(phrases[i].edges, typed, @model) == changes.keys_after(typed, rewrite.changes, @model)
+      keys_of(phrases[i].edges, typed, @model) == changes.keys_after(typed, rewrite.changes)
         and rewrite.gain
           == saving(typed, ending, rewrite.changes, @model, options) - edits_cost(phrases[i].edges)
         and edits_cost(phrases[i].edges) >= 0
@@ -196,15 +196,23 @@ pub fn Corrector.correct(self, query: Str, options: Options = Options {}) -> Adv
 
     invariant if ending is :on_its_way(_) {
       every rewrite in rewrites {
-        ends_with_last_word(changes.keys_after(typed, rewrite.changes, @model), typed)
+        ends_with_last_word(changes.keys_after(typed, rewrite.changes), typed)
       }
     }
 
     proof cost_splits(phrase.edges, graph.layout, typed, @model, options)
     proof open_word_survives(phrase.edges, graph.layout, typed, @model, options)
     proof paths_read_in_order(graph, phrase.edges, typed, @model, options)
-    spelled = changes.of_path(phrase.edges, typed, @model, proof_only(options))
-    made = if options.match_case { changes.in_typed_case(spelled, query) } else { spelled }
+    var made = changes.of_path(phrase.edges, typed, @model, proof_only(options))
+    spec spelled = made
+    if options.match_case { made = changes.in_typed_case(made, query) }
+    proof changes.case_leaves_keys(typed, made, spelled)
+    prove every change in made {
+      not change.words.is_empty()
+        and changes.covers_free_words(change, typed, options)
+        and every word in change.words { @model.has_word(word) }
+    }
+
     prove every change in made {
       changes.is_whole(change, typed)
         and query.is_boundary(change.start)
@@ -243,7 +251,7 @@ spec fn saving(
   options: Options,
 ) -> Int {
   prices.reading(typed.map(word => word.key), typed, ending, model, options.costs)
-    - prices.reading(changes.keys_after(typed, made, model), typed, ending, model, options.costs)
+    - prices.reading(changes.keys_after(typed, made), typed, ending, model, options.costs)
 }
 
 spec fn is_given_its_due(
@@ -260,7 +268,7 @@ spec fn is_given_its_due(
     - edits_cost(path)
   gain < max(options.margin, 1)
     or (any rewrite in rewrites {
-      changes.keys_after(typed, rewrite.changes, model) == keys and rewrite.gain >= gain
+      changes.keys_after(typed, rewrite.changes) == keys and rewrite.gain >= gain
     })
     or rewrites.size == options.max_rewrites and every rewrite in rewrites { rewrite.gain >= gain }
 }

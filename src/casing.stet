@@ -6,6 +6,10 @@ import ./words
 
 // The spellings are the service's own.
 pub fn matched(spellings: [Text], typed: Str) -> List<Text> {
+  claim are_same_words(result, spellings)
+  claim never panics
+  claim terminates
+
   if is_in_capitals(typed) {
     return spellings.map(each => if_same_word(unicode.upper(each), each))
   }
@@ -16,6 +20,10 @@ pub fn matched(spellings: [Text], typed: Str) -> List<Text> {
   }
 
   written
+}
+
+pub spec fn are_same_words(these: [Text], those: [Text]) -> Bool {
+  these.size == those.size and every i, word in these { words.key(word) == words.key(those[i]) }
 }
 
 // Capitals can make another word. That of the Turkish ı is I, which matches i, so "SIR" isn't

@@ -53,7 +53,7 @@ pub fn of_path(
   }
 
   claim every i in 1..result.size { result[i - 1].end <= result[i].start }
-  claim keys_after(typed, result, model) == keys_of(edges, typed, model)
+  claim keys_after(typed, result) == keys_of(edges, typed, model)
   claim never panics
   claim every change in result {
     every word in change.words { model.has_spelling(word) }
@@ -67,7 +67,7 @@ pub fn of_path(
 
     invariant every i in 1..changes.size { changes[i - 1].end <= changes[i].start }
     invariant if k == 0 { changes.is_empty() } else { ends_with(changes, edges[k - 1], typed) }
-    invariant keys_after(typed[..words_read(edges[..k])], changes, model)
+    invariant keys_after(typed[..words_read(edges[..k])], changes)
       == keys_of(edges[..k], typed, model)
 
     spec done = words_read(edges[..k])
@@ -88,14 +88,14 @@ pub fn of_path(
     spec first = typed.find_where(word => word.start == start) else 0
     prove first <= range.first and typed[first].start == start
     prove if range.first < done {
-      keys_after(typed[..done], earlier, model)
-        == keys_after(typed[..first], changes[..changes.size - 1], model)
-          + spellings_so_far.map(each => model.key_of_spelling(each))
+      keys_after(typed[..done], earlier)
+        == keys_after(typed[..first], changes[..changes.size - 1])
+          + spellings_so_far.map(each => words.key(each))
     } by {
-      keys_of_last(typed, first, done, earlier, model)
+      keys_of_last(typed, first, done, earlier)
     }
 
-    proof keys_of_last(typed, first, range.last + 1, changes, model)
+    proof keys_of_last(typed, first, range.last + 1, changes)
   }
 
   changes
@@ -103,9 +103,37 @@ pub fn of_path(
 
 // Returns the changes, each with its words in the case of the text that it replaces.
 pub fn in_typed_case(changes: [Change], query: Str) -> List<Change> {
+  proved require every change in changes { query.slice(change.start, change.end) is not none }
+  claim differ_only_in_case(result, changes)
+  claim never panics
+  claim terminates
+
   changes.map(change => {
     Change { ..change, words: casing.matched(change.words, query[change.start..change.end]) }
   })
+}
+
+// Whether they change the same spans to the same words, however those are written.
+pub spec fn differ_only_in_case(these: [Change], those: [Change]) -> Bool {
+  these.size == those.size and every i, change in these {
+    change.start == those[i].start
+      and change.end == those[i].end
+      and casing.are_same_words(change.words, those[i].words)
+  }
+}
+
+pub proof fn case_leaves_keys(typed: [Word], these: [Change], those: [Change]) {
+  require differ_only_in_case(these, those)
+  claim keys_after(typed, these) == keys_after(typed, those)
+  decreases typed.size
+
+  if typed.size > 0 {
+    earlier = typed[..typed.size - 1]
+    case_leaves_keys(earlier, these, those)
+    if these.size > 0 {
+      case_leaves_keys(earlier, these[..these.size - 1], those[..those.size - 1])
+    }
+  }
 }
 
 // Whether the last change reaches just as far as this edge does, or stops short of it if it's kept.
@@ -164,14 +192,13 @@ pub proof fn is_harmless(change: Change, query: Str, typed: [Word], options: Opt
 pub spec fn Change.avoids(self, start: Int, end: Int) -> Bool { @end <= start or end <= @start }
 
 // The keys of the query's words, once the changes are made.
-pub spec fn keys_after(typed: [Word], changes: [Change], model: Model) -> [Text] {
+pub spec fn keys_after(typed: [Word], changes: [Change]) -> [Text] {
   word = typed.last() else return []
   earlier = typed[..typed.size - 1]
-  if word.start >= end_of(changes) { return keys_after(earlier, changes, model) + [word.key] }
+  if word.start >= end_of(changes) { return keys_after(earlier, changes) + [word.key] }
   change = changes[changes.size - 1]
-  if word.start > change.start { return keys_after(earlier, changes, model) }
-  keys_after(earlier, changes[..changes.size - 1], model)
-    + change.words.map(each => model.key_of_spelling(each))
+  if word.start > change.start { return keys_after(earlier, changes) }
+  keys_after(earlier, changes[..changes.size - 1]) + change.words.map(each => words.key(each))
 }
 
 spec fn words_read(path: [Edge]) -> Int {
@@ -179,16 +206,16 @@ spec fn words_read(path: [Edge]) -> Int {
 }
 
 // The last change puts its own words for all those that it covers.
-proof fn keys_of_last(typed: [Word], first: Int, end: Int, changes: [Change], model: Model) {
+proof fn keys_of_last(typed: [Word], first: Int, end: Int, changes: [Change]) {
   require words.are_in_order(typed), 0 <= first < end <= typed.size, changes.size > 0
   require changes[changes.size - 1].start == typed[first].start,
     typed[end - 1].start < end_of(changes)
-  claim keys_after(typed[..end], changes, model)
-    == keys_after(typed[..first], changes[..changes.size - 1], model)
-      + changes[changes.size - 1].words.map(each => model.key_of_spelling(each))
+  claim keys_after(typed[..end], changes)
+    == keys_after(typed[..first], changes[..changes.size - 1])
+      + changes[changes.size - 1].words.map(each => words.key(each))
   decreases end - first
 
-  if first + 1 < end { keys_of_last(typed, first, end - 1, changes, model) }
+  if first + 1 < end { keys_of_last(typed, first, end - 1, changes) }
 }
 
 // The query once the changes are made, as the claims describe it.

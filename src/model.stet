@@ -114,12 +114,9 @@ pub spec fn Model.has_spelling(self, word: Text) -> Bool {
   any entry in @entries { entry.spelling == word }
 }
 
-pub spec fn Model.key_of_spelling(self, word: Text) -> Text {
-  claim every entry in @entries {
-    if entry.spelling == word { result == entry.key }
-  }
-
-  @entries.first_where(entry => entry.spelling == word)?.key else ""
+// Whether this is a vocabulary word, in any case.
+pub spec fn Model.has_word(self, word: Text) -> Bool {
+  any entry in @entries { entry.key == words.key(word) }
 }
 
 pub spec fn Model.knows(self, word: WordId?) -> Bool {
