@@ -65,6 +65,7 @@ A phrase costs points for each word, by how unlikely it is after the word before
 | `max_rewrites` | 5 | The most that are listed. |
 | `protected` | none | Words that never change. Nor do those in quotes. |
 | `is_typing` | false | Says that the user is still typing, so the last word may be unfinished. See below. |
+| `match_case` | false | Writes new words in the case that the user typed. See below. |
 | `costs.edit` | 900 | Adding, dropping or replacing a letter, or swapping two neighbors. |
 | `costs.vowels` | 400 | The most that a word's edits cost if they only exchange a, e, i, o and u. |
 | `costs.split`, `costs.join` | 400, 500 | Adding a space, and removing one. |
@@ -121,6 +122,26 @@ and 15 ms at most. That was also so when the last word had one or two letters. T
 number of completions, and a mistyped word that had 40,000 took up to 50 ms. A very long query can
 take twice as long as it does without the option.
 
+## Matching the typed case
+A new word is normally spelled as your content most often spells it, so `CHOCOLTE CAKE` gets
+"chocolate CAKE". With `Options { match_case: true }` it gets "CHOCOLATE CAKE". You get the same
+rewrites, in the same order, with the same gains and changed spans. Only their capitals differ, and
+case alone is still never corrected. It works with `is_typing` too, including for completions.
+
+Each change goes by the whole of the typed text that it replaces, and by nothing else in the query.
+The first row that fits applies, both to the change's `words` and to the rewrite's `text`.
+
+| The typed text | The new words | Examples |
+|-|-|-|
+| Has two or more capitals and no small letter | All are in capitals. | `OFCAKE` gets "OF CAKE", and `IPHNOE` "IPHONE". |
+| Begins with a capital | The first has its first character made a capital, unless your spelling of it has one anywhere. | `ChocolateCake` gets "Chocolate cake", and `Iphnoe` "iPhone". |
+| Anything else | They're spelled as without the option. | `choco LATE` gets "chocolate", and `newyork` "New York". |
+
+Capitals are Unicode's, in any script, so é becomes É, and ß in a word of capitals becomes SS.
+Characters that have no case stay as they are. But a word keeps your spelling if its capitals would
+make it another word. In practice that means the Turkish ı, since I matches i. So `KAPO` gets
+"kapı" and not "KAPI", though `Kapo` gets "Kapı".
+
 ## Quoted and protected words
 NOTES.md says which marks are quotes, and which words are the same.
 - A `"` or a `”` is an inch mark if it comes straight after a digit, no quote is open, and it isn't
@@ -142,7 +163,7 @@ NOTES.md says which marks are quotes, and which words are the same.
   as a whole, or split somewhere else, so `flickre` and `flickrephotos` can still get "flicker".
 
 ## What's proved
-For every query, vocabulary and choice of options, with `is_typing` on or off:
+For every query, vocabulary and choice of options, with `is_typing` and `match_case` on or off:
 - **`correct` ends, and doesn't panic,** unless memory runs out. That doesn't say how soon it ends.
 - **A rewrite beats the query by the margin.** Its gain is above 0 and at least the margin. The gain
   is the cost of the query's words, less the cost of the rewrite's words and of the edits, splits
@@ -163,8 +184,10 @@ For every query, vocabulary and choice of options, with `is_typing` on or off:
 - **A change puts one or more words in place of whole typed words.** It takes in nothing else but
   the whitespace between them, so it never swallows a quotation mark or the punctuation between
   words.
-- **Every new word is one of the counted words,** spelled exactly as it was there. Only a word that
-  was passed to `add_word` with a count above 0, or was in a text passed to `add_text`, is counted.
+- **Every new word is one of the counted words.** Without `match_case`, it's spelled exactly as it
+  was there. With it, each recased word is checked on every call to be the same word, and keeps its
+  spelling if it isn't. Only a word that was passed to `add_word` with a count above 0, or was in a
+  text passed to `add_text`, is counted.
 - **The changes give exactly the text.** They're in order, don't overlap and lie between characters,
   and a rewrite's text is the query with them made and nothing else touched.
 - **The best rewrite comes first,** the rest follow in order of gain, and no two have the same
@@ -180,13 +203,15 @@ The proofs stop at these, which are only tested:
 - **Which characters make up words, and which spellings are the same word,** whatever their case,
   accents or apostrophes. That also decides whether a typed word or a piece matches a protected one,
   which words it begins, and which protected words are of one letter.
+- **Which capitals `match_case` gives, and that the list of rewrites is the same without it.** What's
+  proved is that the step which recases a rewrite keeps its spans and its words.
 - **That a rewrite's text, if it's typed as a query, has the words that were scored.**
 - **That counting and building a Corrector end without a panic.** Building checks at run time that
   its words are sorted and that each cost is in range.
 
 Most of those tests compare the package with a plain corrector that tries every reading, in several
-scripts, in both cases, with inch marks and each kind of quote, and with `is_typing` on and off.
-Others try every character in Unicode, for which words may be respelled, which cases are protected,
-what one letter protects and which spelling wins a tie. Splits, joins and beginnings that involve an
-apostrophe or a dot have only example tests. test/scale.stet runs the package at full size, and
-types queries into it letter by letter.
+scripts, in both cases, with inch marks and each kind of quote, and with `is_typing` and
+`match_case` on and off. Others try every character in Unicode, for which words may be respelled,
+which cases are protected, what one letter protects, which spelling wins a tie and which capital a
+letter gets. Splits, joins and beginnings that involve an apostrophe or a dot have only example
+tests. test/scale.stet runs the package at full size, and types queries into it letter by letter.
