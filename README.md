@@ -214,4 +214,6 @@ scripts, in both cases, with inch marks and each kind of quote, and with `is_typ
 `match_case` on and off. Others try every character in Unicode, for which words may be respelled,
 which cases are protected, what one letter protects, which spelling wins a tie and which capital a
 letter gets. Splits, joins and beginnings that involve an apostrophe or a dot have only example
-tests. test/scale.stet runs the package at full size, and types queries into it letter by letter.
+tests. slow/scale.stet runs the package at full size, and types queries into it letter by letter.
+It takes about a minute, so `stet test` leaves it out. Run it with
+`stet build slow/scale.stet -o tmp/scale && tmp/scale`.
