@@ -163,51 +163,53 @@ NOTES.md says which marks are quotes, and which words are the same.
   as a whole, or split somewhere else, so `flickre` and `flickrephotos` can still get "flicker".
 
 ## What's proved
-For every query, vocabulary and choice of options, with `is_typing` and `match_case` on or off:
+A *reading* is one way to keep, respell, split, join or complete a query's words. `correct` finds a
+query's readings, and offers the best as rewrites.
+
+These hold for every query, vocabulary and choice of options. They rest on a few jobs that are only
+tested, which are listed after them.
 - **`correct` ends, and doesn't panic,** unless memory runs out. That doesn't say how soon it ends.
 - **A rewrite beats the query by the margin.** Its gain is above 0 and at least the margin. The gain
   is the cost of the query's words, less the cost of the rewrite's words and of the edits, splits
-  and joins that make them, at the prices above. Each respelling pays for its true number of edits,
-  and a completion for those to a beginning of its word. A kept word that's on its way costs exactly
-  what the cheapest vocabulary word that it begins would.
+  and joins that make them, all at the prices above.
 - **While the user is typing, a last word that's on its way is never respelled, split or
-  completed.** Every reading either keeps it, or joins all of it to earlier letters with no edit.
-  So each rewrite's last word ends with its letters. No vocabulary word that it begins is missed.
-- **No change touches a quoted or protected word.** What's quoted is read from the query's own
-  marks. Whatever stray marks came earlier, an opening mark that's attached to the next word and not
-  to the last, as in `pan "cake` or `pan "$5`, protects everything up to the next mark. Inch marks
-  quote nothing, and the first quote after them is as safe, even with spaces inside its marks.
-  Each word of each entry in the protected list is protected, alone or set off by apostrophes. One
-  of a single letter is protected alone or before 's, and protects no other word.
-- **A protected piece isn't respelled.** If a reading splits off or joins up letters that would be
-  protected on their own, the word that it puts for them has exactly those letters.
+  completed.** It's either kept, or joined whole to what comes before it, with no edit.
+- **No change touches a quoted word.** An opening mark that's attached to the next word and not to
+  the one before, as in `pan "cake` or `pan "$5`, protects everything up to the next mark, whatever
+  stray marks came earlier. So does any other opening mark, if only inch marks came earlier. Inch
+  marks themselves quote nothing. The section above says when a quote ends sooner than was meant.
+- **No change touches a protected word** that's typed alone or set off by apostrophes. That covers
+  each word of each entry in the list. A word of one letter is only protected alone or before 's.
+- **A protected word that's split off or joined up isn't respelled.** But a reading may cut the same
+  letters somewhere else, and lose the name. So with "Fiverr" protected, `fiverrgigs` can still get
+  "fiver gigs", by way of `fiver` and `rgigs`.
 - **A change puts one or more words in place of whole typed words.** It takes in nothing else but
   the whitespace between them, so it never swallows a quotation mark or the punctuation between
   words.
-- **Every new word is one of the counted words.** Without `match_case`, it's spelled exactly as it
-  was there. With it, each recased word is checked on every call to be the same word, and keeps its
-  spelling if it isn't. Only a word that was passed to `add_word` with a count above 0, or was in a
-  text passed to `add_text`, is counted.
-- **The changes give exactly the text.** They're in order, don't overlap and lie between characters,
-  and a rewrite's text is the query with them made and nothing else touched.
+- **Every new word is one that you supplied,** to `add_word` with a count above 0, or in a text
+  passed to `add_text`. Without `match_case`, it has one of your spellings exactly. With it, each
+  recased word is checked on every call to be the same word, and keeps your spelling if it isn't.
+- **The changes give exactly the text.** They're in order, don't overlap and never cut a character
+  in two, and a rewrite's text is the query with them made and nothing else touched.
 - **The best rewrite comes first,** the rest follow in order of gain, and no two have the same
-  words. Of the readings in the query's graph, none that meets the margin is left out, unless the
-  list is full of rewrites that gain as much or more. The exception is a query with over 100 MB of
-  words.
-- No more rewrites are listed than were asked for, and a `:did_you_mean` always has one.
+  words. Of the readings that were found, none that meets the margin is left out, unless the list is
+  full of rewrites that gain as much or more. A query with over 100 MB of words gets none.
+- No more rewrites are listed than were asked for, and a `:did_you_mean` always has at least one.
 
-The proofs stop at these, which are only tested:
-- **Which readings the graph has.** It should have every respelling, split, join and completion that
-  the limits above allow, and no others. If one were missing, a better rewrite could be too.
-- **How counts become costs.** The proofs take each word's and each pair's cost as it was stored.
+These are only tested:
+- **Finding the readings.** They should have every respelling, split, join and completion that the
+  limits above allow, each at its lowest price, and no others. If one were missing, a better rewrite
+  could be too.
+- **Turning your counts into a vocabulary and its costs.** No word or pair should be lost, and each
+  word should get its most common spelling. The proofs take the words and costs that the Corrector
+  has stored.
 - **Which characters make up words, and which spellings are the same word,** whatever their case,
   accents or apostrophes. That also decides whether a typed word or a piece matches a protected one,
   which words it begins, and which protected words are of one letter.
-- **Which capitals `match_case` gives, and that the list of rewrites is the same without it.** What's
-  proved is that the step which recases a rewrite keeps its spans and its words.
+- **Which capitals `match_case` gives, and that the list of rewrites is the same without it.** It's
+  only proved that giving a change its capitals keeps its span and its words.
 - **That a rewrite's text, if it's typed as a query, has the words that were scored.**
-- **That counting and building a Corrector end without a panic.** Building checks at run time that
-  its words are sorted and that each cost is in range.
+- **That counting, building a Corrector and building a protected list end without a panic.**
 
 Most of those tests compare the package with a plain corrector that tries every reading, in several
 scripts, in both cases, with inch marks and each kind of quote, and with `is_typing` and
