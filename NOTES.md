@@ -1,11 +1,7 @@
 # Notes
 
 ## Open questions about the spec
-- **Should matching the typed case turn the Turkish ı into I?** We chose no, though that's Unicode's
-  capital. Here I matches i, so "KAPI" isn't the service's word "kapı" (rule 3). Also, `KAPI` would
-  be offered itself (rule 1), and "sır" and "sir" would both be listed as "SIR" (rule 5). So a word
-  keeps the service's spelling if its capitals would make it another word. The price is that `KAPO`
-  is offered "kapı". To do better, a service would have to name its language.
+None.
 
 ## Rules that must always hold
 1. I'm only offered a rewrite that beats what I typed by the service's margin.
@@ -39,6 +35,8 @@
   change replaces, as README.md says.
 - A capital is one of Unicode's uppercase or titlecase letters, and a small letter is one of its
   lowercase letters. So the ß in `STRAßE` is small, and the º in `Nº` is neither.
+- With `match_case`, a word keeps the service's spelling if its capitals would make it another word.
+  So `KAPO` is offered "kapı", since "KAPI" would be the word "kapi".
 - A first character that stands for two letters has only the first made a capital, unless the whole
   word is in capitals. So ǆ becomes ǅ, and ﬁ becomes Fi.
 - Two words count as neighbors even with punctuation between them, in content and in queries.
