@@ -1,0 +1,79 @@
+// What a user sees whose words have hyphens, apostrophes, accents or other marks in them.
+
+import wholequery { Corrector, Counts, Options, Protected }
+
+const content: List<Text> = [
+  "piece of cake",
+  "chocolate cake recipe",
+  "it doesn't work",
+  "tshirt",
+  "email list",
+  "rewritten",
+  "be kind",
+  "été",
+  "été indien",
+  "eye drops",
+  "déjà vu",
+  "nước mắm",
+  "דוח שנתי",
+  "Schokolade",
+]
+
+const while_typing = Options { is_typing: true }
+
+// The content also has the `extra` text.
+fn corrector(extra: Str = "") -> Corrector {
+  var counts = Counts()
+  for text in content + ["{extra}"] {
+    for _ in 0..30 { counts.add_text(text) }
+  }
+
+  Corrector(counts)
+}
+
+// Returns the text and the gain of each rewrite.
+fn offers(query: Str, options: Options = Options {}, extra: Str = "") -> List<(Text, Int)> {
+  corrector(extra).correct(query, options).rewrites().map(each => (each.text, each.gain))
+}
+
+fn texts(query: Str, options: Options = Options {}, extra: Str = "") -> List<Text> {
+  offers(query, options, extra).map(offer => offer.0)
+}
+
+fn protecting(name: Str) -> Options { Options { protected: Protected([name]) } }
+
+test "two words that spell a known one are kept if a hyphen links them" {
+  query = each("t-shirt", "e-mail list", "re-written", "E\u{2011}MAIL list", "t\u{2010}shirt")
+  expect offers(query) == [] and offers(query, while_typing) == []
+  expect offers("t-shirt recpie") == [("t-shirt recipe", 1090)]
+}
+
+test "other words beside a hyphen are corrected" {
+  expect offers("chocolte-cake") == [("chocolate-cake", 1962)]
+  expect offers("cake-recp", while_typing) == [("cake-recipe", 1067)]
+  expect texts("t-shirt-recpie") == ["t-shirt-recipe"]
+  expect texts("cakes-pop", protecting("cakespop")) == ["cake-pop"]
+}
+
+test "only a hyphen links two words, with nothing beside it" {
+  gap = each("--", " -", "- ", "–", "/")
+  expect texts("t{gap}shirt") == ["t{gap}tshirt"]
+}
+
+test "an open word is kept if it begins a known one with the word before its hyphen" {
+  expect offers("t-shir", while_typing) == []
+  expect offers("cakes-p", while_typing, extra: "cakespop") == []
+  expect texts("cakes-p", extra: "cakespop") == ["cake-p"]
+  expect texts("cakes-p ", while_typing, extra: "cakespop") == ["cake-p "]
+}
+
+test "the apostrophe that ends an open word has to begin the known one too" {
+  expect offers("cakes-doesn'", while_typing, extra: "cakesdoesn't") == []
+  expect texts("cakes-doesn'", while_typing, extra: "cakesdoesnt") == ["cake-doesn'"]
+}
+
+test "linked words cost what they would if quoted, and still give context" {
+  (linked, quoted) = each(("e-mail lst", `"e-mail" lst`), ("peace o-f", `peace "o-f"`))
+  gains = offers(linked, extra: "mail list, piece o").map(offer => offer.1)
+  expect gains != [] and gains == offers(quoted, extra: "mail list, piece o").map(offer => offer.1)
+}
