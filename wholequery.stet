@@ -12,6 +12,7 @@ import ./src/graph {
   Edge, Graph, cost_splits, edges_pay_for_their_keys, edits_cost, ends_with_last_word, holds_keys,
   is_fixed, is_too_long, keys_of, open_word_survives, paths_read_in_order,
 }
+import ./src/links
 import ./src/model { Model }
 import ./src/options
 import ./src/prices
@@ -115,6 +116,17 @@ pub fn Corrector.correct(self, query: Str, options: Options = Options {}) -> Adv
       every word in words.scan(query) {
         if quotes.is_quoted(query, word.start) or options.protected.has_key(word.key) {
           change.avoids(word.start, word.end)
+        }
+      }
+    }
+  }
+
+  // Neither of two linked words is ever changed, and nor is the mark between them.
+  claim every rewrite in result.rewrites() {
+    every change in rewrite.changes {
+      every i in 0..words.scan(query).size - 1 {
+        if links.links_to_next(query, words.scan(query), i, open, @model) {
+          change.avoids(words.scan(query)[i].start, words.scan(query)[i + 1].end)
         }
       }
     }

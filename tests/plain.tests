@@ -4,12 +4,33 @@
 pub data Content { words: Map<Text, Int>, pairs: Map<(Text, Text), Int> }
 pub data Prices { edit: Int, vowels: Int, split: Int, join: Int, unknown_letter: Int }
 
-// `can_join` says that only whitespace separates it from the word before, and `is_open` that the
-// user is still typing it.
-pub data Typed { text: Text, is_fixed: Bool, can_join: Bool, is_open: Bool = false }
+// `can_join` says that only whitespace separates it from the word before, `follows_hyphen` that
+// only a hyphen does, and `is_open` that the user is still typing it.
+pub data Typed {
+  text: Text,
+  is_fixed: Bool,
+  can_join: Bool,
+  follows_hyphen: Bool,
+  is_open: Bool = false,
+}
 
 // One letter of the query, which is at `offset` in typed word number `word`.
 data Letter { byte: u8, word: Int, offset: Int }
+
+// Returns the words, with both fixed wherever a hyphen links two into a vocabulary word.
+pub fn with_links_fixed(typed: [Typed], content: Content) -> List<Typed> {
+  var fixed = copy typed
+  for i in 1..typed.size {
+    both = typed[i - 1].text + typed[i].text
+    is_begun = typed[i].is_open and content.words.any((known, _) => known.starts_with(both))
+    if typed[i].follows_hyphen and (content.words.has(both) or is_begun) {
+      fixed[i - 1].is_fixed = true
+      fixed[i].is_fixed = true
+    }
+  }
+
+  fixed
+}
 
 // Returns how much each phrase gains over the query, by its cheapest reading.
 pub fn gains(

@@ -69,15 +69,16 @@ fn random_world(edit rng: Rng) -> World {
   var rest = ""
   while typed.sum(each => each.text.size + 1) < 13 {
     follows_digit = typed.last() is some(last) and last.text.ends_with("1")
-    (gap, can_join) = gaps.next(edit rng, follows_digit)
+    (gap, can_join) = gaps.next(edit rng, follows_digit, cuts_word: not rest.is_empty())
     whole = if rest.is_empty() { mistyped(edit rng, known) } else { rest }
-    size = if rng.chance(0.2) { 1 + rng.below(whole.size) } else { whole.size }
+    size = if rng.chance(0.3) { 1 + rng.below(whole.size) } else { whole.size }
     text: Text = whole[..size]
     rest = whole[size..]
     start = query.size + gap.size
     query.add(gap + script.typed(edit rng, text))
     spans.push((start, query.size))
-    typed.push(Typed { text, is_fixed: gaps.open_quotes > 0 or text == protected, can_join })
+    is_fixed = gaps.open_quotes > 0 or text == protected
+    typed.push(Typed { text, is_fixed, can_join, follows_hyphen: writing.hyphens.has(gap) })
   }
 
   prices: [u32] = [1, 100, 100, 400, 900]
@@ -150,7 +151,8 @@ fn World.in_typed_case(self, take rewrite: Rewrite) -> Rewrite {
 }
 
 // Returns how many rewrites were offered.
-fn compare(world: World) -> Int {
+fn compare(take world: World) -> Int {
+  world.typed = plain.with_links_fixed(world.typed, world.content)
   Costs { edit: by_edit, vowels, split, join, unknown_letter } = world.options.costs
   prices = Prices { edit: by_edit, vowels, split, join, unknown_letter }
   gains = plain.gains(world.content, prices, world.typed, world.protected)

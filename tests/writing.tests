@@ -83,13 +83,16 @@ const quote_kinds: List<List<(Text, Text)>> = [
   [("\u{301d}", "\u{301e}"), ("\u{301d}", "\u{301f}")],
 ]
 
+pub const hyphens: List<Text> = ["-", "\u{2010}", "\u{2011}"]
 const inch_marks: List<Text> = ["\"", "”"]
 
 // Chooses what goes between words, and knows which quotes it has left open.
 pub data Gaps { kind: Size = 0, marks: (Text, Text) = ("", ""), open_quotes: Int = 0 }
 
-// Returns the gap, and whether it's only whitespace.
-pub fn Gaps.next(edit self, edit rng: Rng, follows_digit: Bool) -> (Text, Bool) {
+// Returns the gap, and whether it's only whitespace. `cuts_word` says that it falls inside what was
+// meant as one word.
+pub fn Gaps.next(edit self, edit rng: Rng, follows_digit: Bool, cuts_word: Bool) -> (Text, Bool) {
+  if cuts_word and rng.chance(0.4) { return (pick(edit rng, hyphens), false) }
   if @open_quotes > 0 and rng.chance(0.6) { return (@inside_quote(edit rng), false) }
   if @open_quotes == 0 and follows_digit and rng.chance(0.6) {
     inches = pick(edit rng, inch_marks) + pick(edit rng, [" ", " ", ") ", ", ", " #"])

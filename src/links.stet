@@ -1,0 +1,35 @@
+// Finds the words that a mark links into one, such as the two in "t-shirt". They're kept as typed,
+// since neither is meant as a word on its own.
+
+import ./chars
+import ./model { Model }
+import ./typing { Ending }
+import ./words { Word }
+
+// Returns the key of the first word with all from the second to `end` written right after it.
+fn joined_key(query: Str, first: Word, second: Word, end: Size) -> Text {
+  words.key(query[first.start..first.end] + query[second.start..end])
+}
+
+// The rule, as the claims describe it.
+
+// Whether a mark links the word at this index to the next.
+pub spec fn links_to_next(
+  query: Str,
+  typed: [Word],
+  index: Int,
+  ending: Ending,
+  model: Model,
+) -> Bool {
+  first = typed.get(index) else return false
+  second = typed.get(index + 1) else return false
+  mark = chars.at(query, first.end) else return false
+  if not (first.is_in(query) and second.is_in(query)) { return false }
+  is_open = index + 2 == typed.size and ending is not :closed
+  first.end + mark.utf8_size() == second.start
+    and mark is '-' | '\u{2010}' | '\u{2011}'
+    and any entry in model.entries {
+      entry.key == joined_key(query, first, second, second.end)
+        or is_open and entry.key.starts_with(joined_key(query, first, second, query.size))
+    }
+}
