@@ -18,6 +18,7 @@ None.
 8. If my case is matched, I get the same rewrites, in the same order, with the same gains and the
    same changed spans. Only their capitals may differ.
 9. Whatever a rewrite doesn't change stays exactly as I typed it.
+10. If a hyphen links two words that together spell a vocabulary word, neither is ever changed.
 
 ## Other rules that a user would notice
 - A word is a run of letters, digits and accents. An apostrophe, a dot, `_`, `@` or an invisible

@@ -162,6 +162,19 @@ NOTES.md says which marks are quotes, and which words are the same.
 - A typed word that only contains a protected name is otherwise free to change. It can be respelled
   as a whole, or split somewhere else, so `flickre` and `flickrephotos` can still get "flicker".
 
+## Marks inside words
+Two words that a mark *links* are both kept as typed. They cost what they would if quoted, and are
+still their neighbors' context.
+
+**A hyphen** (`-`, U+2010 or U+2011) links two words if nothing else is between them, and together
+they spell a vocabulary word. So with "tshirt" in your content, `t-shirt` is left alone. If the
+second is the open word, it's enough that together they begin one, as in `t-shir`.
+- Other words beside a hyphen are corrected one by one, and the hyphen is never added, changed or
+  removed. So "tshirt" doesn't help to correct `t-shrit`.
+- Only two words are put together at a time, so "motherinlaw" doesn't keep `mother-in-law`. A word
+  that's only in the protected list links nothing, and nor does a dash.
+- Your content's hyphens aren't remembered. If it only has "t-shirt", `tshirt` can get "t shirt".
+
 ## What's proved
 A *reading* is one way to keep, respell, split, join or complete a query's words. `correct` finds a
 query's readings, and offers the best as rewrites.

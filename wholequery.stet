@@ -55,42 +55,35 @@ pub fn Corrector.new(counts: Counts) -> Corrector {
 pub fn Corrector.correct(self, query: Str, options: Options = Options {}) -> Advice {
   spec open = typing.ending_of(query, words.scan(query), @model, options)
 
+  // These are the query's words, and they know which of them are linked.
+  spec marked = links.marked(query, words.scan(query), open, @model)
+
   claim every rewrite in result.rewrites() { rewrite.gain >= options.margin and rewrite.gain > 0 }
 
   // The gain is the query's cost, less that of the rewrite's words and of the edits that make them.
   claim every rewrite in result.rewrites() {
     any path: List<Edge> {
-      Graph(words.scan(query), open, @model, @trie, options).has_path(path)
-        and keys_of(path, words.scan(query), @model)
-          == changes.keys_after(words.scan(query), rewrite.changes)
+      Graph(marked, open, @model, @trie, options).has_path(path)
+        and keys_of(path, marked, @model) == changes.keys_after(marked, rewrite.changes)
         and rewrite.gain
-          == saving(words.scan(query), open, rewrite.changes, @model, options) - edits_cost(path)
+          == saving(marked, open, rewrite.changes, @model, options) - edits_cost(path)
     }
   }
 
   // No reading respells a protected word that it has split off or joined up.
-  claim is_too_long(words.scan(query)) or every from: Size {
+  claim is_too_long(marked) or every from: Size {
     every edge: Edge {
-      if Graph(words.scan(query), open, @model, @trie, options).has_edge(from, edge) {
-        edge.spares_names(
-          from,
-          Graph(words.scan(query), open, @model, @trie, options).layout,
-          @model,
-          options,
-        )
+      if Graph(marked, open, @model, @trie, options).has_edge(from, edge) {
+        edge.spares_names(from, Graph(marked, open, @model, @trie, options).layout, @model, options)
       }
     }
   }
 
   // No reading respells, splits or completes a last word that could still become a known one.
-  claim is_too_long(words.scan(query)) or every from: Size {
+  claim is_too_long(marked) or every from: Size {
     every edge: Edge {
-      if Graph(words.scan(query), open, @model, @trie, options).has_edge(from, edge) {
-        edge.spares_open_word(
-          from,
-          Graph(words.scan(query), open, @model, @trie, options).layout,
-          @model,
-        )
+      if Graph(marked, open, @model, @trie, options).has_edge(from, edge) {
+        edge.spares_open_word(from, Graph(marked, open, @model, @trie, options).layout, @model)
       }
     }
   }
@@ -98,13 +91,13 @@ pub fn Corrector.correct(self, query: Str, options: Options = Options {}) -> Adv
   // Whoever is typing such a word finds all its letters at the end of each rewrite's last word.
   claim if typing.is_on_its_way(query, words.scan(query), @model, options) {
     every rewrite in result.rewrites() {
-      ends_with_last_word(changes.keys_after(words.scan(query), rewrite.changes), words.scan(query))
+      ends_with_last_word(changes.keys_after(marked, rewrite.changes), marked)
     }
   }
 
   // However its edits are counted, a rewrite's own words beat the query's by the margin.
   claim every rewrite in result.rewrites() {
-    saving(words.scan(query), open, rewrite.changes, @model, options) >= max(options.margin, 1)
+    saving(marked, open, rewrite.changes, @model, options) >= max(options.margin, 1)
   }
 
   claim every rewrite in result.rewrites() {
@@ -145,8 +138,8 @@ pub fn Corrector.correct(self, query: Str, options: Options = Options {}) -> Adv
   claim every rewrite in result.rewrites() {
     every change in rewrite.changes {
       not change.words.is_empty()
-        and changes.is_whole(change, words.scan(query))
-        and changes.covers_free_words(change, words.scan(query), options)
+        and changes.is_whole(change, marked)
+        and changes.covers_free_words(change, marked, options)
         and words.has_only_words_and_spaces(query, change.start, change.end)
         and not quotes.has_mark(query, change.start, change.end)
     }
@@ -164,15 +157,15 @@ pub fn Corrector.correct(self, query: Str, options: Options = Options {}) -> Adv
   // No two rewrites have the same words.
   claim every j, later in result.rewrites() {
     every i in 0..j {
-      changes.keys_after(words.scan(query), result.rewrites()[i].changes)
-        != changes.keys_after(words.scan(query), later.changes)
+      changes.keys_after(marked, result.rewrites()[i].changes)
+        != changes.keys_after(marked, later.changes)
     }
   }
 
   // No reading that meets the margin is left out, unless the list is full of ones that are as good.
-  claim is_too_long(words.scan(query)) or every path: List<Edge> {
-    if Graph(words.scan(query), open, @model, @trie, options).has_path(path) {
-      is_given_its_due(path, result.rewrites(), words.scan(query), open, @model, options)
+  claim is_too_long(marked) or every path: List<Edge> {
+    if Graph(marked, open, @model, @trie, options).has_path(path) {
+      is_given_its_due(path, result.rewrites(), marked, open, @model, options)
     }
   }
 
@@ -181,9 +174,10 @@ pub fn Corrector.correct(self, query: Str, options: Options = Options {}) -> Adv
   claim never panics
   claim terminates
 
-  typed = words.scan(query)
+  found = words.scan(query)
+  ending = typing.ending_of(query, found, @model, options)
+  typed = links.marked(query, found, ending, @model)
   if is_too_long(typed) { return :leave_alone }
-  ending = typing.ending_of(query, typed, @model, options)
   graph = Graph(typed, ending, @model, @trie, options)
   typed_cost = search.path_cost(graph.as_typed, @model)
   proof edges_pay_for_their_keys(graph.layout, typed, @model, options)

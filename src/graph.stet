@@ -101,7 +101,7 @@ pub fn Graph.new(
   claim never panics
   claim terminates
 
-  fixed = typed.map(word => word.is_quoted or options.protected.has_key(word.key))
+  fixed = typed.map(word => word.is_quoted or word.is_linked or options.protected.has_key(word.key))
   layout = Layout(typed, ending)
   var edges = List.filled(layout.letters.size + 1, List<Edge>()), as_typed = List<Edge>()
   var is_reached = List.filled(edges.size, false), run_end = 0
@@ -460,7 +460,7 @@ pub spec fn Edge.is_allowed(self, typed: [Word], model: Model, options: Options)
 }
 
 pub spec fn is_fixed(word: Word, options: Options) -> Bool {
-  word.is_quoted or options.protected.has_key(word.key)
+  word.is_quoted or word.is_linked or options.protected.has_key(word.key)
 }
 
 // Whether the edge's word has exactly the letters that it reads, if those are a piece that would be

@@ -6,6 +6,48 @@ import ./model { Model }
 import ./typing { Ending }
 import ./words { Word }
 
+// Returns the query's words, each saying whether it's linked to a neighbor.
+pub fn marked(query: Str, typed: [Word], ending: Ending, model: Model) -> List<Word> {
+  proved require words.are_found_in(typed, query)
+  claim result.size == typed.size and every i, word in typed {
+    result[i] == Word {
+      ..word,
+      is_linked: links_to_next(query, typed, i - 1, ending, model)
+        or links_to_next(query, typed, i, ending, model),
+    }
+  }
+
+  claim words.are_found_in(result, query)
+  claim never panics
+  claim terminates
+
+  List.filled_by(typed.size, i => {
+    is_linked =
+      has_link(query, typed, i - 1, ending, model) or has_link(query, typed, i, ending, model)
+    Word { ..typed[i], is_linked }
+  })
+}
+
+// Whether a mark links the word at this index to the next.
+fn has_link(query: Str, typed: [Word], index: Int, ending: Ending, model: Model) -> Bool {
+  proved require words.are_found_in(typed, query)
+  claim result == links_to_next(query, typed, index, ending, model)
+  claim never panics
+  claim terminates
+
+  first = typed.get(index) else return false
+  second = typed.get(index + 1) else return false
+  mark = chars.at(query, first.end) else return false
+  if first.end + mark.utf8_size() != second.start or not is_hyphen(mark) { return false }
+  if model.id_of(joined_key(query, first, second, second.end)) is not none { return true }
+
+  // An open word runs to the end of the query, as the one in "doesn'" does.
+  is_open = index + 2 == typed.size and ending is not :closed
+  is_open and model.beginning(joined_key(query, first, second, query.size)) is not none
+}
+
+fn is_hyphen(c: Char) -> Bool { c is '-' | '\u{2010}' | '\u{2011}' }
+
 // Returns the key of the first word with all from the second to `end` written right after it.
 fn joined_key(query: Str, first: Word, second: Word, end: Size) -> Text {
   words.key(query[first.start..first.end] + query[second.start..end])

@@ -52,6 +52,8 @@ test "other words beside a hyphen are corrected" {
   expect offers("chocolte-cake") == [("chocolate-cake", 1962)]
   expect offers("cake-recp", while_typing) == [("cake-recipe", 1067)]
   expect texts("t-shirt-recpie") == ["t-shirt-recipe"]
+  expect texts("t-shrit") == []
+  expect texts("cakes-po-p", extra: "cakespop") == ["cake-po-p"]
   expect texts("cakes-pop", protecting("cakespop")) == ["cake-pop"]
 }
 
