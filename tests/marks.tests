@@ -79,3 +79,27 @@ test "linked words cost what they would if quoted, and still give context" {
   gains = offers(linked, extra: "mail list, piece o").map(offer => offer.1)
   expect gains != [] and gains == offers(quoted, extra: "mail list, piece o").map(offer => offer.1)
 }
+
+const look_alikes: List<Text> = ["´", "‘", "`", "′", "＇"]
+
+test "a look-alike apostrophe is an apostrophe" {
+  mark = each(look_alikes)
+  expect offers("it doesn{mark}t work") == []
+  expect offers("it doesn{mark}", while_typing) == []
+  expect offers("it doesn{mark}t wrok") == [("it doesn{mark}t work", 1556)]
+  expect offers("it dosn{mark}t work") == [("it doesn't work", 2527)]
+}
+
+test "a look-alike apostrophe is one in the protected list and the content too" {
+  mark = each(look_alikes)
+  expect offers("it dosn{mark}t work", protecting("dosn't")) == []
+  expect offers("it dosn't work", protecting("dosn{mark}t")) == []
+  expect offers("chocolte{mark}s", protecting("Chocolte"), extra: "chocolate's") == []
+  expect offers("o'clock", extra: "o{mark}clock") == []
+  expect texts("o'clokc", extra: "o{mark}clock") == ["o{mark}clock"]
+}
+
+test "apostrophes around a word aren't part of it, and don't quote it" {
+  (before, after) = each(("‘", "’"), ("`", "´"), ("′", "＇"))
+  expect offers("{before}chocolte{after} cake") == [("{before}chocolate{after} cake", 1962)]
+}
