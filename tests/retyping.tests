@@ -1,0 +1,90 @@
+// Types the same content, protected list and query in two ways that should mean the same, and
+// compares the answers.
+
+import random { Rng }
+import wholequery { Corrector, Costs, Counts, Options, Protected }
+import ./writing { pick }
+
+const apostrophes: List<Char> = ['\'', '’', '´', '‘', '`', '′', '＇']
+
+data Session { content: List<Text>, protected: Text, query: Text }
+
+// Some words are all ASCII, and some have an accent or a digit.
+fn random_word(edit rng: Rng) -> Text {
+  var word = ""
+  for i in 0..rng.between(1, 5) {
+    if i > 0 and rng.chance(0.3) { word.add(pick(edit rng, ["'", "'", "'", "."])) }
+    word.add(pick(edit rng, ["a", "a", "a", "s", "s", "s", "e\u{301}", "ח", "1"]))
+  }
+
+  word
+}
+
+fn random_text(edit rng: Rng, words: [Text]) -> Text {
+  var text = pick(edit rng, words)
+  for _ in 0..rng.below(3) {
+    text.add(pick(edit rng, [" ", " ", " ", "", "", "'", "-", " '", "' ", "\""]))
+    text.add(pick(edit rng, words))
+  }
+
+  text
+}
+
+fn random_session(edit rng: Rng) -> Session {
+  known = List.filled_by(6, _ => random_word(edit rng))
+  words = known + List.filled_by(3, _ => random_word(edit rng))
+  Session {
+    content: List.filled_by(12, _ => random_text(edit rng, known)),
+    protected: pick(edit rng, words),
+    query: random_text(edit rng, words) + pick(edit rng, ["", "", "'"]),
+  }
+}
+
+fn retyped(edit rng: Rng, text: Str) -> Text {
+  var typed = ""
+  for c in text.chars {
+    typed.push_char(if c == '\'' { pick(edit rng, apostrophes) } else { c })
+  }
+
+  typed
+}
+
+fn plain(text: Str) -> Text {
+  Text.from_chars(text.char_list().map(c => if apostrophes.has(c) { '\'' } else { c }))
+}
+
+// With changes this cheap, nearly anything that can be changed is.
+fn Session.offers(self, is_typing: Bool) -> List<(Text, Int)> {
+  var counts = Counts()
+  for text in @content { counts.add_text(text) }
+  costs = Costs { edit: 20, vowels: 10, split: 30, join: 40 }
+  options = Options { margin: 0, protected: Protected([@protected]), costs, is_typing }
+  Corrector(counts).correct(@query, options).rewrites().map(each => (plain(each.text), each.gain))
+}
+
+// Returns whether anything was offered.
+fn compare(edit rng: Rng) -> Bool {
+  session = random_session(edit rng)
+  other = Session {
+    content: session.content.map(text => retyped(edit rng, text)),
+    protected: retyped(edit rng, session.protected),
+    query: retyped(edit rng, session.query),
+  }
+
+  is_typing = rng.chance(0.5)
+  expected = session.offers(is_typing)
+  expect other.offers(is_typing) == expected
+  not expected.is_empty()
+}
+
+test "which apostrophes are typed makes no difference" (seed: u32) {
+  var rng = random.new(seed)
+  _ = compare(edit rng)
+}
+
+test "nor does it in 2,000 fixed sessions, and many of those have rewrites" {
+  set_time_limit(120s)
+  var rng = random.new(1), with_rewrites = 0
+  for _ in 0..2000 { with_rewrites += Int(compare(edit rng)) }
+  expect with_rewrites > 800
+}
