@@ -19,12 +19,14 @@ None.
    same changed spans. Only their capitals may differ.
 9. Whatever a rewrite doesn't change stays exactly as I typed it.
 10. If a hyphen links two words that together spell a vocabulary word, neither is ever changed.
+11. Which apostrophe I type inside a word makes no difference to the words and gains that I'm
+    offered.
 
 ## Other rules that a user would notice
 - A word is a run of letters, digits and accents. An apostrophe, a dot, `_`, `@` or an invisible
   joiner (as in Persian) inside it is part of it. Anything else, including a hyphen, separates words
   and is never changed.
-- Words match whatever their case, however an accent was typed, and with either kind of apostrophe.
+- Words match whatever their case, however an accent was typed, and with any kind of apostrophe.
   So case alone is never corrected, but a missing accent is an edit. The exception is the Turkish
   ı. I and İ both match i, and ı is another letter, except that protecting one protects them all.
 - A service can't name its language. So `Işık` is offered "ışık", though in Turkish they differ only

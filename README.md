@@ -175,6 +175,9 @@ second is the open word, it's enough that together they begin one, as in `t-shir
   that's only in the protected list links nothing, and nor does a dash.
 - Your content's hyphens aren't remembered. If it only has "t-shirt", `tshirt` can get "t shirt".
 
+**An apostrophe** is any of `'`, ’, ´, ‘, the backtick, ′ and ＇, in queries, content and the protected
+list. Inside a word they're all the same letter, so `doesn´t` is left alone, as it was typed.
+
 ## What's proved
 A *reading* is one way to keep, respell, split, join or complete a query's words. `correct` finds a
 query's readings, and offers the best as rewrites.

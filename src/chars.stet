@@ -42,7 +42,10 @@ pub fn is_accent(c: Char) -> Bool {
 }
 
 // These are part of a word when they're inside it, as in "don't", "node.js" or an e-mail address.
-pub fn is_connector(c: Char) -> Bool { c is '\'' | '’' | '.' | '_' | '@' or is_joiner(c) }
+pub fn is_connector(c: Char) -> Bool { is_apostrophe(c) or c is '.' | '_' | '@' or is_joiner(c) }
+
+// Many keyboards give an accent, an opening quote or a prime for one.
+pub fn is_apostrophe(c: Char) -> Bool { c is '\'' | '’' | '´' | '‘' | '`' | '′' | '＇' }
 
 // These are invisible, and are part of how Persian and the Indic scripts spell a word.
 pub fn is_joiner(c: Char) -> Bool { c is '\u{200c}' | '\u{200d}' }

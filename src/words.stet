@@ -118,14 +118,19 @@ pub fn is_word(text: Str) -> Bool {
 }
 
 // Two spellings are the same word if they have the same key. It ignores case, how an accent was
-// typed, and whether an apostrophe is straight or curly.
+// typed, and which apostrophe was.
 pub fn key(word: Str) -> Text {
   claim word.is_empty() or not result.is_empty()
 
-  if word.bytes.is_ascii() { return word.lower_ascii() }
+  if word.bytes.is_ascii() and not word.has('`') { return word.lower_ascii() }
+
+  var plain = ""
+  for c in word.chars {
+    plain.push_char(if chars.is_apostrophe(c) { '\'' } else { c })
+  }
 
   // Unicode folds the Turkish İ to an i with a second dot.
-  folded = unicode.name_key(word).replace("’", "'").replace("i\u{307}", "i")
+  folded = unicode.name_key(plain).replace("i\u{307}", "i")
 
   // No word folds to nothing today. If one ever did, the search would go round it forever.
   if folded.is_empty() { word } else { folded }

@@ -78,6 +78,7 @@ test key {
   "CaKe"        => "cake"
   "CAFE\u{301}" => "café"
   "Don’t"       => "don't"
+  "Don`t"       => "don't"
   "İpek"        => "ipek"
   "ışık"        => "ışık"
 }

@@ -32,7 +32,7 @@ fn random_text(edit rng: Rng, words: [Text]) -> Text {
 
 fn random_session(edit rng: Rng) -> Session {
   known = List.filled_by(6, _ => random_word(edit rng))
-  words = known + List.filled_by(3, _ => random_word(edit rng))
+  words = known + known.flat_map(word => ["a{word}", "{word}s", "{word}'s"])
   Session {
     content: List.filled_by(12, _ => random_text(edit rng, known)),
     protected: pick(edit rng, words),
