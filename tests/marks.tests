@@ -1,6 +1,6 @@
 // What a user sees whose words have hyphens, apostrophes, accents or other marks in them.
 
-import wholequery { Corrector, Counts, Options, Protected }
+import wholequery { Corrector, Costs, Counts, Options, Protected }
 
 const content: List<Text> = [
   "piece of cake",
@@ -102,4 +102,39 @@ test "a look-alike apostrophe is one in the protected list and the content too" 
 test "apostrophes around a word aren't part of it, and don't quote it" {
   (before, after) = each(("‘", "’"), ("`", "´"), ("′", "＇"))
   expect offers("{before}chocolte{after} cake") == [("{before}chocolate{after} cake", 1962)]
+}
+
+test "a word that differs only in accents is one edit away" {
+  expect offers("ete") == [("été", 440), ("eye", 340)]
+  expect offers(each("deja vu", "dèjá vu", "de\u{300}ja\u{301} vu")) == [("déjà vu", 1061)]
+  expect offers("nuoc mam") == [("nước mắm", 1401), ("nuoc mắm", 340)]
+  expect offers("DEJA VU", Options { match_case: true }) == [("DÉJÀ VU", 1061)]
+}
+
+test "accents are also dropped, and mended in any script" {
+  (query, meant) = each(("çäké", "cake"), ("ελενη", "ἑλένη"), ("иод", "йо\u{301}д"), ("ǿǿ", "øø"))
+  expect texts(query, Options { margin: 0, costs: Costs { edit: 100 } }, extra: meant).has(meant)
+}
+
+test "a word that may not be respelled keeps its accents" {
+  expect offers(`"deja" vu`) == [] and offers("deja vu", protecting("deja")) == []
+  expect offers("deja-vu", extra: "dejavu") == []
+  expect offers("a la", Options { costs: Costs { edit: 1 } }, extra: "à la") == []
+  expect offers(each("deja2", "deja.vu"), extra: "déjà2 déjà.vu") == []
+}
+
+test "accents don't combine with other edits, splits, joins or completions" {
+  expect offers(each("dejavu", "de ja", "dejas", "edja")) == []
+  expect offers("gener", while_typing, extra: "général") == []
+}
+
+test "an open word gets its accents, unless it's on its way" {
+  expect texts("deja", while_typing) == ["déjà"]
+  expect texts("deja", while_typing, extra: "dejar") == []
+}
+
+test "a stroke or the mark of another script isn't an accent" {
+  (query, other) =
+    each(("dodo", "đođo"), ("oloo", "øløo"), ("かかかか", "ががかか"), ("שלם", "ש\u{5b8}ל\u{5b5}ם"))
+  expect not texts(query, Options { margin: 0, costs: Costs { edit: 1 } }, extra: other).has(other)
 }
