@@ -1,7 +1,7 @@
 // Tries a rule on every character in Unicode, since a list of examples leaves out whole scripts.
 
 import unicode
-import wholequery { Corrector, Counts }
+import wholequery { Corrector, Costs, Counts, Options }
 
 fn every_char() -> List<Char> {
   List.filled_by(0x110000, code => Char.of(u32(code))).filter_map(c => c)
@@ -37,4 +37,36 @@ test "lower case wins a tie between two spellings, whichever letter they differ 
   }
 
   expect wrong == []
+}
+
+test "a word gets or loses any number of accents for one edit, whichever letter has them" {
+  set_time_limit(120s)
+  var wrong = List<Char>(), tried = 0
+  for c in every_char() {
+    parts = unicode.nfd("{c}").char_list()
+    bare = Text.from_chars(parts.filter(part => not 0x300 <= Int(part) <= 0x36f))
+
+    // In any case but the small one, the iota below a Greek letter is a letter of its own.
+    if not unicode.is_letter(c) or bare.char_count() == parts.size or parts.has('\u{345}') {
+      continue
+    }
+
+    if c == 'İ' { continue }  // It's a capital i.
+    for (typed, meant) in [(bare, "{c}"), ("{c}", bare)] {
+      var counts = Counts()
+      counts.add_word(meant.repeat(4), 100)
+      rewrites = Corrector(counts)
+        .correct(typed.repeat(4), Options { costs: Costs { unknown_letter: 0, edit: 7 } })
+        .rewrites()
+
+      // An unknown word is 1 in 101, and the known one is 100.
+      if rewrites.map(each => (each.text, each.gain)) != [(meant.repeat(4), 666 - 1 - 7)] {
+        wrong.push(c)
+      }
+    }
+
+    tried += 1
+  }
+
+  expect wrong.first_items(20) == [] and tried > 700
 }

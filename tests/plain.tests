@@ -1,5 +1,6 @@
 // A slow, plain corrector to test the package against. It follows README.md's rules by trying every
-// way to read a query, and calls nothing of the package's. It only knows lower-case ASCII.
+// way to read a query, and calls nothing of the package's. It only knows lower-case ASCII, in
+// which q and x stand for an a with one accent and with two.
 
 pub data Content { words: Map<Text, Int>, pairs: Map<(Text, Text), Int> }
 pub data Prices { edit: Int, vowels: Int, split: Int, join: Int, unknown_letter: Int }
@@ -111,6 +112,10 @@ fn words_for(
       0
     }
 
+    if may_edit and is_whole and without_accents(bytes) == without_accents(word.bytes) {
+      found.push((word, prices.edit))
+    }
+
     for edits in 0..=allowed {
       if not is_within(bytes, word.bytes, edits) { continue }
       found.push((word, spaces + edits * prices.edit))
@@ -161,6 +166,10 @@ table edit_limit(is_whole: Bool, size: Int) -> Int {
 
 fn without_vowels(word: [u8]) -> List<u8> {
   word.map(byte => if "aeiou".has(byte) { '*' } else { byte })
+}
+
+fn without_accents(word: [u8]) -> List<u8> {
+  word.map(byte => if byte is 'q' | 'x' { 'a' } else { byte })
 }
 
 fn is_within(a: [u8], b: [u8], edits: Int) -> Bool {

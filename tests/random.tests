@@ -27,11 +27,25 @@ fn random_word(edit rng: Rng) -> Text {
   word
 }
 
+// Chooses each a's accents afresh.
+fn accented(edit rng: Rng, word: Str) -> Text {
+  var text = ""
+  for c in word.chars {
+    text.push_char(if c is 'a' | 'q' | 'x' { pick(edit rng, ['a', 'q', 'x']) } else { c })
+  }
+
+  text
+}
+
 // Some pairs name a word that isn't in the vocabulary, and their counts needn't fit the words'.
-fn random_content(edit rng: Rng) -> Content {
+fn random_content(edit rng: Rng, has_accents: Bool) -> Content {
   var content = Content { words: Map(), pairs: Map() }
   for _ in 0..10 {
-    content.words[random_word(edit rng)] = pick(edit rng, [1, 1, 7, 500])
+    word = random_word(edit rng)
+    content.words[word] = pick(edit rng, [1, 1, 7, 500])
+    if has_accents {
+      content.words[accented(edit rng, word)] = pick(edit rng, [1, 7, 500])
+    }
   }
 
   names = content.words.keys() + [random_word(edit rng)]
@@ -57,8 +71,8 @@ fn mistyped(edit rng: Rng, known: [Text]) -> Text {
   text
 }
 
-fn random_world(edit rng: Rng) -> World {
-  content = random_content(edit rng)
+fn random_world(edit rng: Rng, has_accents: Bool = false) -> World {
+  content = random_content(edit rng, has_accents)
   var known = content.words.keys()
 
   // A name that isn't in the vocabulary, but is near a word that is, has the most to lose.
@@ -70,7 +84,8 @@ fn random_world(edit rng: Rng) -> World {
   while typed.sum(each => each.text.size + 1) < 13 {
     follows_digit = typed.last() is some(last) and last.text.ends_with("1")
     (gap, can_join) = gaps.next(edit rng, follows_digit, cuts_word: not rest.is_empty())
-    whole = if rest.is_empty() { mistyped(edit rng, known) } else { rest }
+    var whole = if rest.is_empty() { mistyped(edit rng, known) } else { rest }
+    if has_accents and rng.chance(0.6) { whole = accented(edit rng, whole) }
     size = if rng.chance(0.3) { 1 + rng.below(whole.size) } else { whole.size }
     text: Text = whole[..size]
     rest = whole[size..]
@@ -217,9 +232,30 @@ test "it agrees on 500 fixed worlds while the user is typing, with both kinds of
   expect on_its_way > 75 and mistyped_last > 75
 }
 
-test "the order of the counts makes no difference" (seed: u32) {
+test "it offers the same rewrites as the plain corrector when words have accents" (
+  seed: u32,
+  is_typing: Bool,
+) {
+  set_time_limit(120s)
   var rng = random.new(seed)
-  world = random_world(edit rng)
+  world = random_world(edit rng, has_accents: true)
+  _ = compare(if is_typing { world.while_typing(edit rng) } else { world })
+}
+
+test "it agrees on 500 fixed worlds with accents, and many of those have several rewrites" {
+  set_time_limit(120s)
+  var rng = random.new(3), with_several = 0
+  for i in 0..500 {
+    world = random_world(edit rng, has_accents: true)
+    with_several += Int(compare(if i % 2 == 0 { world.while_typing(edit rng) } else { world }) > 1)
+  }
+
+  expect with_several > 150
+}
+
+test "the order of the counts makes no difference" (seed: u32, has_accents: Bool) {
+  var rng = random.new(seed)
+  world = random_world(edit rng, has_accents)
   backward = Content {
     words: Map.of_pairs(world.content.words.map((word, count) => (word, count)).reversed()),
     pairs: Map.of_pairs(world.content.pairs.map((pair, count) => (pair, count)).reversed()),

@@ -16,8 +16,13 @@ pub const scripts: List<Script> = [
   Script { consonants: ["\u{10428}", "\u{10400}"], digit: "\u{ff11}" },
 ]
 
+// The ways to type what stands for "q" and for "x", in any script.
+const one_accent: List<Text> = ["à", "À", "a\u{300}", "A\u{300}"]
+const two_accents: List<Text> = ["ậ", "Ậ", "â\u{323}", "a\u{323}\u{302}", "A\u{302}\u{323}"]
+
 pub fn Script.spelled(self, word: Str) -> Text {
-  word.replace("b", @consonants[0]).replace("1", @digit)
+  accented = word.replace("q", one_accent[0]).replace("x", two_accents[0])
+  accented.replace("b", @consonants[0]).replace("1", @digit)
 }
 
 pub fn Script.typed(self, edit rng: Rng, word: Str) -> Text {
@@ -26,6 +31,8 @@ pub fn Script.typed(self, edit rng: Rng, word: Str) -> Text {
     match c {
       'b' => text.add(pick(edit rng, @consonants))
       '1' => text.add(@digit)
+      'q' => text.add(pick(edit rng, one_accent))
+      'x' => text.add(pick(edit rng, two_accents))
       else => text.add(if rng.chance(0.2) { "{c}".upper_ascii() } else { "{c}" })
     }
   }
@@ -37,12 +44,17 @@ pub fn Script.typed(self, edit rng: Rng, word: Str) -> Text {
 pub fn Script.plain(self, text: Str) -> Text {
   var ascii = text.replace(@digit, "1")
   for consonant in @consonants { ascii = ascii.replace(consonant, "b") }
+  for letter in one_accent { ascii = ascii.replace(letter, "q") }
+  for letter in two_accents { ascii = ascii.replace(letter, "x") }
   ascii.lower_ascii()
 }
 
 // Each letter of the scripts that has a case, and its capital.
 const cased_letters: List<(Text, Text)> = [
   ("a", "A"),
+  ("à", "À"),
+  ("â", "Â"),
+  ("ậ", "Ậ"),
   ("e", "E"),
   ("b", "B"),
   ("c", "C"),
