@@ -27,7 +27,7 @@ None.
   joiner (as in Persian) inside it is part of it. Anything else, including a hyphen, separates words
   and is never changed.
 - Words match whatever their case, however an accent was typed, and with any kind of apostrophe.
-  So case alone is never corrected, but a missing accent is an edit. The exception is the Turkish
+  So case alone is never corrected, but wrong accents cost an edit. The exception is the Turkish
   ı. I and İ both match i, and ı is another letter, except that protecting one protects them all.
 - A service can't name its language. So `Işık` is offered "ışık", though in Turkish they differ only
   in case.

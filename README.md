@@ -66,7 +66,7 @@ A phrase costs points for each word, by how unlikely it is after the word before
 | `protected` | none | Words that never change. Nor do those in quotes. |
 | `is_typing` | false | Says that the user is still typing, so the last word may be unfinished. See below. |
 | `match_case` | false | Writes new words in the case that the user typed. See below. |
-| `costs.edit` | 900 | Adding, dropping or replacing a letter, or swapping two neighbors. |
+| `costs.edit` | 900 | Adding, dropping or replacing a letter, swapping two neighbors, or mending all of a word's accents. |
 | `costs.vowels` | 400 | The most that a word's edits cost if they only exchange a, e, i, o and u. |
 | `costs.split`, `costs.join` | 400, 500 | Adding a space, and removing one. |
 | `costs.unknown_letter` | 250 | Each letter of a kept word that isn't in the vocabulary, doubled after the twelfth. Lower it if people often search for words that your content lacks. |
@@ -177,6 +177,16 @@ second is the open word, it's enough that together they begin one, as in `t-shir
 
 **An apostrophe** is any of `'`, ’, ´, ‘, the backtick, ′ and ＇, in queries, content and the protected
 list. Inside a word they're all the same letter, so `doesn´t` is left alone, as it was typed.
+
+**Accents** cost one edit for a whole typed word, however many are missing, wrong or extra. So `ete`
+can get "été", and `dèjá vu` "déjà vu".
+- Accents here are U+0300 to U+036F, once letters are decomposed. So ø and đ are letters of their
+  own, and Hebrew, Arabic and Indic marks take an edit each. Greek's iota subscript counts as the
+  letter ι, as it does in capitals.
+- That doesn't combine with other edits, splits, joins or completions, where each accented letter
+  takes an edit. So `dejavu` and `dejas` don't get "déjà".
+- It's only for a word that may be respelled. So `a` doesn't get "à", and nor does a word change
+  that's quoted, protected, linked or on its way, or has a digit or a symbol.
 
 ## What's proved
 A *reading* is one way to keep, respell, split, join or complete a query's words. `correct` finds a

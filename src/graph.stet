@@ -7,7 +7,7 @@
 // If the last word is open and mistyped, an edge to the last node may also complete its letters.
 
 import unicode
-import ./model { Beginning, Model, WordId, most_points }
+import ./model { Beginning, Model, WordId, most_points, only_accents_differ }
 import ./options { Costs, Options }
 import ./prices
 import ./trie { Edits, Match, Stem, Trie }
@@ -140,6 +140,8 @@ pub fn Graph.new(
         edges[from].append(completions(layout, model, trie, options, from, index))
       }
     }
+
+    edges[start].append(accent_edges(layout, model, options, index))
   }
 
   Graph { edges, as_typed, layout }
@@ -312,7 +314,10 @@ fn completions(
   proved require holds_keys(trie, model) and layout.ending is :mistyped
   proved require first + 1 < layout.starts.size
     and layout.starts[first] <= from < layout.starts[first + 1]
-  claim every edge in result { edge.is_completion(from, first, layout, model, options) }
+  claim every edge in result {
+    edge.replaces(from, WordRange { first, last: layout.starts.size - 2 }, layout, model, options)
+  }
+
   claim never panics
   claim terminates
 
@@ -333,12 +338,41 @@ fn completions(
       if not model.entries[id].key.chars.all(words.is_spelled) { continue }
       edge = Edge { to: layout.letters.size, word: id, cost, reading: :replaced(id, range) }
       prove edge.is_priced(from, layout, model, options.costs)
-      prove edge.is_completion(from, first, layout, model, options)
+      prove edge.replaces(from, range, layout, model, options)
       edges.push(edge)
     }
   }
 
   edges
+}
+
+// Returns an edge for each word that differs from this typed one only in its accents. It costs one
+// edit, so the search takes it over any edge that pays for those accents one by one.
+fn accent_edges(layout: Layout, model: Model, options: Options, index: Size) -> List<Edge> {
+  proved require index + 1 < layout.starts.size and not layout.is_on_its_way(index)
+  claim every edge in result {
+    edge.replaces(
+      layout.starts[index],
+      WordRange { first: index, last: index },
+      layout,
+      model,
+      options,
+    )
+  }
+
+  claim never panics
+  claim terminates
+
+  to = layout.starts[index + 1]
+  letters = layout.letters[layout.starts[index]..to]
+  range = WordRange { first: index, last: index }
+  if not may_respell(layout, letters, range, true, options) or not letters.all(words.is_spelled) {
+    return []
+  }
+
+  model.with_other_accents(Text.from_chars(letters)).map(id => {
+    Edge { to, word: id, cost: options.costs.edit, reading: :replaced(id, range) }
+  })
 }
 
 // Whether these letters, which come from this range of typed words, may be read as other letters.
@@ -510,8 +544,13 @@ pub spec fn Edge.is_priced(self, from: Size, layout: Layout, model: Model, costs
   piece = layout.letters[from..@to]
   meant = entry.key.chars.remaining()
   may_complete = layout.ending is :mistyped and @to == layout.letters.size
+  is_whole_word =
+    layout.starts.get(range.first) == from and layout.starts.get(range.first + 1) == @to
   @begins is none
     and (@cost == spaces + prices.respelling(piece, meant, costs)
+      or is_whole_word
+        and @cost == costs.edit
+        and only_accents_differ(Text.from_chars(piece), entry.key)
       or may_complete and any size in 0..=meant.size {
         @cost == spaces + prices.respelling(piece, meant[..size], costs)
       })
@@ -564,11 +603,11 @@ pub spec fn Edge.keeps_rules(
     and 0 <= @cost <= (@to - from) * most_per_letter
 }
 
-// Whether the edge puts a vocabulary word for the typed ones from `first` on, and keeps the rules.
-spec fn Edge.is_completion(
+// Whether the edge puts a vocabulary word for these typed ones, and keeps the rules.
+spec fn Edge.replaces(
   self,
   from: Size,
-  first: Size,
+  typed_words: WordRange,
   layout: Layout,
   model: Model,
   options: Options,
@@ -576,8 +615,7 @@ spec fn Edge.is_completion(
   @reading is :replaced(id, range)
     and @word == id
     and id < model.entries.size
-    and range.first == first
-    and range.last == layout.starts.size - 2
+    and range == typed_words
     and @keeps_rules(from, layout, model, options)
 }
 

@@ -38,6 +38,7 @@ pub type Model {
   pub readonly entries: List<Entry>,
   pub readonly unknown_cost: Points,  // The cost of a word that was seen only once.
   ids: Map<Text, WordId>,
+  accented: Map<Text, List<WordId>>,  // The words that have accents, by their keys without any.
 }
   claim every key, id in @ids { id < @entries.size and @entries[id].key == key }
   claim every id, entry in @entries { @ids.get(entry.key) == id }
@@ -45,6 +46,15 @@ pub type Model {
   claim every entry in @entries { are_sorted(entry.followers) }
   claim every entry in @entries { entry.favors_followers(@entries) }
   claim are_in_key_order(@entries)
+  claim are_by_bare_key(@accented, @entries)
+
+spec fn are_by_bare_key(accented: Map<Text, List<WordId>>, entries: [Entry]) -> Bool {
+  every bare, ids in accented {
+    every id in ids {
+      id < entries.size and words.without_accents(entries[id].key) == bare
+    }
+  }
+}
 
 spec fn are_in_key_order(entries: [Entry]) -> Bool {
   every j in 0..entries.size {
@@ -107,7 +117,8 @@ pub fn Model.new(counts: Counts) -> Model {
     entries[id].followers = followers
   }
 
-  Model { entries, unknown_cost: points(1.0 / total), ids }
+  accented = by_bare_key(entries)
+  Model { entries, unknown_cost: points(1.0 / total), ids, accented }
 }
 
 pub spec fn Model.has_spelling(self, word: Text) -> Bool {
@@ -136,6 +147,27 @@ pub fn Model.id_of(self, key: Str) -> WordId? {
   claim result == @find(key)
 
   try @ids.get(key)
+}
+
+// Returns the other words whose keys differ from this one only in their accents.
+pub fn Model.with_other_accents(self, key: Str) -> List<WordId> {
+  claim every id in result {
+    id < @entries.size and only_accents_differ(key, @entries[id].key)
+  }
+
+  claim never panics
+  claim terminates
+
+  bare = words.without_accents(key)
+  var found = List<WordId>()
+  if @id_of(bare) is some(id) { found.push(id) }
+  if @accented.get(bare) is some(ids) { found.extend(ids) }
+  found.filter(id => @entries[id].key != key)
+}
+
+pub spec fn only_accents_differ(typed: Str, meant: Str) -> Bool {
+  bare = words.without_accents(typed)
+  meant != typed and (meant == bare or words.without_accents(meant) == bare)
 }
 
 // Returns the cost of a word after another. None stands for a word outside the vocabulary, or for
@@ -291,6 +323,20 @@ fn pairs_by_first_word(counts: Counts, ids: Map<Text, WordId>) -> List<List<Pair
 
   for edit pairs in lists { pairs.sort_by(pair => pair.second) }
   lists
+}
+
+fn by_bare_key(entries: [Entry]) -> Map<Text, List<WordId>> {
+  claim are_by_bare_key(result, entries)
+
+  var accented = Map<Text, List<WordId>>()
+  for id, entry in entries {
+    invariant are_by_bare_key(accented, entries)
+
+    bare = words.without_accents(entry.key)
+    if bare != entry.key { accented.get_or_insert(bare, []).push(id) }
+  }
+
+  accented
 }
 
 fn points(probability: F64) -> Points {

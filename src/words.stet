@@ -136,6 +136,17 @@ pub fn key(word: Str) -> Text {
   if folded.is_empty() { word } else { folded }
 }
 
+// Two words differ only in their accents if this is the same for their keys. It leaves other marks,
+// such as Hindi's vowels, and letters that don't decompose, such as ø.
+pub fn without_accents(key: Str) -> Text {
+  claim never panics
+  claim terminates
+
+  if key.bytes.is_ascii() { return key }
+  parts = unicode.nfd(key).char_list()
+  unicode.nfc(Text.from_chars(parts.filter(c => c is not '\u{300}'..='\u{36f}')))
+}
+
 // Whether a character is one that people misspell, unlike a digit or the dot in "node.js".
 pub fn is_spelled(c: Char) -> Bool {
   unicode.is_letter(c) or chars.is_accent(c) or chars.is_joiner(c) or c == '\''
