@@ -138,3 +138,26 @@ test "a stroke or the mark of another script isn't an accent" {
     each(("dodo", "đođo"), ("oloo", "øløo"), ("かかかか", "ががかか"), ("שלם", "ש\u{5b8}ל\u{5b5}ם"))
   expect not texts(query, Options { margin: 0, costs: Costs { edit: 1 } }, extra: other).has(other)
 }
+
+test "a Hebrew abbreviation doesn't end a quote" {
+  expect offers(`"דו"ח שנתית"`) == []
+  expect offers(`"דו"ח שנתית" recpie`) == [(`"דו"ח שנתית" recipe`, 1090)]
+  expect texts(`"שנתית דו"ח" recpie`) == [`"שנתית דו"ח" recipe`]
+}
+
+test "a Hebrew abbreviation doesn't open a quote" {
+  expect offers(`דו"ח שנתית`) == [(`דו"ח שנתי`, 840)]
+  expect offers(`דו"ח שנתית`, while_typing) == [(`דו"ח שנתי`, 840)]
+}
+
+test "both words of a Hebrew abbreviation are kept" {
+  expect texts("שנתית,ח") == ["שנתי,ח"] and texts(`שנתית"ח`) == []
+  expect texts("דו,ש נתי").has("דו,שנתי") and not texts(`דו"ש נתי`).has(`דו"שנתי`)
+}
+
+test "any other mark beside a Hebrew letter is still a quotation mark" {
+  expect offers(`ה"דוח שנתית"`) == []
+  start =
+    each(`דו"חן`, `דו"ח5`, `דו"ח's`, "דו\"ח\u{5b7}", "דו\u{5b9}\"ח", `דו"a`, `a"ח`, "דו”ח", `דו" ח`)
+  expect offers("{start} שנתית") == []
+}
