@@ -3,6 +3,7 @@
 
 import ./chars
 import ./model { Model }
+import ./quotes
 import ./typing { Ending }
 import ./words { Word }
 
@@ -68,8 +69,8 @@ pub spec fn links_to_next(
   mark = chars.at(query, first.end) else return false
   if not (first.is_in(query) and second.is_in(query)) { return false }
   is_open = index + 2 == typed.size and ending is not :closed
-  first.end + mark.utf8_size() == second.start
-    and mark is '-' | '\u{2010}' | '\u{2011}'
+  if first.end + mark.utf8_size() != second.start { return false }
+  quotes.abbreviates(query, first.end) or mark is '-' | '\u{2010}' | '\u{2011}'
     and any entry in model.entries {
       entry.key == joined_key(query, first, second, second.end)
         or is_open and entry.key.starts_with(joined_key(query, first, second, query.size))

@@ -3,6 +3,7 @@
 
 import unicode
 import ./chars
+import ./words
 
 // The outermost quote that's open. `depth` counts it, and those of its kind that are open inside
 // it.
@@ -114,6 +115,7 @@ pub spec fn nesting_at(text: Str, at: Size) -> Nesting {
   if at == 0 { return Nesting { mark: ' ', depth: 0 } }
   outer = nesting_at(text, at - 1)
   c = chars.at(text, at - 1) else return outer
+  if abbreviates(text, at - 1) { return outer }
   if outer.depth == 0 {
     opens = is_opening(c) and not reads_as_inches(text, at - 1)
     return if opens { Nesting { mark: c, depth: 1 } } else { outer }
@@ -149,6 +151,15 @@ pub spec fn reads_as_inches(text: Str, at: Size) -> Bool {
     and not (any start in at + 1..text.size { is_attached(text, at + 1, start) })
 }
 
+// Whether there's a " here that has a Hebrew letter before it, and a word of just one after it. Each
+// of those letters takes two bytes.
+pub spec fn abbreviates(text: Str, at: Size) -> Bool {
+  chars.at(text, at) == '"'
+    and chars.before(text, at) is some('\u{5d0}'..='\u{5ea}')
+    and chars.at(text, at + 1) is some('\u{5d0}'..='\u{5ea}')
+    and not words.is_part_of_word(text, at + 3)
+}
+
 // Whether there's a letter or a digit at `start`, with no space or opening mark on the way to it.
 spec fn is_attached(text: Str, from: Int, start: Int) -> Bool {
   chars.at(text, start) is some(first) and chars.starts_word(first) and every at in from..start {
@@ -158,7 +169,11 @@ spec fn is_attached(text: Str, from: Int, start: Int) -> Bool {
 
 // Whether there's a mark that opens or closes quotes anywhere from start to end.
 pub spec fn has_mark(text: Str, start: Size, end: Size) -> Bool {
-  any at in start..end { chars.at(text, at) is some(c) and is_mark(c) }
+  any at in start..end { is_mark_at(text, at) }
+}
+
+spec fn is_mark_at(text: Str, at: Size) -> Bool {
+  chars.at(text, at) is some(c) and is_mark(c) and not abbreviates(text, at)
 }
 
 pub spec fn is_mark(c: Char) -> Bool {
@@ -220,7 +235,7 @@ pub proof fn plain_opening_quotes(text: Str, opening: Size, at: Size) {
 // Whether no quote is open at start, and each mark from there to end is an inch mark.
 pub spec fn has_only_inch_marks(text: Str, start: Size, end: Size) -> Bool {
   not is_quoted(text, start) and every at in start..end {
-    if chars.at(text, at) is some(c) and is_mark(c) { reads_as_inches(text, at) }
+    if is_mark_at(text, at) { reads_as_inches(text, at) }
   }
 }
 
@@ -237,7 +252,7 @@ pub proof fn inch_marks_quote_nothing(text: Str, start: Size, end: Size) {
 pub proof fn quote_survives_inch_marks(text: Str, start: Size, opening: Size, at: Size) {
   require start <= opening < at, has_only_inch_marks(text, start, opening)
   require chars.at(text, opening) is some(c) and is_opening(c), not reads_as_inches(text, opening)
-  require not has_mark(text, opening + 1, at)
+  require not abbreviates(text, opening), not has_mark(text, opening + 1, at)
   claim is_quoted(text, at)
 
   inch_marks_quote_nothing(text, start, opening)

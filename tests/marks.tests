@@ -1,6 +1,8 @@
 // What a user sees whose words have hyphens, apostrophes, accents or other marks in them.
 
+import random
 import wholequery { Corrector, Costs, Counts, Options, Protected }
+import ./writing { pick }
 
 const content: List<Text> = [
   "piece of cake",
@@ -160,4 +162,27 @@ test "any other mark beside a Hebrew letter is still a quotation mark" {
   start =
     each(`דו"חן`, `דו"ח5`, `דו"ח's`, "דו\"ח\u{5b7}", "דו\u{5b9}\"ח", `דו"a`, `a"ח`, "דו”ח", `דו" ח`)
   expect offers("{start} שנתית") == []
+}
+
+test "wherever it stands, an abbreviation is as good as two quoted words" (seed: u32) {
+  var rng = random.new(seed), query = "", quoted = ""
+  for _ in 0..rng.between(1, 4) {
+    (opening, closing) = pick(edit rng, [("", ""), ("", ""), (`"`, `"`), (`ה"`, `"`), ("“", "”")])
+    query.add(opening)
+    quoted.add(opening)
+    for i in 0..rng.between(1, 4) {
+      word = (if i > 0 { " " } else { "" }) + pick(edit rng, ["שנתית", "דוח", "דו", "נתי"])
+      letter = Char.of(u32(0x5d0 + rng.below(27))) else panic("it's a letter")
+      abbreviates = rng.chance(0.4)
+      query.add(if abbreviates { "{word}\"{letter}" } else { word })
+      quoted.add(if abbreviates { "«{word} {letter}»" } else { word })
+    }
+
+    query.add(closing + " ")
+    quoted.add(closing + " ")
+  }
+
+  options = Options { margin: 0, max_rewrites: 20, costs: Costs { edit: 50, split: 50, join: 50 } }
+  expect offers(query, options).map(offer => offer.1)
+    == offers(quoted, options).map(offer => offer.1)
 }
