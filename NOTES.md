@@ -6,8 +6,8 @@ None.
 ## Rules that must always hold
 1. I'm only offered a rewrite that beats what I typed by the service's margin.
 2. A word that I put in quotes, or that the service protects, is never changed, split or joined.
-   That holds whatever inch marks come before the quote. Nor is a protected word respelled when
-   it's split off or joined up.
+   That holds whatever inch marks come before the quote, and whatever Hebrew abbreviations are before
+   it or in it. Nor is a protected word respelled when it's split off or joined up.
 3. Every word that a rewrite brings in is one that the service supplied. Only its capitals may
    differ, and only if the service asks to match my case.
 4. Applying a rewrite's changes to my query gives exactly the text that was suggested.

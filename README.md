@@ -175,6 +175,15 @@ second is the open word, it's enough that together they begin one, as in `t-shir
   that's only in the protected list links nothing, and nor does a dash.
 - Your content's hyphens aren't remembered. If it only has "t-shirt", `tshirt` can get "t shirt".
 
+**A Hebrew abbreviation's `"`** links its two words, and isn't a quotation mark, inside a quote or
+outside one. That's a `"` with a Hebrew letter (U+05D0 to U+05EA) right before it, and a word of
+just one Hebrew letter right after it, as in `דו"ח`.
+- Every other mark is read as usual, since a prefix can stand right before a real quote. So an
+  abbreviation still opens or ends a quote if it has two letters or more after its mark, a vowel
+  point before the mark or on the last letter, or a curly mark.
+- A quote that comes right after a prefix and begins with a word of one letter can't be told from an
+  abbreviation. So its other words aren't protected, unless there's a space before its mark.
+
 **An apostrophe** is any of `'`, ’, ´, ‘, the backtick, ′ and ＇, in queries, content and the protected
 list. Inside a word they're all the same letter, so `doesn´t` is left alone, as it was typed.
 

@@ -1,5 +1,5 @@
-// Finds the words that a mark links into one, such as the two in "t-shirt". They're kept as typed,
-// since neither is meant as a word on its own.
+// Finds the words that a mark links into one, such as the two in "t-shirt" or in a Hebrew
+// abbreviation. They're kept as typed, since neither is meant as a word on its own.
 
 import ./chars
 import ./model { Model }
@@ -39,7 +39,8 @@ fn has_link(query: Str, typed: [Word], index: Int, ending: Ending, model: Model)
   first = typed.get(index) else return false
   second = typed.get(index + 1) else return false
   mark = chars.at(query, first.end) else return false
-  if first.end + mark.utf8_size() != second.start or not is_hyphen(mark) { return false }
+  if first.end + mark.utf8_size() != second.start { return false }
+  if not is_hyphen(mark) { return quotes.is_abbreviation_mark(query, first.end) }
   if model.id_of(joined_key(query, first, second, second.end)) is not none { return true }
 
   // An open word runs to the end of the query, as the one in "doesn'" does.
@@ -70,8 +71,8 @@ pub spec fn links_to_next(
   if not (first.is_in(query) and second.is_in(query)) { return false }
   is_open = index + 2 == typed.size and ending is not :closed
   if first.end + mark.utf8_size() != second.start { return false }
-  quotes.abbreviates(query, first.end) or mark is '-' | '\u{2010}' | '\u{2011}'
-    and any entry in model.entries {
+  quotes.abbreviates(query, first.end)
+    or mark is '-' | '\u{2010}' | '\u{2011}' and any entry in model.entries {
       entry.key == joined_key(query, first, second, second.end)
         or is_open and entry.key.starts_with(joined_key(query, first, second, query.size))
     }

@@ -17,6 +17,7 @@ pub fn after(open: Quote?, c: Char, text: Str, at: Size) -> Quote? {
   claim never panics
 
   proof tables_match_pairs(open?.mark else c, c)
+  if is_abbreviation_mark(text, at) { return open }
   can_open = usual_closing(c) is not none
   if open is none and is_inch_mark(c, text, at) { return none }
   quote = open else return if can_open { Quote { mark: c, depth: 1 } } else { none }
@@ -28,6 +29,22 @@ pub fn after(open: Quote?, c: Char, text: Str, at: Size) -> Quote? {
     quote
   }
 }
+
+// Whether this offset has the " that Hebrew puts before the last letter of an abbreviation. With a
+// longer word after it, it may be a real quote that follows a prefix.
+pub fn is_abbreviation_mark(text: Str, at: Size) -> Bool {
+  claim result == abbreviates(text, at)
+  claim never panics
+  claim terminates
+
+  if chars.at(text, at) != '"' { return false }
+  before = chars.before(text, at) else return false
+  letter = chars.at(text, at + 1) else return false
+  end = at + 1 + letter.utf8_size()
+  is_hebrew_letter(before) and is_hebrew_letter(letter) and words.word_end(text, end) == end
+}
+
+fn is_hebrew_letter(c: Char) -> Bool { c is '\u{5d0}'..='\u{5ea}' }
 
 // Whether the mark at this offset is attached to a word after it, as in "cake or "$5, and has none
 // right before. If such a mark could close a quote, then one stray mark would turn each later quote
@@ -151,8 +168,8 @@ pub spec fn reads_as_inches(text: Str, at: Size) -> Bool {
     and not (any start in at + 1..text.size { is_attached(text, at + 1, start) })
 }
 
-// Whether there's a " here that has a Hebrew letter before it, and a word of just one after it. Each
-// of those letters takes two bytes.
+// Whether there's a " here that has a Hebrew letter before it, and a word of just one after it.
+// Each of those letters takes two bytes.
 pub spec fn abbreviates(text: Str, at: Size) -> Bool {
   chars.at(text, at) == '"'
     and chars.before(text, at) is some('\u{5d0}'..='\u{5ea}')

@@ -153,7 +153,7 @@ pub fn is_spelled(c: Char) -> Bool {
 }
 
 // Returns the end of the word that has been read up to `from`.
-fn word_end(text: Str, from: Size) -> Size {
+pub fn word_end(text: Str, from: Size) -> Size {
   proved require text.is_boundary(from)
   claim result >= from and text.is_boundary(result) and not is_part_of_word(text, result)
   claim every at in from..result { not text.is_boundary(at) or is_part_of_word(text, at) }

@@ -164,6 +164,10 @@ test "any other mark beside a Hebrew letter is still a quotation mark" {
   expect offers("{start} שנתית") == []
 }
 
+test "a quote that begins with one letter needs a space after a prefix" {
+  expect texts(`ה"ב שנתית"`) == [`ה"ב שנתי"`] and texts(`ה "ב שנתית"`) == []
+}
+
 test "wherever it stands, an abbreviation is as good as two quoted words" (seed: u32) {
   var rng = random.new(seed), query = "", quoted = ""
   for _ in 0..rng.between(1, 4) {
