@@ -1,7 +1,7 @@
 // What a user sees whose words have hyphens, apostrophes, accents or other marks in them.
 
 import random
-import wholequery { Corrector, Costs, Counts, Options, Protected }
+import wholequery { Change, Corrector, Costs, Counts, Options, Protected, Rewrite }
 import ./writing { pick }
 
 const content: List<Text> = [
@@ -18,7 +18,7 @@ const content: List<Text> = [
   "déjà vu",
   "nước mắm",
   "דוח שנתי",
-  "Schokolade",
+  "Schoko\u{ad}lade",
 ]
 
 const while_typing = Options { is_typing: true }
@@ -189,4 +189,45 @@ test "wherever it stands, an abbreviation is as good as two quoted words" (seed:
   options = Options { margin: 0, max_rewrites: 20, costs: Costs { edit: 50, split: 50, join: 50 } }
   expect offers(query, options).map(offer => offer.1)
     == offers(quoted, options).map(offer => offer.1)
+}
+
+const invisibles: List<Text> = ["\u{ad}", "\u{2060}"]
+
+test "an invisible character doesn't cut a word in two" {
+  mark = each(invisibles)
+  expect offers(each("Schokolade", "Schoko{mark}lade", "choco{mark}late cake")) == []
+  change = Change { start: 0, end: 8 + mark.size, words: ["chocolate"] }
+  expect corrector().correct("choco{mark}lte cake").rewrites()
+    == [Rewrite { text: "chocolate cake", changes: [change], gain: 1962 }]
+}
+
+test "nor does it beside an apostrophe, an accent or another of its kind" {
+  mark = each(invisibles)
+  query = each("it doesn{mark}'t", "it doesn'{mark}t", "e{mark}\u{301}té", "ca{mark}{mark}ke")
+  expect offers(query) == []
+  expect offers(each("it doesn{mark}'", "it doesn'{mark}", "it do{mark}"), while_typing) == []
+}
+
+test "an invisible character at either end of a word isn't part of it" {
+  mark = each(invisibles)
+  expect offers("{mark}chocolte{mark} cake") == [("{mark}chocolate{mark} cake", 1962)]
+  expect Counts().add_word(each("{mark}cake", "cake{mark}", mark), 1) fails :not_one_word(_)
+}
+
+test "an invisible character makes no difference to what's protected or linked" {
+  mark = each(invisibles)
+  expect offers("choco{mark}lte cake", protecting("chocolte")) == []
+  expect offers("chocolte cake", protecting("choco{mark}lte")) == []
+  expect offers("re-writ{mark}ten") == []
+}
+
+test "a new word has the invisible characters that it was most often supplied with" {
+  expect offers("Schokolad") == [("Schoko\u{ad}lade", 1840)]
+  expect texts("Schokolad", extra: "Schokolade Schokolade") == ["Schokolade"]
+  expect texts("SCHOKOLAD", Options { match_case: true }) == ["SCHOKO\u{ad}LADE"]
+
+  mark = each(invisibles)
+  var counts = Counts()
+  counts.add_word("Schoko{mark}lade", 30)
+  expect Corrector(counts).correct("Schokolad").rewrites().first()?.text == "Schoko{mark}lade"
 }
