@@ -6,6 +6,7 @@ import wholequery { Corrector, Costs, Counts, Options, Protected }
 import ./writing { pick }
 
 const apostrophes: List<Char> = ['\'', '’', '´', '‘', '`', '′', '＇']
+const invisibles: List<Char> = ['\u{ad}', '\u{2060}']
 
 data Session { content: List<Text>, protected: Text, query: Text }
 
@@ -40,17 +41,35 @@ fn random_session(edit rng: Rng) -> Session {
   }
 }
 
+// Types any apostrophe for each, and puts invisible characters anywhere inside a word.
 fn retyped(edit rng: Rng, text: Str) -> Text {
   var typed = ""
-  for c in text.chars {
+  all = text.char_list()
+  for i, c in all {
+    while is_in_word(all, i - 1) and is_in_word(all, i) and rng.chance(0.2) {
+      typed.push_char(pick(edit rng, invisibles))
+    }
+
     typed.push_char(if c == '\'' { pick(edit rng, apostrophes) } else { c })
   }
 
   typed
 }
 
+fn is_in_word(text: [Char], at: Int) -> Bool {
+  is_letter(text.get(at))
+    or text.get(at) is some('\'' | '.')
+      and is_letter(text.get(at - 1))
+      and is_letter(text.get(at + 1))
+}
+
+fn is_letter(c: Char?) -> Bool {
+  c is not none and c is not some(' ' | '\'' | '.' | '-' | '"')
+}
+
 fn plain(text: Str) -> Text {
-  Text.from_chars(text.char_list().map(c => if apostrophes.has(c) { '\'' } else { c }))
+  visible = text.char_list().filter(c => not invisibles.has(c))
+  Text.from_chars(visible.map(c => if apostrophes.has(c) { '\'' } else { c }))
 }
 
 // With changes this cheap, nearly anything that can be changed is.
@@ -77,12 +96,12 @@ fn compare(edit rng: Rng) -> Bool {
   not expected.is_empty()
 }
 
-test "which apostrophes are typed makes no difference" (seed: u32) {
+test "apostrophes and invisible characters make no difference" (seed: u32) {
   var rng = random.new(seed)
   _ = compare(edit rng)
 }
 
-test "nor does it in 2,000 fixed sessions, and many of those have rewrites" {
+test "nor do they in 2,000 fixed sessions, and many of those have rewrites" {
   set_time_limit(120s)
   var rng = random.new(1), with_rewrites = 0
   for _ in 0..2000 { with_rewrites += Int(compare(edit rng)) }
