@@ -1,7 +1,10 @@
 # Notes
 
 ## Open questions about the spec
-None.
+- **Is a soft hyphen part of a word when it's beside an apostrophe, a dot or another soft hyphen?**
+  We chose yes, though a second apostrophe there would end the word. Otherwise one in "doesn't"
+  would change what's offered (rule 11). The same goes for a word joiner, and for either before an
+  accent.
 
 ## Rules that must always hold
 1. I'm only offered a rewrite that beats what I typed by the service's margin.
@@ -19,8 +22,8 @@ None.
    same changed spans. Only their capitals may differ.
 9. Whatever a rewrite doesn't change stays exactly as I typed it.
 10. If a hyphen links two words that together spell a vocabulary word, neither is ever changed.
-11. Which apostrophe I type inside a word makes no difference to the words and gains that I'm
-    offered.
+11. Which apostrophe I type inside a word, and any soft hyphen or word joiner in it, makes no
+    difference to the words and gains that I'm offered.
 
 ## Other rules that a user would notice
 - A word is a run of letters, digits and accents. An apostrophe, a dot, `_`, `@` or an invisible

@@ -187,6 +187,11 @@ just one Hebrew letter right after it, as in `דו"ח`.
 **An apostrophe** is any of `'`, ’, ´, ‘, the backtick, ′ and ＇, in queries, content and the protected
 list. Inside a word they're all the same letter, so `doesn´t` is left alone, as it was typed.
 
+**A soft hyphen** (U+00AD) **or a word joiner** (U+2060) inside a word is part of it, in queries,
+content and the protected list, so `add_word` takes such a word. It counts for nothing when words are
+matched or protected, or when letters and edits are counted. A new word is spelled as you most often
+supplied it, with any such character. One at either end of a word isn't part of it.
+
 **Accents** cost one edit for a whole typed word, however many are missing, wrong or extra. So `ete`
 can get "été", and `dèjá vu` "déjà vu".
 - Accents here are U+0300 to U+036F, once letters are decomposed. So ø and đ are letters of their

@@ -49,3 +49,23 @@ pub fn is_apostrophe(c: Char) -> Bool { c is '\'' | '’' | '´' | '‘' | '`' |
 
 // These are invisible, and are part of how Persian and the Indic scripts spell a word.
 pub fn is_joiner(c: Char) -> Bool { c is '\u{200c}' | '\u{200d}' }
+
+// A soft hyphen and a word joiner only say where a line may break. Words are read as if they
+// weren't there.
+pub fn is_invisible(c: Char) -> Bool { c is '\u{ad}' | '\u{2060}' }
+
+// Returns the offset that follows any invisible characters at this one.
+pub fn skip_invisible(text: Str, from: Size) -> Size {
+  claim result >= from and (result == from or text.is_boundary(from) and text.is_boundary(result))
+  claim not (at(text, result) is some(c) and is_invisible(c))
+  claim every offset in from..result {
+    if at(text, offset) is some(c) { is_invisible(c) }
+  }
+
+  claim never panics
+  claim terminates
+
+  var end = from
+  while at(text, end) is some(c) and is_invisible(c) { end += c.utf8_size() }
+  end
+}

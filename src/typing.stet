@@ -23,7 +23,7 @@ pub fn ending_of(query: Str, typed: [Word], model: Model, options: Options) -> E
 
   if not options.is_typing { return :closed }
   last = typed.last() else return :closed
-  if last.end < query.size and not ends_with_connector(query, last.end) { return :closed }
+  if not may_go_on(query, last.end) { return :closed }
 
   // This takes in the apostrophe of "doesn'", which isn't part of the word until a letter follows.
   key = words.key(query[last.start..])
@@ -38,20 +38,24 @@ pub fn Ending.beginning(self) -> Beginning? {
   beginning
 }
 
-// Whether all that's left from this offset is one character that can stand inside a word.
-fn ends_with_connector(query: Str, at: Size) -> Bool {
-  chars.at(query, at) is some(c) and chars.is_connector(c) and at + c.utf8_size() == query.size
+// Whether all that's visible after a word that ends here is at most one character that can stand
+// inside it.
+fn may_go_on(query: Str, end: Size) -> Bool {
+  at = chars.skip_invisible(query, end)
+  c = chars.at(query, at) else return true
+  chars.is_connector(c) and chars.skip_invisible(query, at + c.utf8_size()) == query.size
 }
 
 // Whether the user is typing a last word that could still become a known one.
 pub spec fn is_on_its_way(query: Str, typed: [Word], model: Model, options: Options) -> Bool {
   last = typed.last() else return false
   key = open_key(query, typed)
+  next = chars.skip_invisible(query, last.end)
   options.is_typing
-    and (last.end == query.size
-      or chars.at(query, last.end) is some(c)
+    and (next == query.size
+      or chars.at(query, next) is some(c)
         and chars.is_connector(c)
-        and last.end + c.utf8_size() == query.size)
+        and chars.skip_invisible(query, next + c.utf8_size()) == query.size)
     and ((any entry in model.entries { entry.key.starts_with(key) })
       or options.protected.has_beginning(key))
 }

@@ -82,12 +82,14 @@ pub spec fn Word.is_in(self, text: Str) -> Bool {
     and not is_part_of_word(text, @end)
 }
 
-// Whether a word that has reached this offset takes in the character there.
+// Whether a word that has reached this offset takes in the character there. It takes in an
+// invisible one if it does the next that's visible.
 pub spec fn is_part_of_word(text: Str, at: Size) -> Bool {
-  c = chars.at(text, at) else return false
+  visible = chars.skip_invisible(text, at)
+  c = chars.at(text, visible) else return false
   if chars.starts_word(c) or chars.is_accent(c) { return true }
   chars.is_connector(c)
-    and chars.at(text, at + c.utf8_size()) is some(next)
+    and chars.at(text, chars.skip_invisible(text, visible + c.utf8_size())) is some(next)
     and chars.starts_word(next)
 }
 
@@ -118,7 +120,7 @@ pub fn is_word(text: Str) -> Bool {
 }
 
 // Two spellings are the same word if they have the same key. It ignores case, how an accent was
-// typed, and which apostrophe was.
+// typed, which apostrophe was, and invisible characters.
 pub fn key(word: Str) -> Text {
   claim word.is_empty() or not result.is_empty()
 
@@ -126,6 +128,7 @@ pub fn key(word: Str) -> Text {
 
   var plain = ""
   for c in word.chars {
+    if chars.is_invisible(c) { continue }
     plain.push_char(if chars.is_apostrophe(c) { '\'' } else { c })
   }
 
@@ -159,15 +162,26 @@ pub fn word_end(text: Str, from: Size) -> Size {
   claim every at in from..result { not text.is_boundary(at) or is_part_of_word(text, at) }
 
   var end = from
-  while chars.at(text, end) is some(c) {
-    next = end + c.utf8_size()
-    is_link =
-      chars.is_connector(c) and chars.at(text, next) is some(after) and chars.starts_word(after)
-    if not (chars.starts_word(c) or chars.is_accent(c) or is_link) { break }
-    end = next
+  while step_in_word(text, end) is some(next) { end = next }
+  end
+}
+
+// Returns the end of the next visible character, if a word that has reached `from` takes it in.
+fn step_in_word(text: Str, from: Size) -> Size? {
+  claim (result is not none) == is_part_of_word(text, from)
+  claim if result is some(next) {
+    next > from
+      and text.is_boundary(next)
+      and every at in from..next { not text.is_boundary(at) or is_part_of_word(text, at) }
   }
 
-  end
+  visible = chars.skip_invisible(text, from)
+  c = try chars.at(text, visible)
+  next = visible + c.utf8_size()
+  if chars.starts_word(c) or chars.is_accent(c) { return next }
+  if not chars.is_connector(c) { return none }
+  after = try chars.at(text, chars.skip_invisible(text, next))
+  if chars.starts_word(after) { next } else { none }
 }
 
 pub proof fn run_has_only_words_and_spaces(text: Str, found: [Word], first: Int, last: Int) {
