@@ -10,7 +10,7 @@ import ./src/changes
 import ./src/counts
 import ./src/graph {
   Edge, Graph, cost_splits, edges_pay_for_their_keys, edits_cost, ends_with_last_word, holds_keys,
-  is_fixed, is_too_long, keys_of, open_word_survives, paths_read_in_order,
+  is_fixed, is_too_long, keys_of, open_word_survives, paths_read_in_order, paths_read_layout,
 }
 import ./src/links
 import ./src/model { Model }
@@ -206,6 +206,7 @@ pub fn Corrector.correct(self, query: Str, options: Options = Options {}) -> Adv
       }
     }
 
+    proof paths_read_layout(graph, phrase.edges, typed, @model, options)
     proof cost_splits(phrase.edges, graph.layout, typed, @model, options)
     proof open_word_survives(phrase.edges, graph.layout, typed, @model, options)
     proof paths_read_in_order(graph, phrase.edges, typed, @model, options)
@@ -242,7 +243,20 @@ pub fn Corrector.correct(self, query: Str, options: Options = Options {}) -> Adv
       is_given_its_due(path, rewrites, typed, ending, @model, options)
     }
   } by {
+    paths_read_layout(graph, path, typed, @model, options)
     cost_splits(path, graph.layout, typed, @model, options)
+  }
+
+  prove every rewrite in rewrites {
+    every change in rewrite.changes {
+      every i in 0..found.size - 1 {
+        if links.links_to_next(query, found, i, ending, @model) {
+          change.avoids(found[i].start, found[i + 1].end)
+        }
+      }
+    }
+  } by {
+    changes.spares_neighbors(change, typed, i, options)
   }
 
   if rewrites.is_empty() { :leave_alone } else { :did_you_mean(rewrites) }

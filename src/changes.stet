@@ -188,6 +188,13 @@ pub proof fn is_harmless(change: Change, query: Str, typed: [Word], options: Opt
   }
 }
 
+// A change that spares two neighbors also spares what's between them.
+pub proof fn spares_neighbors(change: Change, typed: [Word], index: Int, options: Options) {
+  require words.are_in_order(typed), covers_free_words(change, typed, options)
+  require 0 <= index < typed.size - 1, typed[index].is_linked, typed[index + 1].is_linked
+  claim change.avoids(typed[index].start, typed[index + 1].end)
+}
+
 // Whether the change leaves the bytes from start to end alone.
 pub spec fn Change.avoids(self, start: Int, end: Int) -> Bool { @end <= start or end <= @start }
 

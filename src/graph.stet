@@ -141,7 +141,9 @@ pub fn Graph.new(
       }
     }
 
-    edges[start].append(accent_edges(layout, model, options, index))
+    accented = accent_edges(layout, model, options, index)
+    prove every edge in accented { edge.is_sound(start, layout, typed, model, options) }
+    edges[start].append(accented)
   }
 
   Graph { edges, as_typed, layout }
@@ -532,6 +534,7 @@ pub spec fn Edge.spares_open_word(self, from: Size, layout: Layout, model: Model
 
 // Whether the edge costs what README.md says.
 pub spec fn Edge.is_priced(self, from: Size, layout: Layout, model: Model, costs: Costs) -> Bool {
+  opaque
   :replaced(id, range) = @reading else {
     return @cost == @letters_cost(@to - from, costs)
       and @begins == if @to == layout.letters.size { layout.ending.beginning() } else { none }
@@ -709,6 +712,23 @@ pub spec fn Layout.is_read_by(
 ) -> Bool {
   @lays_out(typed) and node_after(path) == @letters.size and every i, edge in path {
     edge.is_sound(if i == 0 { 0 } else { path[i - 1].to }, self, typed, model, options)
+  }
+}
+
+pub proof fn paths_read_layout(
+  graph: Graph,
+  path: [Edge],
+  typed: [Word],
+  model: Model,
+  options: Options,
+) {
+  require graph.is_of(typed, model, options), graph.has_path(path)
+  claim graph.layout.is_read_by(path, typed, model, options)
+
+  prove every i, edge in path {
+    edge.is_sound(if i == 0 { 0 } else { path[i - 1].to }, graph.layout, typed, model, options)
+  } by {
+    cases i == 0
   }
 }
 

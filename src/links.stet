@@ -65,6 +65,7 @@ pub spec fn links_to_next(
   ending: Ending,
   model: Model,
 ) -> Bool {
+  opaque
   first = typed.get(index) else return false
   second = typed.get(index + 1) else return false
   mark = chars.at(query, first.end) else return false

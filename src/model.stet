@@ -166,6 +166,7 @@ pub fn Model.with_other_accents(self, key: Str) -> List<WordId> {
 }
 
 pub spec fn only_accents_differ(typed: Str, meant: Str) -> Bool {
+  opaque
   bare = words.without_accents(typed)
   meant != typed and (meant == bare or words.without_accents(meant) == bare)
 }

@@ -123,6 +123,8 @@ pub fn is_word(text: Str) -> Bool {
 // typed, which apostrophe was, and invisible characters.
 pub fn key(word: Str) -> Text {
   claim word.is_empty() or not result.is_empty()
+  claim never panics
+  claim terminates
 
   if word.bytes.is_ascii() and not word.has('`') { return word.lower_ascii() }
 
