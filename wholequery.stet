@@ -214,6 +214,10 @@ pub fn Corrector.correct(self, query: Str, options: Options = Options {}) -> Adv
     spec spelled = made
     if options.match_case { made = changes.in_typed_case(made, query) }
     proof changes.case_leaves_keys(typed, made, spelled)
+
+    // The last word is a typed one or the model's, so it's no longer than a real text can be.
+    prove keys_of(phrase.edges, typed, @model).last() is some(key) and key.size <= Size.max_items()
+    prove changes.keys_after(typed, made) == keys_of(phrase.edges, typed, @model)
     prove every change in made {
       not change.words.is_empty()
         and changes.covers_free_words(change, typed, options)

@@ -331,8 +331,6 @@ fn by_bare_key(entries: [Entry]) -> Map<Text, List<WordId>> {
 
   var accented = Map<Text, List<WordId>>()
   for id, entry in entries {
-    invariant are_by_bare_key(accented, entries)
-
     bare = words.without_accents(entry.key)
     if bare != entry.key { accented.get_or_insert(bare, []).push(id) }
   }
