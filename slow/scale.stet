@@ -34,10 +34,18 @@ fn main() {
   check_is_rewritten(corrector, "100,000 apostrophes", "{damaged[0]}, {"1'".repeat(100_000)}")
   check_is_rewritten(corrector, "20,000 inch marks", "{`27"... `.repeat(20_000)}{damaged[0]}")
 
+  linked = vocabulary.last_items(20_000).map(word => "{word[..4]}-{word[4..]} ").join("")
+  check_is_rewritten(corrector, "20,000 hyphens", "{linked}{damaged[0]}")
+  check_is_rewritten(corrector, "20,000 abbreviations", "{`דו"ח `.repeat(20_000)}{damaged[0]}")
+  soft = "\u{ad}".repeat(100_000)
+  check_is_rewritten(corrector, "300,000 soft hyphens", "{damaged[0]}, a{soft}b{soft}'{soft}")
+
   check_capitals(corrector, "damaged queries", damaged)
   check_capitals(corrector, "1,000 damaged words", [damaged[..250].join(" ")])
 
   check_many_completions(vocabulary, phrases[..query_count])
+
+  check_accents(vocabulary, phrases)
 
   // Its cost could overflow, at the highest prices.
   too_long = "{damaged[0]} {"z".repeat(100_000_000)}"
@@ -137,6 +145,17 @@ fn check_many_completions(vocabulary: [Text], phrases: [Text]) {
   }
 
   print_times(what, times)
+}
+
+// Every vowel in the content has an accent, and the queries have none.
+fn check_accents(vocabulary: [Text], phrases: [Text]) {
+  corrector = build(vocabulary.map(word => accented(word)), phrases.map(phrase => accented(phrase)))
+  bare = phrases[..query_count]
+  check_queries(corrector, "queries with no accents", bare, bare.map(each => accented(each)), 90)
+}
+
+fn accented(text: Str) -> Text {
+  text.replace("a", "ậ").replace("e", "é").replace("i", "î").replace("o", "ö").replace("u", "ư")
 }
 
 fn print_times(what: Str, times: [Duration]) {
