@@ -5,12 +5,16 @@
   We chose yes, though a second apostrophe there would end the word. Otherwise one in "doesn't"
   would change what's offered (rule 11). The same goes for a word joiner, and for either before an
   accent.
+- **Should a quote be safe if it follows a Hebrew prefix and begins with a word of one letter?** We
+  chose no, since the rule for abbreviations says that such a mark isn't a quotation mark, and the
+  two can't be told apart. So rule 2 doesn't cover the last word of the query below.
+  - `ה"ב שנתית"`
 
 ## Rules that must always hold
 1. I'm only offered a rewrite that beats what I typed by the service's margin.
 2. A word that I put in quotes, or that the service protects, is never changed, split or joined.
-   That holds whatever inch marks come before the quote, and whatever Hebrew abbreviations are before
-   it or in it. Nor is a protected word respelled when it's split off or joined up.
+   That holds whatever inch marks come before the quote, and whatever Hebrew abbreviations are
+   before it or in it. Nor is a protected word respelled when it's split off or joined up.
 3. Every word that a rewrite brings in is one that the service supplied. Only its capitals may
    differ, and only if the service asks to match my case.
 4. Applying a rewrite's changes to my query gives exactly the text that was suggested.
@@ -27,8 +31,8 @@
 
 ## Other rules that a user would notice
 - A word is a run of letters, digits and accents. An apostrophe, a dot, `_`, `@` or an invisible
-  joiner (as in Persian) inside it is part of it. Anything else, including a hyphen, separates words
-  and is never changed.
+  joiner (as in Persian) inside it is part of it, and so is a soft hyphen or a word joiner. Anything
+  else, including a hyphen, separates words and is never changed.
 - Words match whatever their case, however an accent was typed, and with any kind of apostrophe.
   So case alone is never corrected, but wrong accents cost an edit. The exception is the Turkish
   ı. I and İ both match i, and ı is another letter, except that protecting one protects them all.

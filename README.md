@@ -91,7 +91,8 @@ word isn't taken for a mistake. Leave it off once the query is submitted. One Co
 With it on, the last word is *open* if nothing at all follows it. It's *on its way* if it's the
 beginning, or the whole, of a vocabulary word or a word in the protected list, in any case. A last
 word followed by just one character that can stand inside a word, as in `doesn'`, is open only if
-it's on its way with that character. A query with no open word gets the same answer as without the
+it's on its way with that character. The same goes for one followed by soft hyphens or word joiners,
+with or without such a character. A query with no open word gets the same answer as without the
 option.
 
 A letter that's still being composed isn't a beginning, so `cafe` isn't on its way to "café", nor
@@ -113,9 +114,9 @@ also be completed to a whole vocabulary word. Each completion is a rewrite of it
   of cake".
 - With 4 letters or more, it may instead be one edit from a beginning of the word, at that edit's
   usual price. So `chocl` can get "chocolate". The cheapest way to a word counts.
-- What can't be respelled isn't completed: a quoted or protected word, a protected piece, a piece
-  that includes a typed word of one letter, and one with a digit or a symbol. Nor is a word with a
-  digit or a symbol ever the result.
+- What can't be respelled isn't completed: a quoted, protected or linked word, a protected piece, a
+  piece that includes a typed word of one letter, and one with a digit or a symbol. Nor is a word
+  with a digit or a symbol ever the result.
 
 With the 500,000 words above, a keystroke in a query of up to four words took 1 to 2 ms on average
 and 15 ms at most. That was also so when the last word had one or two letters. Time grows with the
@@ -143,7 +144,8 @@ make it another word. In practice that means the Turkish ı, since I matches i. 
 "kapı" and not "KAPI", though `Kapo` gets "Kapı".
 
 ## Quoted and protected words
-NOTES.md says which marks are quotes, and which words are the same.
+NOTES.md says which marks are quotes, and which words are the same. The next section has the rule
+for Hebrew abbreviations.
 - A `"` or a `”` is an inch mark if it comes straight after a digit, no quote is open, and it isn't
   attached to a next word, directly or through punctuation. It's like any other punctuation, so
   `27" monitr` is corrected. The marks in `24"x36"` are read as a quote, and the quote in
@@ -184,13 +186,13 @@ just one Hebrew letter right after it, as in `דו"ח`.
 - A quote that comes right after a prefix and begins with a word of one letter can't be told from an
   abbreviation. So its other words aren't protected, unless there's a space before its mark.
 
-**An apostrophe** is any of `'`, ’, ´, ‘, the backtick, ′ and ＇, in queries, content and the protected
-list. Inside a word they're all the same letter, so `doesn´t` is left alone, as it was typed.
+**An apostrophe** is any of `'`, ’, ´, ‘, the backtick, ′ and ＇, in queries, content and the
+protected list. Inside a word they're all the same letter, so `doesn´t` is left alone.
 
 **A soft hyphen** (U+00AD) **or a word joiner** (U+2060) inside a word is part of it, in queries,
-content and the protected list, so `add_word` takes such a word. It counts for nothing when words are
-matched or protected, or when letters and edits are counted. A new word is spelled as you most often
-supplied it, with any such character. One at either end of a word isn't part of it.
+content and the protected list, so `add_word` takes such a word. It counts for nothing when words
+are matched or protected, or when letters and edits are counted. A new word is spelled as you most
+often supplied it, with any such character. One at either end of a word isn't part of it.
 
 **Accents** cost one edit for a whole typed word, however many are missing, wrong or extra. So `ete`
 can get "été", and `dèjá vu` "déjà vu".
@@ -199,8 +201,8 @@ can get "été", and `dèjá vu` "déjà vu".
   letter ι, as it does in capitals.
 - That doesn't combine with other edits, splits, joins or completions, where each accented letter
   takes an edit. So `dejavu` and `dejas` don't get "déjà".
-- It's only for a word that may be respelled. So `a` doesn't get "à", and nor does a word change
-  that's quoted, protected, linked or on its way, or has a digit or a symbol.
+- It's only for a word that may be respelled. That leaves out one that's quoted, protected, linked
+  or on its way, one with a digit or a symbol, and a single letter, so `a` doesn't get "à".
 
 ## What's proved
 A *reading* is one way to keep, respell, split, join or complete a query's words. `correct` finds a
@@ -217,7 +219,11 @@ tested, which are listed after them.
 - **No change touches a quoted word.** An opening mark that's attached to the next word and not to
   the one before, as in `pan "cake` or `pan "$5`, protects everything up to the next mark, whatever
   stray marks came earlier. So does any other opening mark, if only inch marks came earlier. Inch
-  marks themselves quote nothing. The section above says when a quote ends sooner than was meant.
+  marks themselves quote nothing, and a Hebrew abbreviation's mark neither opens a quote nor ends
+  one. The two sections above say when a quote ends sooner than was meant.
+- **No change touches two linked words,** or the mark between them. That covers a hyphen between
+  words that together spell a vocabulary word, or begin one if the second is open, and a Hebrew
+  abbreviation.
 - **No change touches a protected word** that's typed alone or set off by apostrophes. That covers
   each word of each entry in the list. A word of one letter is only protected alone or before 's.
 - **A protected word that's split off or joined up isn't respelled.** But a reading may cut the same
@@ -244,18 +250,22 @@ These are only tested:
   word should get its most common spelling. The proofs take the words and costs that the Corrector
   has stored.
 - **Which characters make up words, and which spellings are the same word,** whatever their case,
-  accents or apostrophes. That also decides whether a typed word or a piece matches a protected one,
-  which words it begins, and which protected words are of one letter.
+  accents, apostrophes or invisible characters. That also decides whether a typed word or a piece
+  matches a protected one, which words it begins, what two words spell together, and which protected
+  words are of one letter. Which words differ only in accents is only tested too.
+- **That the apostrophes and invisible characters in a word make no difference to what's offered.**
 - **Which capitals `match_case` gives, and that the list of rewrites is the same without it.** It's
   only proved that giving a change its capitals keeps its span and its words.
 - **That a rewrite's text, if it's typed as a query, has the words that were scored.**
 - **That counting, building a Corrector and building a protected list end without a panic.**
 
 Most of those tests compare the package with a plain corrector that tries every reading, in several
-scripts, in both cases, with inch marks and each kind of quote, and with `is_typing` and
-`match_case` on and off. Others try every character in Unicode, for which words may be respelled,
-which cases are protected, what one letter protects, which spelling wins a tie and which capital a
-letter gets. Splits, joins and beginnings that involve an apostrophe or a dot have only example
-tests. slow/scale.stet runs the package at full size, and types queries into it letter by letter.
-It takes about a minute, so `stet test` leaves it out. Run it with
+scripts, in both cases, with accents, hyphens, inch marks and each kind of quote, and with
+`is_typing` and `match_case` on and off. Some type random content and queries twice, with different
+apostrophes and invisible characters, and compare the answers. Others try every character in
+Unicode, for which words may be respelled, which differ only in accents, which cases are protected,
+what one letter protects, which spelling wins a tie and which capital a letter gets. The gains of
+splits, joins and beginnings that involve an apostrophe or a dot have only example tests.
+slow/scale.stet runs the package at full size, and types queries into it letter by letter. It takes
+about a minute, so `stet test` leaves it out. Run it with
 `stet build slow/scale.stet -o tmp/scale && tmp/scale`.

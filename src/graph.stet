@@ -715,6 +715,7 @@ pub spec fn Layout.is_read_by(
   }
 }
 
+// A graph's paths keep the rules, since each of its edges does.
 pub proof fn paths_read_layout(
   graph: Graph,
   path: [Edge],

@@ -46,7 +46,7 @@ test "a word gets or loses any number of accents for one edit, whichever letter 
     parts = unicode.nfd("{c}").char_list()
     bare = Text.from_chars(parts.filter(part => not 0x300 <= Int(part) <= 0x36f))
 
-    // In any case but the small one, the iota below a Greek letter is a letter of its own.
+    // The iota below a Greek letter counts as the letter ι, as it does in capitals.
     if not unicode.is_letter(c) or bare.char_count() == parts.size or parts.has('\u{345}') {
       continue
     }
