@@ -1,38 +1,11 @@
 // These use the package as a caller would.
 
 import wholequery { Change, Corrector, Costs, Counts, Options, Protected }
-
-const content = """
-  a piece of cake
-  a piece of paper
-  a piece of chocolate cake
-  world peace treaty
-  chocolate cake recipe
-  flights from New York
-  flights to London
-  order form template
-  keyboard for PS 5
-  café au lait
-  don't panic
-  новый год
-  می\u{200c}خواهم
-  """
-
-fn corrector() -> Corrector {
-  var counts = Counts()
-  for line in content.lines() {
-    for _ in 0..100 { counts.add_text(line) }
-  }
-
-  Corrector(counts)
-}
-
-fn best(query: Str, options: Options = Options {}) -> Text? {
-  (try corrector().correct(query, options).rewrites().first()).text
-}
+import ./helpers { best, corrector_of, protecting }
+import ./sites { portal }
 
 test "a wrong word and a missing space are fixed together" {
-  :did_you_mean(rewrites) = corrector().correct("peace ofcake") else panic("there's a rewrite")
+  :did_you_mean(rewrites) = portal().correct("peace ofcake") else panic("there's a rewrite")
   expect rewrites.map(rewrite => rewrite.text) == ["piece of cake", "peace of cake", "peace cake"]
   expect rewrites[0].changes == [
     Change { start: 0, end: 5, words: ["piece"] },
@@ -43,39 +16,38 @@ test "a wrong word and a missing space are fixed together" {
 }
 
 test "each kind of mistake is fixed" {
-  expect best("chocolte cake recpie") == "chocolate cake recipe"
-  expect best("flights form new york") == "flights from new york"
-  expect best("order from template") == "order form template"
-  expect best("apieceofcake") == "a piece of cake"
-  expect best("key board") == "keyboard"
-  expect best("chocolat ecake") == "chocolate cake"
-  expect best("choco lote caekrecipe") == "chocolate cake recipe"
-  expect best("keyboard for ps5") == "keyboard for PS 5"
-  expect best("keybaord5") == "keyboard 5"
-  expect best("dont panic") == "don't panic"
-  expect best("cafe au lait") == "café au lait"
-  expect best("новыйгот") is none and best("новйыгод") == "новый год"
+  expect best(portal(), "chocolte cake recpie") == "chocolate cake recipe"
+  expect best(portal(), "flights form new york") == "flights from new york"
+  expect best(portal(), "order from template") == "order form template"
+  expect best(portal(), "apieceofcake") == "a piece of cake"
+  expect best(portal(), "key board") == "keyboard"
+  expect best(portal(), "chocolat ecake") == "chocolate cake"
+  expect best(portal(), "choco lote caekrecipe") == "chocolate cake recipe"
+  expect best(portal(), "keyboard for ps5") == "keyboard for PS 5"
+  expect best(portal(), "keybaord5") == "keyboard 5"
+  expect best(portal(), "dont panic") == "don't panic"
+  expect best(portal(), "cafe au lait") == "café au lait"
+  expect best(portal(), "новыйгот") is none and best(portal(), "новйыгод") == "новый год"
 }
 
 test "a Persian word with an invisible joiner is corrected like any other" {
   // The joiner is left out, then a space is typed for it, and then the last letter is wrong.
   query = each("میخواهم", "می خواهم", "می\u{200c}خواهن")
-  expect best(query) == "می\u{200c}خواهم"
+  expect best(portal(), query) == "می\u{200c}خواهم"
 }
 
 test "a new word is spelled as in the content, and the rest stays as it was typed" {
-  expect best("  FLIGHTS,\tfrom  newyork?! ") == "  FLIGHTS,\tfrom  New York?! "
+  expect best(portal(), "  FLIGHTS,\tfrom  newyork?! ") == "  FLIGHTS,\tfrom  New York?! "
 }
 
 test "if a Georgian word is as common in capitals as in lower case, it's suggested in lower case" {
-  var counts = Counts()
-  counts.add_text("ᲗᲑᲘᲚᲘᲡᲘ თბილისი")
-  expect Corrector(counts).correct("თბილისო").rewrites().first()?.text == "თბილისი"
+  corrector = corrector_of(["ᲗᲑᲘᲚᲘᲡᲘ თბილისი"], 1)
+  expect best(corrector, "თბილისო") == "თბილისი"
 }
 
 test "a query that's right, empty or beyond help is left alone" {
   query = each("a piece of cake", "WORLD PEACE", "Don’t panic", "", " ?! ", "kubernetes", "ps 4")
-  expect corrector().correct(query) == :leave_alone
+  expect portal().correct(query) == :leave_alone
 }
 
 test "with no vocabulary, every query is left alone" (query: Text) {
@@ -83,10 +55,10 @@ test "with no vocabulary, every query is left alone" (query: Text) {
 }
 
 test "a quoted word stays, and still helps to fix its neighbors" {
-  expect best(`"chocolte" recpie`) == `"chocolte" recipe`
-  expect best(`recpie "chocolte caek`) == `recipe "chocolte caek`
-  expect best(`"flights" form "new york"`) == `"flights" from "new york"`
-  expect best(`"key board"`) is none and best(`key "board"`) is none
+  expect best(portal(), `"chocolte" recpie`) == `"chocolte" recipe`
+  expect best(portal(), `recpie "chocolte caek`) == `recipe "chocolte caek`
+  expect best(portal(), `"flights" form "new york"`) == `"flights" from "new york"`
+  expect best(portal(), `"key board"`) is none and best(portal(), `key "board"`) is none
 }
 
 test "a word stays in each kind of quote, whatever stray marks came before it" {
@@ -102,49 +74,46 @@ test "a word stays in each kind of quote, whatever stray marks came before it" {
   )
   quote =
     each(`"chocolte"`, "“chocolte”", "\u{201f}chocolte”", "‹chocolte›", "«chocolte»", "｢chocolte｣")
-  expect best("recpie {before}{quote}") == "recipe {before}{quote}"
+  expect best(portal(), "recpie {before}{quote}") == "recipe {before}{quote}"
 }
 
 test "a quote that begins with punctuation is still safe after an inch mark or a stray one" {
   stray = each(`9"`, `a"`)
   quote = each(`"$5 chocolte"`, `"#chocolte"`, `"¿chocolte?"`, `"...chocolte"`, `("(chocolte)")`)
-  expect best("recpie {stray} cake {quote}") == "recipe {stray} cake {quote}"
+  expect best(portal(), "recpie {stray} cake {quote}") == "recipe {stray} cake {quote}"
 }
 
 test "a protected word isn't respelled, split or joined" {
   options = Options { protected: Protected(["Chocolte", "ofcake", "board"]) }
-  expect best("CHOCOLTE recpie", options) == "CHOCOLTE recipe"
-  expect best("piece ofcake", options) is none and best("key board", options) is none
+  expect best(portal(), "CHOCOLTE recpie", options) == "CHOCOLTE recipe"
+  expect best(portal(), "piece ofcake", options) is none
+    and best(portal(), "key board", options) is none
 }
 
 test "a protected word is still protected beside an apostrophe" {
   query = each("chocolat's", "l’chocolate")
-  expect best(query) is not none
-  expect best(query, Options { protected: Protected(["chocolat", "chocolate"]) }) is none
+  expect best(portal(), query) is not none
+  expect best(portal(), query, Options { protected: Protected(["chocolat", "chocolate"]) }) is none
 }
 
 test "a protected name with an apostrophe of its own is still protected in a possessive" {
-  var counts = Counts()
-  counts.add_text("O'Neill's pub")
+  corrector = corrector_of(["O'Neill's pub"], 1)
   query = each("O'Neil's pub", "o’neil’s pub")
-  expect Corrector(counts).correct(query) is not :leave_alone
-  expect Corrector(counts).correct(query, Options { protected: Protected(["O'Neil"]) })
-    == :leave_alone
+  expect corrector.correct(query) is not :leave_alone
+  expect corrector.correct(query, protecting("O'Neil")) == :leave_alone
 }
 
 test "a protected Turkish word is safe in either case" {
-  var counts = Counts()
-  for _ in 0..100 { counts.add_text("inek, aşık") }
+  corrector = corrector_of(["inek, aşık"], 100)
   query = each("ipek", "Işık")
-  expect Corrector(counts).correct(query) is not :leave_alone
-  expect Corrector(counts).correct(query, Options { protected: Protected(["İpek", "ışık"]) })
+  expect corrector.correct(query) is not :leave_alone
+  expect corrector.correct(query, Options { protected: Protected(["İpek", "ışık"]) })
     == :leave_alone
 }
 
 test "a dotted capital İ is the same letter as i" {
-  var counts = Counts()
-  counts.add_text("İstanbul")
-  expect Corrector(counts).correct(each("istanbul", "İSTANBUL", "I\u{307}stanbul")) == :leave_alone
+  corrector = corrector_of(["İstanbul"], 1)
+  expect corrector.correct(each("istanbul", "İSTANBUL", "I\u{307}stanbul")) == :leave_alone
 }
 
 test "whatever surrounds them, a quote and a protected word survive in every rewrite" (
@@ -155,36 +124,37 @@ test "whatever surrounds them, a quote and a protected word survive in every rew
   costs = Costs { edit: 1, vowels: 1, split: 1, join: 1 }
   options = Options { margin: 0, max_rewrites: 20, protected: Protected(["Caek"]), costs }
   query = "recpie \"choco late\" {before} CAEK {after}"
-  rewrites = corrector().correct(query, options).rewrites().map(rewrite => rewrite.text)
+  rewrites = portal().correct(query, options).rewrites().map(rewrite => rewrite.text)
   expect not rewrites.is_empty()
   expect rewrites.all(text => text.contains(` "choco late" `) and text.contains(" CAEK "))
 }
 
 test "a rewrite is offered up to a margin of exactly its gain" {
-  gain = corrector().correct("recpie").rewrites()[0].gain
-  expect best("recpie", Options { margin: gain }) == "recipe"
-  expect best("recpie", Options { margin: each(gain + 1, Int.max_value()) }) is none
+  gain = portal().correct("recpie").rewrites()[0].gain
+  expect best(portal(), "recpie", Options { margin: gain }) == "recipe"
+  expect best(portal(), "recpie", Options { margin: each(gain + 1, Int.max_value()) }) is none
 }
 
 test "a tie isn't offered, even with no margin" {
-  gain = corrector().correct("recpie").rewrites()[0].gain
+  gain = portal().correct("recpie").rewrites()[0].gain
   tying_cost = Costs {}.edit + u32(gain)
-  expect best("recpie", Options { margin: 0, costs: Costs { edit: tying_cost } }) is none
-  expect best("recpie", Options { margin: 0, costs: Costs { edit: tying_cost - 1 } }) == "recipe"
+  expect best(portal(), "recpie", Options { margin: 0, costs: Costs { edit: tying_cost } }) is none
+  expect best(portal(), "recpie", Options { margin: 0, costs: Costs { edit: tying_cost - 1 } })
+    == "recipe"
 }
 
 test "no more rewrites are listed than were asked for" {
   count = each(1, 2, 3)
-  all = corrector().correct("chocolte recpie", Options { max_rewrites: Int.max_value() })
+  all = portal().correct("chocolte recpie", Options { max_rewrites: Int.max_value() })
   expect all.rewrites().size == 3
-  first_few = corrector().correct("chocolte recpie", Options { max_rewrites: count })
+  first_few = portal().correct("chocolte recpie", Options { max_rewrites: count })
   expect first_few.rewrites() == all.rewrites()[..count]
 }
 
 test "the highest prices don't overflow, even on a long query" {
   most = u32.max_value()
   costs = Costs { edit: most, vowels: most, split: most, join: most, unknown_letter: most }
-  rewrites = corrector().correct("recpie, ".repeat(500), Options { costs }).rewrites()
+  rewrites = portal().correct("recpie, ".repeat(500), Options { costs }).rewrites()
   expect rewrites[0].text == "recipe, ".repeat(500) and rewrites[0].gain > 2500 * Int(most)
 }
 
@@ -192,7 +162,7 @@ test "a hyphen, a comma or a quotation mark between two pieces is never swallowe
   gap = each("-", ", ", " \"", "\" ", " ‹", "› ", " ' ", " 🍰 ")
   costs = Costs { edit: 1, vowels: 1, split: 1, join: 1 }
   options = Options { margin: 0, max_rewrites: 100, costs }
-  rewrites = corrector().correct("recpie key{gap}board", options).rewrites()
+  rewrites = portal().correct("recpie key{gap}board", options).rewrites()
   expect not rewrites.is_empty() and rewrites.all(rewrite => rewrite.text.contains(gap))
 }
 
@@ -203,7 +173,7 @@ test "in any text, a rewrite has the query's words but for those that it changes
 ) {
   costs = Costs { edit: 1, vowels: 1, split: 1, join: 1 }
   query = "recpie {before}caek{after}"
-  rewrites = corrector().correct(query, Options { margin: 0, costs }).rewrites()
+  rewrites = portal().correct(query, Options { margin: 0, costs }).rewrites()
   expect not rewrites.is_empty()
   for rewrite in rewrites {
     var expected = Counts(), found = Counts(), copied = 0

@@ -2,13 +2,10 @@
 
 import unicode
 import wholequery { Corrector, Costs, Counts, Options }
+import ./helpers { best, corrector_of, offers }
 
 fn every_char() -> List<Char> {
   List.filled_by(0x110000, code => Char.of(u32(code))).filter_map(c => c)
-}
-
-fn best(counts: Counts, query: Str) -> Text? {
-  (try Corrector(counts).correct(query).rewrites().first()).text
 }
 
 test "a word is respelled whatever is inside it, unless that's a digit, a dot, _ or @" {
@@ -18,7 +15,7 @@ test "a word is respelled whatever is inside it, unless that's a digit, a dot, _
     var counts = Counts()
     counts.add_word("cho{c}late", 100) catch _ { continue }
     expected: Text? = if unicode.is_digit(c) or c is '.' | '_' | '@' { none } else { "cho{c}late" }
-    if best(counts, "cho{c}ltae") != expected { wrong.push(c) }
+    if best(Corrector(counts), "cho{c}ltae") != expected { wrong.push(c) }
     tried += 1
   }
 
@@ -31,9 +28,8 @@ test "lower case wins a tie between two spellings, whichever letter they differ 
   for capital in every_char() {
     small = unicode.lower_char(capital)
     if small == capital or not unicode.is_letter(capital) { continue }
-    var counts = Counts()
-    counts.add_text("{capital}hocolate {small}hocolate")
-    if best(counts, "{small}hocoltae") != "{small}hocolate" { wrong.push(capital) }
+    corrector = corrector_of(["{capital}hocolate {small}hocolate"], 1)
+    if best(corrector, "{small}hocoltae") != "{small}hocolate" { wrong.push(capital) }
   }
 
   expect wrong == []
@@ -55,12 +51,10 @@ test "a word gets or loses any number of accents for one edit, whichever letter 
     for (typed, meant) in [(bare, "{c}"), ("{c}", bare)] {
       var counts = Counts()
       counts.add_word(meant.repeat(4), 100)
-      rewrites = Corrector(counts)
-        .correct(typed.repeat(4), Options { costs: Costs { unknown_letter: 0, edit: 7 } })
-        .rewrites()
+      options = Options { costs: Costs { unknown_letter: 0, edit: 7 } }
 
       // An unknown word is 1 in 101, and the known one is 100.
-      if rewrites.map(each => (each.text, each.gain)) != [(meant.repeat(4), 666 - 1 - 7)] {
+      if offers(Corrector(counts), typed.repeat(4), options) != [(meant.repeat(4), 666 - 1 - 7)] {
         wrong.push(c)
       }
     }

@@ -127,7 +127,7 @@ fn World.while_typing(take self, edit rng: Rng) -> World {
   self
 }
 
-fn corrector_of(content: Content, script: Script) -> Corrector {
+fn corrector_in_script(content: Content, script: Script) -> Corrector {
   var counts = Counts()
   for word, count in content.words { counts.add_word(script.spelled(word), count) }
   for (first, second), count in content.pairs {
@@ -174,7 +174,7 @@ fn compare(take world: World) -> Int {
   winning = gains.values().filter(gain => gain > 0 and gain >= world.options.margin)
   expected = winning.sorted().reversed()
 
-  corrector = corrector_of(world.content, world.script)
+  corrector = corrector_in_script(world.content, world.script)
   advice = corrector.correct(world.query, world.options)
   rewrites = advice.rewrites()
   expect rewrites.map(rewrite => rewrite.gain) == expected.first_items(world.options.max_rewrites)
@@ -261,6 +261,6 @@ test "the order of the counts makes no difference" (seed: u32, has_accents: Bool
     pairs: Map.of_pairs(world.content.pairs.map((pair, count) => (pair, count)).reversed()),
   }
 
-  expect corrector_of(backward, world.script).correct(world.query, world.options)
-    == corrector_of(world.content, world.script).correct(world.query, world.options)
+  expect corrector_in_script(backward, world.script).correct(world.query, world.options)
+    == corrector_in_script(world.content, world.script).correct(world.query, world.options)
 }

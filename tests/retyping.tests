@@ -2,7 +2,8 @@
 // compares the answers.
 
 import random { Rng }
-import wholequery { Corrector, Costs, Counts, Options, Protected }
+import wholequery { Costs, Options, Protected }
+import ./helpers { corrector_of, offers }
 import ./writing { pick }
 
 const apostrophes: List<Char> = ['\'', '’', '´', '‘', '`', '′', '＇']
@@ -73,12 +74,10 @@ fn plain(text: Str) -> Text {
 }
 
 // With changes this cheap, nearly anything that can be changed is.
-fn Session.offers(self, is_typing: Bool) -> List<(Text, Int)> {
-  var counts = Counts()
-  for text in @content { counts.add_text(text) }
+fn Session.plain_offers(self, is_typing: Bool) -> List<(Text, Int)> {
   costs = Costs { edit: 20, vowels: 10, split: 30, join: 40 }
   options = Options { margin: 0, protected: Protected([@protected]), costs, is_typing }
-  Corrector(counts).correct(@query, options).rewrites().map(each => (plain(each.text), each.gain))
+  offers(corrector_of(@content, 1), @query, options).map(((text, gain)) => (plain(text), gain))
 }
 
 // Returns whether anything was offered.
@@ -91,8 +90,8 @@ fn compare(edit rng: Rng) -> Bool {
   }
 
   is_typing = rng.chance(0.5)
-  expected = session.offers(is_typing)
-  expect other.offers(is_typing) == expected
+  expected = session.plain_offers(is_typing)
+  expect other.plain_offers(is_typing) == expected
   not expected.is_empty()
 }
 
