@@ -1,7 +1,7 @@
-// These use the package as a caller would.
+// What a caller gets for an ordinary query, and how the margin and the costs change it.
 
-import wholequery { Change, Corrector, Costs, Counts, Options, Protected }
-import ./helpers { best, corrector_of, protecting }
+import wholequery { Change, Corrector, Costs, Counts, Options }
+import ./helpers { best, corrector_of }
 import ./sites { portal }
 
 test "a wrong word and a missing space are fixed together" {
@@ -54,79 +54,9 @@ test "with no vocabulary, every query is left alone" (query: Text) {
   expect Corrector(Counts()).correct(query) == :leave_alone
 }
 
-test "a quoted word stays, and still helps to fix its neighbors" {
-  expect best(portal(), `"chocolte" recpie`) == `"chocolte" recipe`
-  expect best(portal(), `recpie "chocolte caek`) == `recipe "chocolte caek`
-  expect best(portal(), `"flights" form "new york"`) == `"flights" from "new york"`
-  expect best(portal(), `"key board"`) is none and best(portal(), `key "board"`) is none
-}
-
-test "a word stays in each kind of quote, whatever stray marks came before it" {
-  before = each(
-    "",
-    `"cake” recipe `,
-    `“cake" recipe `,
-    `5" cake `,
-    `cake" `,
-    "cake» ",
-    "cake” (",
-    "「cake ",
-  )
-  quote =
-    each(`"chocolte"`, "“chocolte”", "\u{201f}chocolte”", "‹chocolte›", "«chocolte»", "｢chocolte｣")
-  expect best(portal(), "recpie {before}{quote}") == "recipe {before}{quote}"
-}
-
-test "a quote that begins with punctuation is still safe after an inch mark or a stray one" {
-  stray = each(`9"`, `a"`)
-  quote = each(`"$5 chocolte"`, `"#chocolte"`, `"¿chocolte?"`, `"...chocolte"`, `("(chocolte)")`)
-  expect best(portal(), "recpie {stray} cake {quote}") == "recipe {stray} cake {quote}"
-}
-
-test "a protected word isn't respelled, split or joined" {
-  options = Options { protected: Protected(["Chocolte", "ofcake", "board"]) }
-  expect best(portal(), "CHOCOLTE recpie", options) == "CHOCOLTE recipe"
-  expect best(portal(), "piece ofcake", options) is none
-    and best(portal(), "key board", options) is none
-}
-
-test "a protected word is still protected beside an apostrophe" {
-  query = each("chocolat's", "l’chocolate")
-  expect best(portal(), query) is not none
-  expect best(portal(), query, Options { protected: Protected(["chocolat", "chocolate"]) }) is none
-}
-
-test "a protected name with an apostrophe of its own is still protected in a possessive" {
-  corrector = corrector_of(["O'Neill's pub"], 1)
-  query = each("O'Neil's pub", "o’neil’s pub")
-  expect corrector.correct(query) is not :leave_alone
-  expect corrector.correct(query, protecting("O'Neil")) == :leave_alone
-}
-
-test "a protected Turkish word is safe in either case" {
-  corrector = corrector_of(["inek, aşık"], 100)
-  query = each("ipek", "Işık")
-  expect corrector.correct(query) is not :leave_alone
-  expect corrector.correct(query, Options { protected: Protected(["İpek", "ışık"]) })
-    == :leave_alone
-}
-
 test "a dotted capital İ is the same letter as i" {
   corrector = corrector_of(["İstanbul"], 1)
   expect corrector.correct(each("istanbul", "İSTANBUL", "I\u{307}stanbul")) == :leave_alone
-}
-
-test "whatever surrounds them, a quote and a protected word survive in every rewrite" (
-  before: Text,
-  after: Text,
-) {
-  // With changes this cheap, nearly anything that can be changed is.
-  costs = Costs { edit: 1, vowels: 1, split: 1, join: 1 }
-  options = Options { margin: 0, max_rewrites: 20, protected: Protected(["Caek"]), costs }
-  query = "recpie \"choco late\" {before} CAEK {after}"
-  rewrites = portal().correct(query, options).rewrites().map(rewrite => rewrite.text)
-  expect not rewrites.is_empty()
-  expect rewrites.all(text => text.contains(` "choco late" `) and text.contains(" CAEK "))
 }
 
 test "a rewrite is offered up to a margin of exactly its gain" {

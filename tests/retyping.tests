@@ -4,10 +4,9 @@
 import random { Rng }
 import wholequery { Costs, Options, Protected }
 import ./helpers { corrector_of, offers }
-import ./writing { pick }
+import ./writing { invisibles, look_alike_apostrophes, pick }
 
-const apostrophes: List<Char> = ['\'', '’', '´', '‘', '`', '′', '＇']
-const invisibles: List<Char> = ['\u{ad}', '\u{2060}']
+const apostrophes: List<Char> = ['\'', '’'] + look_alike_apostrophes
 
 data Session { content: List<Text>, protected: Text, query: Text }
 
@@ -100,7 +99,7 @@ test "apostrophes and invisible characters make no difference" (seed: u32) {
   _ = compare(edit rng)
 }
 
-test "nor do they in 2,000 fixed sessions, and many of those have rewrites" {
+test "retyping makes no difference in 2,000 fixed sessions, and many of those have rewrites" {
   set_time_limit(120s)
   var rng = random.new(1), with_rewrites = 0
   for _ in 0..2000 { with_rewrites += Int(compare(edit rng)) }
