@@ -2,7 +2,7 @@
 
 import wholequery { Change, Options, Rewrite }
 import ./helpers { best, matching_case, offers, protecting, texts }
-import ./sites { brands }
+import ./sites { brands, market }
 
 test "a change takes the case of the text that it replaces, and of nothing else" {
   change = Change { start: 0, end: 8, words: ["CHOCOLATE"] }
@@ -66,6 +66,21 @@ test "the case is matched while the user is typing" {
   expect offers(brands(), "CHOCL", options) == [("CHOCOLATE", 940)]
   expect offers(brands(), "Piece TA", options) == [("Peace TA", 543)]
   expect offers(brands(), "CHOCOLATE CAK", options) == []
+}
+
+test "the case is matched for accents and completions, around a quote and linked words" {
+  query = "DEJA VU, “caek” T-SHIRT RECP"
+  options = Options { match_case: true, is_typing: true }
+  expect offers(market(), query, options) == [
+    ("DÉJÀ VU, “caek” T-SHIRT RECIPE", 1603),
+    ("DÉJÀ VU, “caek” T-SHIRT RECP", 1012),
+    ("DEJA VU, “caek” T-SHIRT RECIPE", 591),
+  ]
+
+  advice = market().correct(query, options)
+  changes = advice.rewrites()[0].changes
+  expect changes.map(change => (change.start, change.end)) == [(0, 4), (28, 32)]
+  expect wholequery.apply(query, changes[1..]) == advice.rewrites()[2].text
 }
 
 test "whatever isn't changed stays exactly as it was typed" {

@@ -1,8 +1,8 @@
 // What a caller gets for an ordinary query, and how the margin and the costs change it.
 
 import wholequery { Change, Corrector, Costs, Counts, Options }
-import ./helpers { best, corrector_of }
-import ./sites { portal }
+import ./helpers { best, corrector_of, offers }
+import ./sites { market, market_content, portal }
 
 test "a wrong word and a missing space are fixed together" {
   :did_you_mean(rewrites) = portal().correct("peace ofcake") else panic("there's a rewrite")
@@ -28,6 +28,17 @@ test "each kind of mistake is fixed" {
   expect best(portal(), "dont panic") == "don't panic"
   expect best(portal(), "cafe au lait") == "café au lait"
   expect best(portal(), "новыйгот") is none and best(portal(), "новйыгод") == "новый год"
+}
+
+test "two words are neighbors even with punctuation between them" {
+  rest = each(" of", ", of", ". Of")
+  expect offers(market(), "peace{rest}") == [("piece{rest}", 516)]
+}
+
+test "multiplying all the counts can get a word dropped from a correct query" {
+  expect market().correct("chocolate no cake") == :leave_alone
+  expect offers(corrector_of(market_content, 3000), "chocolate no cake")
+    == [("chocolate cake", 301)]
 }
 
 test "a Persian word with an invisible joiner is corrected like any other" {

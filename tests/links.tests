@@ -47,3 +47,8 @@ test "both words of a Hebrew abbreviation are kept" {
   expect texts(polyglot(), "דו,ש נתי").has("דו,שנתי")
     and not texts(polyglot(), `דו"ש נתי`).has(`דו"שנתי`)
 }
+
+test "the Hebrew gershayim is ordinary punctuation, which neither links nor quotes" {
+  expect texts(polyglot(), "שנתית\u{5f4}ח") == ["שנתי\u{5f4}ח"]
+  expect texts(polyglot(), "\u{5f4}שנתית\u{5f4}") == ["\u{5f4}שנתי\u{5f4}"]
+}

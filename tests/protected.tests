@@ -1,8 +1,8 @@
 // What the list of protected words keeps from being changed.
 
 import wholequery { Options, Protected }
-import ./helpers { best, corrector_of, offers, protecting, texts }
-import ./sites { polyglot, portal, shop }
+import ./helpers { best, corrector_of, matching_case, offers, protecting, texts, while_typing }
+import ./sites { market, polyglot, portal, shop }
 import ./writing
 
 test "a protected word isn't respelled, split or joined" {
@@ -47,6 +47,33 @@ test "a protected name is still split off or joined up, if the vocabulary has it
 test "a word that's only near a protected name, or only contains it, is still corrected" {
   query = each("flikerphotos", "flickre photos", "flickrephotos")
   expect best(shop(), query, protecting("Flickr")) == "flicker photos"
+}
+
+test "a protected name is lost if its letters are cut somewhere else" {
+  expect offers(market(), "fiverrgigs", protecting("Fiverr")) == [("fiver gigs", 1687)]
+}
+
+test "a piece that only begins a protected name is still completed" {
+  options = protecting("Flickr", while_typing)
+  expect offers(market(), "photosflick", options) == [("photos flicker", 2837)]
+  expect offers(market(), "photosflickr", options) == []
+}
+
+test "a Korean name with a particle is only protected if it's listed with that particle" {
+  expect offers(market(), "삼성의 제품", protecting("삼성")) == [("삼선의 제품", 762)]
+  expect offers(market(), "삼성의 제품", protecting("삼성의")) == []
+}
+
+test "a word in a search operator is corrected, unless it's protected" {
+  expect offers(market(), "site:recpie") == [("site:recipe", 1091)]
+  expect offers(market(), "site:recpie", protecting("recpie")) == []
+  expect offers(market(), "cake -recpie") == [("cake -recipe", 1514)]
+}
+
+test "the letters of a product code are corrected, unless it's protected" {
+  expect offers(market(), "CAKR100") == [("cake 100", 945)]
+  expect offers(market(), "CAKR100", matching_case) == [("CAKE 100", 945)]
+  expect offers(market(), "CAKR100", protecting("cakr100")) == []
 }
 
 test "one letter of a protected name doesn't freeze the words that end with it" {

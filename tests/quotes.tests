@@ -3,7 +3,7 @@
 import random
 import wholequery { Costs, Options, Protected }
 import ./helpers { best, offers, texts, while_typing }
-import ./sites { polyglot, portal, shop }
+import ./sites { market, polyglot, portal, shop }
 import ./writing { pick }
 
 test "a quoted word stays, and still helps to fix its neighbors" {
@@ -60,6 +60,11 @@ test "a quote with two sizes in it ends at the first" {
 
 test "a mark still opens a quote if it's attached to a word, or doesn't follow a digit" {
   expect offers(shop(), each(`27"chocolte caek"`, `27"#chocolte caek"`, `monitor" chocolte`)) == []
+}
+
+test "the marks in a width and a height are a quote, and so is one after a fraction" {
+  expect offers(market(), `24"x36" recpie`) == [(`24"x36" recipe`, 1091)]
+  expect offers(market(), each(`24"x36 recpie`, `1½" recpie`)) == []
 }
 
 test "apostrophes around a word aren't part of it, and don't quote it" {

@@ -84,3 +84,18 @@ const polyglot_content: List<Text> = [
 
 // It has words that are often hyphenated, accents, Hebrew and a soft hyphen.
 pub fn polyglot(extra: Text = "") -> Corrector { corrector_of(polyglot_content + [extra], 30) }
+
+pub const market_content: List<Text> = [
+  "piece of cake",
+  "peace talks",
+  "chocolate cake recipe",
+  "cake 100",
+  "photos flicker",
+  "fiver gigs",
+  "tshirt",
+  "déjà vu",
+  "삼선의 제품",
+]
+
+// It shows the limits that README.md warns of.
+pub fn market() -> Corrector { corrector_of(market_content, 30) }
