@@ -1,3 +1,5 @@
+import ./fixtures { every_char }
+
 fn written(typed: Str, spellings: Str) -> Text {
   matched(spellings.words().map(word => "{word}"), typed).join(" ")
 }
@@ -46,8 +48,7 @@ test "a word keeps its spelling if capitals would make it another word" {
 test "every letter that has a capital gets it, but for ı, and its word is still one word" {
   set_time_limit(120s)
   var refused = List<Char>()
-  for code in 0..0x110000 {
-    c = Char.of(u32(code)) else continue
+  for c in every_char() {
     if not chars.starts_word(c) { continue }
     word = "{c}"
     whole = written("AB", word)

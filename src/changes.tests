@@ -1,5 +1,5 @@
-import ./counts { Counts }
 import ./graph { WordRange }
+import ./fixtures { model_of }
 import ./words
 
 fn change(start: Size, end: Size, replacement: Str) -> Change {
@@ -20,13 +20,12 @@ test "a change that doesn't fit is refused" {
 }
 
 test "edges that share a typed word make one change" {
-  var counts = Counts()
-  counts.add_text("Cake of piece")
+  model = model_of("Cake of piece")
   edges = [(2, 1, 2), (1, 2, 2), (0, 3, 3)].map(((id, first, last)) => {
     Edge { to: 0, word: id, cost: 0, reading: :replaced(id, WordRange { first, last }) }
   })
 
   path = [Edge { to: 0, word: none, cost: 0, reading: :kept(0) }] + edges
-  changes = of_path(path, words.scan("a piec eof caek"), Model(counts), proof_only(Options {}))
+  changes = of_path(path, words.scan("a piec eof caek"), model, proof_only(Options {}))
   expect changes == [change(2, 10, "piece of"), change(11, 15, "Cake")]
 }

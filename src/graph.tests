@@ -1,27 +1,14 @@
-import ./counts { Counts }
+import ./fixtures { graph_of, model_of }
 import ./options { Protected }
 
 // With these, each digit of a cost counts one kind of change.
 const countable_costs = Costs { edit: 1, split: 10, join: 100, unknown_letter: 1000 }
-
-fn graph_of(vocabulary: Str, query: Str) -> (Graph, Model) {
-  var counts = Counts()
-  counts.add_text(vocabulary)
-  model = Model(counts)
-  options = Options { protected: Protected(["Acme", "wi-fi"]), costs: countable_costs }
-  graph = Graph(
-    words.scan(query),
-    :closed,
-    model,
-    Trie(model.entries.map(entry => entry.key[..])),
-    options,
-  )
-  (graph, model)
-}
+const countable = Options { protected: Protected(["Acme", "wi-fi"]), costs: countable_costs }
 
 // Lists each edge that changes something, with its nodes and its cost.
 fn new_edges(vocabulary: Str, query: Str) -> Text {
-  (graph, model) = graph_of(vocabulary, query)
+  model = model_of(vocabulary)
+  graph = graph_of(words.scan(query), model, countable)
   var lines = List<Text>()
   for from, edges in graph.edges {
     for edge in edges {
@@ -35,13 +22,13 @@ fn new_edges(vocabulary: Str, query: Str) -> Text {
 }
 
 test "the path as typed pays for the letters of unknown words" {
-  (graph, _) = graph_of("of", "Of caek")
+  graph = graph_of(words.scan("Of caek"), model_of("of"), countable)
   expect graph.as_typed.map(edge => (edge.to, edge.word, edge.cost))
     == [(2, some(0), 0), (6, none, 4000)]
 }
 
 test "an unknown word's letters cost double after the twelfth" {
-  (graph, _) = graph_of("of", "abcdefghijkl abcdefghijklmn")
+  graph = graph_of(words.scan("abcdefghijkl abcdefghijklmn"), model_of("of"), countable)
   expect graph.as_typed.map(edge => edge.cost) == [12_000, 16_000]
 }
 

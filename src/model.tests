@@ -1,4 +1,4 @@
-fn model_of(word_counts: [(Str, Int)], pair_counts: [(Str, Str, Int)]) -> Model {
+fn counted(word_counts: [(Str, Int)], pair_counts: [(Str, Str, Int)]) -> Model {
   var counts = Counts()
   for (word, count) in word_counts { counts.add_word(word, count) }
   for (first, second, count) in pair_counts { counts.add_pair(first, second, count) }
@@ -8,7 +8,7 @@ fn model_of(word_counts: [(Str, Int)], pair_counts: [(Str, Str, Int)]) -> Model 
 fn Model.cost_of(self, first: Str, second: Str) -> Int { @cost(@id_of(first), @id_of(second)) }
 
 test "costs match those worked out by hand" {
-  model = model_of([("of", 8), ("piece", 4), ("cake", 2), ("tea", 1)], [("piece", "of", 3)])
+  model = counted([("of", 8), ("piece", 4), ("cake", 2), ("tea", 1)], [("piece", "of", 3)])
   expect model.cost_of("", "of") == 100  // 8 in 16.
   expect model.cost_of("", "tea") == 400
   expect model.cost_of("", "xyz") == 400
@@ -21,19 +21,19 @@ test "costs match those worked out by hand" {
 }
 
 test "spellings of one word are merged, and the most common is kept" {
-  model = model_of([("york", 1), ("York", 3), ("YORK", 2), ("new", 2), ("New", 2), ("a", 1)], [])
+  model = counted([("york", 1), ("York", 3), ("YORK", 2), ("new", 2), ("New", 2), ("a", 1)], [])
   expect model.entries.map(entry => entry.spelling) == ["a", "new", "York"]
   expect model.cost_of("", "york") == 100
 }
 
 test "a pair that names a word outside the vocabulary has no effect" {
-  with_pairs = model_of([("of", 8)], [("of", "caek", 9), ("caek", "of", 9)])
-  expect with_pairs == model_of([("of", 8)], [])
+  with_pairs = counted([("of", 8)], [("of", "caek", 9), ("caek", "of", 9)])
+  expect with_pairs == counted([("of", 8)], [])
 }
 
 test "the largest counts don't overflow" {
   most = Int.max_value()
-  model = model_of([("a", most), ("a", most), ("b", 1)], [("b", "a", most), ("b", "a", most)])
+  model = counted([("a", most), ("a", most), ("b", 1)], [("b", "a", most), ("b", "a", most)])
   expect model.cost_of("b", "a") == 0 and model.cost_of("b", "b") == 12_800
 }
 
@@ -44,7 +44,7 @@ test "the chances of what comes next add up to 1, even if the counts disagree" (
   pair_counts: List<(Name, Name, u16)>,
   previous: Name,
 ) {
-  model = model_of(
+  model = counted(
     word_counts.map(((word, count)) => (word.name, Int(count))),
     pair_counts.map(((first, second, count)) => (first.name, second.name, Int(count))),
   )
@@ -59,11 +59,11 @@ test "the chances of what comes next add up to 1, even if the counts disagree" (
 fn chance(cost: Int) -> F64 { F64(0.5).pow(F64(cost) / 100.0) }
 
 test "a beginning has just the words that begin with it" {
-  model = model_of([("ca", 1), ("cafe", 2), ("Café", 9), ("cake", 3), ("cb", 50), ("c", 50)], [])
+  model = counted([("ca", 1), ("cafe", 2), ("Café", 9), ("cake", 3), ("cb", 50), ("c", 50)], [])
   expect model.beginning("ca") == Beginning { first: 1, end: 5, commonest: 3 }
   expect model.beginning("cafe") == Beginning { first: 2, end: 3, commonest: 2 }
   expect model.beginning(each("b", "cab", "cakes", "d")) is none
-  expect model_of([], []).beginning("c") is none
+  expect counted([], []).beginning("c") is none
 }
 
 type Nested = a | aa | ab | abb | b | ba
@@ -74,7 +74,7 @@ test "a beginning costs what the cheapest of its words does, after any word" (
   previous: Nested,
   typed: Nested,
 ) {
-  model = model_of(
+  model = counted(
     word_counts.map(((word, count)) => (word.name, Int(count))),
     pair_counts.map(((first, second, count)) => (first.name, second.name, Int(count))),
   )

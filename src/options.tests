@@ -1,4 +1,5 @@
 import unicode
+import ./fixtures { every_char }
 
 fn every_case_of(letter: Char) -> List<Text> {
   text = "{letter}"
@@ -15,9 +16,7 @@ fn every_case_of(letter: Char) -> List<Text> {
 test "whichever letter a protected word has, it's protected in every case of that letter" {
   set_time_limit(120s)
   var exposed = List<(Text, Text)>()
-  for code in 0..=0x10ffff {
-    letter = Char.of(u32(code)) else continue
-    if not unicode.is_letter(letter) { continue }
+  for letter in every_char().filter(unicode.is_letter) {
     word = "a{letter}z"
     for other in every_case_of(letter).map(each => "a{each}z") {
       if other == word { continue }
@@ -57,10 +56,7 @@ fn reach_of(name: Str) -> Text {
 test "any one letter protects only itself and its possessive" {
   set_time_limit(120s)
   var wrong = List<Char>()
-  for code in 0..=0x10ffff {
-    letter = Char.of(u32(code)) else continue
-    if not unicode.is_letter(letter) { continue }
-
+  for letter in every_char().filter(unicode.is_letter) {
     // A few, such as ß, are the same word as two letters.
     if words.key("{letter}").char_list().count(unicode.is_letter) > 1 { continue }
     if reach_of("{letter}") != "* *'s *’S" { wrong.push(letter) }

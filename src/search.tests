@@ -1,15 +1,11 @@
 import random
 import ./counts { Counts }
-import ./options { Options }
-import ./trie { Trie }
+import ./fixtures { graph_of, model_of }
 
 fn phrases_of(content: Str, query: Str, max_cost: Int, count: Int) -> List<(Text, Int)> {
-  var counts = Counts()
-  for line in content.lines() { counts.add_text(line) }
-  model = Model(counts)
+  model = model_of(content)
   typed = words.scan(query)
-  graph = Graph(typed, :closed, model, Trie(model.entries.map(entry => entry.key[..])), Options {})
-  best_phrases(graph, typed, model, max_cost, count).map(phrase => {
+  best_phrases(graph_of(typed, model), typed, model, max_cost, count).map(phrase => {
     expect phrase.cost == path_cost(phrase.edges, model)
     (phrase.edges.map(edge => key_of(edge, typed, model)).join(" "), phrase.cost)
   })

@@ -2,11 +2,8 @@
 
 import unicode
 import wholequery { Corrector, Costs, Counts, Options }
+import ../src/fixtures { every_char }
 import ./helpers { best, corrector_of, offers }
-
-fn every_char() -> List<Char> {
-  List.filled_by(0x110000, code => Char.of(u32(code))).filter_map(c => c)
-}
 
 test "a word is respelled whatever is inside it, unless that's a digit, a dot, _ or @" {
   set_time_limit(120s)
