@@ -37,35 +37,38 @@ pub fn before(text: Str, offset: Size) -> Char? {
 
 pub fn starts_word(c: Char) -> Bool { unicode.is_letter(c) or unicode.is_digit(c) }
 
-pub fn is_accent(c: Char) -> Bool {
+// This takes in the marks of every script, such as Hindi's vowels, and not just accents.
+pub fn is_combining_mark(c: Char) -> Bool {
   unicode.category(c) is :nonspacing_mark | :spacing_mark | :enclosing_mark
 }
 
 // These are part of a word when they're inside it, as in "don't", "node.js" or an e-mail address.
-pub fn is_connector(c: Char) -> Bool { is_apostrophe(c) or c is '.' | '_' | '@' or is_joiner(c) }
+pub fn is_connector(c: Char) -> Bool {
+  is_apostrophe(c) or c is '.' | '_' | '@' or is_join_control(c)
+}
 
 // Many keyboards give an accent, an opening quote or a prime for one.
 pub fn is_apostrophe(c: Char) -> Bool { c is '\'' | '’' | '´' | '‘' | '`' | '′' | '＇' }
 
-// These are invisible, and are part of how Persian and the Indic scripts spell a word.
-pub fn is_joiner(c: Char) -> Bool { c is '\u{200c}' | '\u{200d}' }
+// The zero-width non-joiner and joiner are part of how Persian and the Indic scripts spell a word.
+pub fn is_join_control(c: Char) -> Bool { c is '\u{200c}' | '\u{200d}' }
 
 // A soft hyphen and a word joiner only say where a line may break. Words are read as if they
 // weren't there.
-pub fn is_invisible(c: Char) -> Bool { c is '\u{ad}' | '\u{2060}' }
+pub fn is_break_hint(c: Char) -> Bool { c is '\u{ad}' | '\u{2060}' }
 
-// Returns the offset that follows any invisible characters at this one.
-pub fn skip_invisible(text: Str, from: Size) -> Size {
+// Returns the offset that follows any break hints at this one.
+pub fn skip_break_hints(text: Str, from: Size) -> Size {
   claim result >= from and (result == from or text.is_boundary(from) and text.is_boundary(result))
-  claim not (at(text, result) is some(c) and is_invisible(c))
+  claim not (at(text, result) is some(c) and is_break_hint(c))
   claim every offset in from..result {
-    if at(text, offset) is some(c) { is_invisible(c) }
+    if at(text, offset) is some(c) { is_break_hint(c) }
   }
 
   claim never panics
   claim terminates
 
   var end = from
-  while at(text, end) is some(c) and is_invisible(c) { end += c.utf8_size() }
+  while at(text, end) is some(c) and is_break_hint(c) { end += c.utf8_size() }
   end
 }

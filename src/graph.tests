@@ -75,7 +75,7 @@ test "a piece that's protected is only read as itself" {
   expect new_edges("to acne's", "toacme's") == "0-2 to 10"
 }
 
-test "a piece is protected even if a split leaves a joiner at its end" {
+test "a piece is protected even if a split leaves a join control at its end" {
   expect new_edges("acmes", "acme\u{200c}shop") == "0-6 acmes 11"
 }
 

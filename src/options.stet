@@ -54,7 +54,7 @@ pub fn Protected.has_key(self, key: Str) -> Bool {
 
 // Whether these letters, which come from typed words' keys, would be protected as a word of their
 // own. They may be a key already. Otherwise they're read as a query is, since a split can leave an
-// apostrophe or a joiner at one end, and a join can bring together two parts of a character.
+// apostrophe or a join control at one end, and a join can bring together two parts of a character.
 pub fn Protected.has_piece(self, letters: [Char]) -> Bool {
   spec typed = Text.from_chars(letters)
   claim result == (@has_key(typed) or any word in words.scan(typed) { @has_key(word.key) })
@@ -104,10 +104,10 @@ fn Protected.has_name_in(self, key: Str) -> Bool {
   false
 }
 
-// Whether the word is a single letter, with any accents on it.
+// Whether the word is a single letter, with any combining marks on it.
 fn is_one_letter(word: Str) -> Bool {
   var rest = word.chars
-  rest.next() is some(first) and unicode.is_letter(first) and rest.all(chars.is_accent)
+  rest.next() is some(first) and unicode.is_letter(first) and rest.all(chars.is_combining_mark)
 }
 
 // Whether key[start..end] is a protected word, with an apostrophe or nothing on each side of it.

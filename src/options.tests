@@ -65,7 +65,7 @@ test "any one letter protects only itself and its possessive" {
   expect wrong.first_items(20) == []
 }
 
-test "a letter with accents is one letter" {
+test "a letter with combining marks is one letter" {
   expect reach_of(each("e\u{301}", "e\u{323}\u{301}")) == "* *'s *’S"
 }
 

@@ -53,7 +53,8 @@ fn leads_word(text: Str, at: Size) -> Bool {
   proved require chars.at(text, at) is some(mark) and is_opening(mark)
   claim result == plainly_opens(text, at)
 
-  if chars.before(text, at) is some(last) and (chars.starts_word(last) or chars.is_accent(last)) {
+  if chars.before(text, at) is some(last)
+      and (chars.starts_word(last) or chars.is_combining_mark(last)) {
     return false
   }
 
@@ -157,7 +158,7 @@ pub spec fn plainly_opens(text: Str, at: Size) -> Bool {
     and is_opening(c)
     and (any start in at + 1..text.size { is_attached(text, at + 1, start) })
     and not (chars.before(text, at) is some(last)
-      and (chars.starts_word(last) or chars.is_accent(last)))
+      and (chars.starts_word(last) or chars.is_combining_mark(last)))
 }
 
 // Whether there's an inch mark here, so long as no quote is open.

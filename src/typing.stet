@@ -38,24 +38,24 @@ pub fn Ending.beginning(self) -> Beginning? {
   beginning
 }
 
-// Whether all that's visible after a word that ends here is at most one character that can stand
-// inside it.
+// Whether a word that ends here is followed by at most one character that can stand inside it, not
+// counting break hints.
 fn may_go_on(query: Str, end: Size) -> Bool {
-  at = chars.skip_invisible(query, end)
+  at = chars.skip_break_hints(query, end)
   c = chars.at(query, at) else return true
-  chars.is_connector(c) and chars.skip_invisible(query, at + c.utf8_size()) == query.size
+  chars.is_connector(c) and chars.skip_break_hints(query, at + c.utf8_size()) == query.size
 }
 
 // Whether the user is typing a last word that could still become a known one.
 pub spec fn is_on_its_way(query: Str, typed: [Word], model: Model, options: Options) -> Bool {
   last = typed.last() else return false
   key = open_key(query, typed)
-  next = chars.skip_invisible(query, last.end)
+  next = chars.skip_break_hints(query, last.end)
   options.is_typing
     and (next == query.size
       or chars.at(query, next) is some(c)
         and chars.is_connector(c)
-        and chars.skip_invisible(query, next + c.utf8_size()) == query.size)
+        and chars.skip_break_hints(query, next + c.utf8_size()) == query.size)
     and ((any entry in model.entries { entry.key.starts_with(key) })
       or options.protected.has_beginning(key))
 }

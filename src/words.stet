@@ -82,14 +82,14 @@ pub spec fn Word.is_in(self, text: Str) -> Bool {
     and not is_part_of_word(text, @end)
 }
 
-// Whether a word that has reached this offset takes in the character there. It takes in an
-// invisible one if it does the next that's visible.
+// Whether a word that has reached this offset takes in the character there. It takes in a
+// break hint if it does the next character that isn't one.
 pub spec fn is_part_of_word(text: Str, at: Size) -> Bool {
-  visible = chars.skip_invisible(text, at)
-  c = chars.at(text, visible) else return false
-  if chars.starts_word(c) or chars.is_accent(c) { return true }
+  start = chars.skip_break_hints(text, at)
+  c = chars.at(text, start) else return false
+  if chars.starts_word(c) or chars.is_combining_mark(c) { return true }
   chars.is_connector(c)
-    and chars.at(text, chars.skip_invisible(text, visible + c.utf8_size())) is some(next)
+    and chars.at(text, chars.skip_break_hints(text, start + c.utf8_size())) is some(next)
     and chars.starts_word(next)
 }
 
@@ -120,7 +120,7 @@ pub fn is_word(text: Str) -> Bool {
 }
 
 // Two spellings are the same word if they have the same key. It ignores case, how an accent was
-// typed, which apostrophe was, and invisible characters.
+// typed, which apostrophe was, and break hints.
 pub fn key(word: Str) -> Text {
   claim word.is_empty() or not result.is_empty()
   claim never panics
@@ -130,7 +130,7 @@ pub fn key(word: Str) -> Text {
 
   var plain = ""
   for c in word.chars {
-    if chars.is_invisible(c) { continue }
+    if chars.is_break_hint(c) { continue }
     plain.push_char(if chars.is_apostrophe(c) { '\'' } else { c })
   }
 
@@ -141,8 +141,8 @@ pub fn key(word: Str) -> Text {
   if folded.is_empty() { word } else { folded }
 }
 
-// Two words differ only in their accents if this is the same for their keys. It leaves other marks,
-// such as Hindi's vowels, and letters that don't decompose, such as ø.
+// Two words differ only in their accents if this is the same for their keys. It leaves other
+// combining marks, such as Hindi's vowels, and letters that don't decompose, such as ø.
 pub fn without_accents(key: Str) -> Text {
   claim never panics
   claim terminates
@@ -154,7 +154,7 @@ pub fn without_accents(key: Str) -> Text {
 
 // Whether a character is one that people misspell, unlike a digit or the dot in "node.js".
 pub fn is_spelled(c: Char) -> Bool {
-  unicode.is_letter(c) or chars.is_accent(c) or chars.is_joiner(c) or c == '\''
+  unicode.is_letter(c) or chars.is_combining_mark(c) or chars.is_join_control(c) or c == '\''
 }
 
 // Returns the end of the word that has been read up to `from`.
@@ -168,7 +168,8 @@ pub fn word_end(text: Str, from: Size) -> Size {
   end
 }
 
-// Returns the end of the next visible character, if a word that has reached `from` takes it in.
+// Returns the end of the next character after any break hints, if a word that has reached `from`
+// takes it in.
 fn step_in_word(text: Str, from: Size) -> Size? {
   claim (result is not none) == is_part_of_word(text, from)
   claim if result is some(next) {
@@ -177,12 +178,12 @@ fn step_in_word(text: Str, from: Size) -> Size? {
       and every at in from..next { not text.is_boundary(at) or is_part_of_word(text, at) }
   }
 
-  visible = chars.skip_invisible(text, from)
-  c = try chars.at(text, visible)
-  next = visible + c.utf8_size()
-  if chars.starts_word(c) or chars.is_accent(c) { return next }
+  start = chars.skip_break_hints(text, from)
+  c = try chars.at(text, start)
+  next = start + c.utf8_size()
+  if chars.starts_word(c) or chars.is_combining_mark(c) { return next }
   if not chars.is_connector(c) { return none }
-  after = try chars.at(text, chars.skip_invisible(text, next))
+  after = try chars.at(text, chars.skip_break_hints(text, next))
   if chars.starts_word(after) { next } else { none }
 }
 

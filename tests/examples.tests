@@ -41,8 +41,8 @@ test "multiplying all the counts can get a word dropped from a correct query" {
     == [("chocolate cake", 301)]
 }
 
-test "a Persian word with an invisible joiner is corrected like any other" {
-  // The joiner is left out, then a space is typed for it, and then the last letter is wrong.
+test "a Persian word with a zero-width non-joiner is corrected like any other" {
+  // The non-joiner is left out, then a space is typed for it, and then the last letter is wrong.
   query = each("میخواهم", "می خواهم", "می\u{200c}خواهن")
   expect best(portal(), query) == "می\u{200c}خواهم"
 }

@@ -96,8 +96,8 @@ test "a look-alike apostrophe is one in the protected list and the content too" 
   expect texts(polyglot(extra: "o{mark}clock"), "o'clokc") == ["o{mark}clock"]
 }
 
-test "an invisible character makes no difference to what's protected or linked" {
-  mark = each(writing.invisibles)
+test "a break hint makes no difference to what's protected or linked" {
+  mark = each(writing.break_hints)
   expect offers(polyglot(), "choco{mark}lte cake", protecting("chocolte")) == []
   expect offers(polyglot(), "chocolte cake", protecting("choco{mark}lte")) == []
   expect offers(polyglot(), "re-writ{mark}ten") == []

@@ -4,7 +4,7 @@
 import random { Rng }
 import wholequery { Costs, Options, Protected }
 import ./helpers { corrector_of, offers }
-import ./writing { invisibles, look_alike_apostrophes, pick }
+import ./writing { break_hints, look_alike_apostrophes, pick }
 
 const apostrophes: List<Char> = ['\'', '’'] + look_alike_apostrophes
 
@@ -41,13 +41,13 @@ fn random_session(edit rng: Rng) -> Session {
   }
 }
 
-// Types any apostrophe for each, and puts invisible characters anywhere inside a word.
+// Types any apostrophe for each, and puts break hints anywhere inside a word.
 fn retyped(edit rng: Rng, text: Str) -> Text {
   var typed = ""
   all = text.char_list()
   for i, c in all {
     while is_in_word(all, i - 1) and is_in_word(all, i) and rng.chance(0.2) {
-      typed.push_char(pick(edit rng, invisibles))
+      typed.push_char(pick(edit rng, break_hints))
     }
 
     typed.push_char(if c == '\'' { pick(edit rng, apostrophes) } else { c })
@@ -68,8 +68,8 @@ fn is_letter(c: Char?) -> Bool {
 }
 
 fn plain(text: Str) -> Text {
-  visible = text.char_list().filter(c => not invisibles.has(c))
-  Text.from_chars(visible.map(c => if apostrophes.has(c) { '\'' } else { c }))
+  kept = text.char_list().filter(c => not break_hints.has(c))
+  Text.from_chars(kept.map(c => if apostrophes.has(c) { '\'' } else { c }))
 }
 
 // With changes this cheap, nearly anything that can be changed is.
@@ -94,7 +94,7 @@ fn compare(edit rng: Rng) -> Bool {
   not expected.is_empty()
 }
 
-test "apostrophes and invisible characters make no difference" (seed: u32) {
+test "apostrophes and break hints make no difference" (seed: u32) {
   var rng = random.new(seed)
   _ = compare(edit rng)
 }

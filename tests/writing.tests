@@ -97,7 +97,7 @@ const quote_kinds: List<List<(Text, Text)>> = [
 
 pub const hyphens: List<Text> = ["-", "\u{2010}", "\u{2011}"]
 pub const look_alike_apostrophes: List<Char> = ['´', '‘', '`', '′', '＇']
-pub const invisibles: List<Char> = ['\u{ad}', '\u{2060}']
+pub const break_hints: List<Char> = ['\u{ad}', '\u{2060}']
 const inch_marks: List<Text> = ["\"", "”"]
 
 // Chooses what goes between words, and knows which quotes it has left open.
