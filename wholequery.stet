@@ -16,6 +16,7 @@ import ./src/links
 import ./src/model { Model }
 import ./src/options
 import ./src/prices
+import ./src/protected
 import ./src/quotes
 import ./src/search
 import ./src/trie { Trie }
@@ -29,7 +30,7 @@ pub type Margin = options.Margin
 pub type RewriteCount = options.RewriteCount
 pub type Costs = options.Costs
 pub type Cost = options.Cost
-pub type Protected = options.Protected
+pub type Protected = protected.Protected
 pub type Change = changes.Change
 pub type MisplacedChange = changes.MisplacedChange
 

@@ -1,9 +1,14 @@
 import ./fixtures { graph_of, model_of }
-import ./options { Protected }
+import ./options
+import ./protected
 
 // With these, each digit of a cost counts one kind of change.
 const countable_costs = Costs { edit: 1, split: 10, join: 100, unknown_letter: 1000 }
-const countable = Options { protected: Protected(["Acme", "wi-fi"]), costs: countable_costs }
+
+const countable = Options {
+  protected: protected.Protected(["Acme", "wi-fi"]),
+  costs: countable_costs,
+}
 
 // Lists each edge that changes something, with its nodes and its cost.
 fn new_edges(vocabulary: Str, query: Str) -> Text {
