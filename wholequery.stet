@@ -10,7 +10,7 @@ import ./src/changes
 import ./src/counts
 import ./src/graph {
   Edge, Graph, cost_splits, edges_pay_for_their_keys, edits_cost, ends_with_last_word, holds_keys,
-  is_fixed, is_too_long, keys_of, open_word_survives, paths_read_in_order, paths_read_layout,
+  is_too_long, keys_of, open_word_survives, paths_read_in_order, paths_read_layout,
 }
 import ./src/links
 import ./src/model { Model }
@@ -20,6 +20,7 @@ import ./src/protected
 import ./src/quotes
 import ./src/search
 import ./src/trie { Trie }
+import ./src/typed_query { TypedQuery }
 import ./src/typing { Ending }
 import ./src/words { Word }
 
@@ -54,37 +55,34 @@ pub fn Corrector.new(counts: Counts) -> Corrector {
 }
 
 pub fn Corrector.correct(self, query: Str, options: Options = Options {}) -> Advice {
-  spec open = typing.ending_of(query, words.scan(query), @model, options)
-
-  // These are the query's words, and they know which of them are linked.
-  spec marked = links.marked(query, words.scan(query), open, @model)
+  spec asked = TypedQuery(query, words.scan(query), @model, options)
 
   claim every rewrite in result.rewrites() { rewrite.gain >= options.margin and rewrite.gain > 0 }
 
   // The gain is the query's cost, less that of the rewrite's words and of the edits that make them.
   claim every rewrite in result.rewrites() {
     any path: List<Edge> {
-      Graph(marked, open, @model, @trie, options).has_path(path)
-        and keys_of(path, marked, @model) == changes.keys_after(marked, rewrite.changes)
+      Graph(asked, @model, @trie, options).has_path(path)
+        and keys_of(path, asked.words, @model) == changes.keys_after(asked.words, rewrite.changes)
         and rewrite.gain
-          == saving(marked, open, rewrite.changes, @model, options) - edits_cost(path)
+          == saving(asked.words, asked.ending, rewrite.changes, @model, options) - edits_cost(path)
     }
   }
 
   // No reading respells a protected word that it has split off or joined up.
-  claim is_too_long(marked) or every from: Size {
+  claim is_too_long(words.scan(query)) or every from: Size {
     every edge: Edge {
-      if Graph(marked, open, @model, @trie, options).has_edge(from, edge) {
-        edge.spares_names(from, Graph(marked, open, @model, @trie, options).layout, @model, options)
+      if Graph(asked, @model, @trie, options).has_edge(from, edge) {
+        edge.spares_names(from, Graph(asked, @model, @trie, options).layout, @model, options)
       }
     }
   }
 
   // No reading respells, splits or completes a last word that could still become a known one.
-  claim is_too_long(marked) or every from: Size {
+  claim is_too_long(words.scan(query)) or every from: Size {
     every edge: Edge {
-      if Graph(marked, open, @model, @trie, options).has_edge(from, edge) {
-        edge.spares_open_word(from, Graph(marked, open, @model, @trie, options).layout, @model)
+      if Graph(asked, @model, @trie, options).has_edge(from, edge) {
+        edge.spares_open_word(from, Graph(asked, @model, @trie, options).layout, @model)
       }
     }
   }
@@ -92,13 +90,13 @@ pub fn Corrector.correct(self, query: Str, options: Options = Options {}) -> Adv
   // Whoever is typing such a word finds all its letters at the end of each rewrite's last word.
   claim if typing.is_on_its_way(query, words.scan(query), @model, options) {
     every rewrite in result.rewrites() {
-      ends_with_last_word(changes.keys_after(marked, rewrite.changes), marked)
+      ends_with_last_word(changes.keys_after(asked.words, rewrite.changes), asked.words)
     }
   }
 
   // However its edits are counted, a rewrite's own words beat the query's by the margin.
   claim every rewrite in result.rewrites() {
-    saving(marked, open, rewrite.changes, @model, options) >= max(options.margin, 1)
+    saving(asked.words, asked.ending, rewrite.changes, @model, options) >= max(options.margin, 1)
   }
 
   claim every rewrite in result.rewrites() {
@@ -119,7 +117,7 @@ pub fn Corrector.correct(self, query: Str, options: Options = Options {}) -> Adv
   claim every rewrite in result.rewrites() {
     every change in rewrite.changes {
       every i in 0..words.scan(query).size - 1 {
-        if links.links_to_next(query, words.scan(query), i, open, @model) {
+        if links.links_to_next(query, words.scan(query), i, asked.ending, @model) {
           change.avoids(words.scan(query)[i].start, words.scan(query)[i + 1].end)
         }
       }
@@ -139,8 +137,8 @@ pub fn Corrector.correct(self, query: Str, options: Options = Options {}) -> Adv
   claim every rewrite in result.rewrites() {
     every change in rewrite.changes {
       not change.words.is_empty()
-        and changes.is_whole(change, marked)
-        and changes.covers_free_words(change, marked, options)
+        and changes.is_whole(change, asked.words)
+        and changes.covers_free_words(change, asked)
         and words.has_only_words_and_spaces(query, change.start, change.end)
         and not quotes.has_mark(query, change.start, change.end)
     }
@@ -158,15 +156,15 @@ pub fn Corrector.correct(self, query: Str, options: Options = Options {}) -> Adv
   // No two rewrites have the same words.
   claim every j, later in result.rewrites() {
     every i in 0..j {
-      changes.keys_after(marked, result.rewrites()[i].changes)
-        != changes.keys_after(marked, later.changes)
+      changes.keys_after(asked.words, result.rewrites()[i].changes)
+        != changes.keys_after(asked.words, later.changes)
     }
   }
 
   // No reading that meets the margin is left out, unless the list is full of ones that are as good.
-  claim is_too_long(marked) or every path: List<Edge> {
-    if Graph(marked, open, @model, @trie, options).has_path(path) {
-      is_given_its_due(path, result.rewrites(), marked, open, @model, options)
+  claim is_too_long(words.scan(query)) or every path: List<Edge> {
+    if Graph(asked, @model, @trie, options).has_path(path) {
+      is_given_its_due(path, result.rewrites(), asked.words, asked.ending, @model, options)
     }
   }
 
@@ -176,34 +174,35 @@ pub fn Corrector.correct(self, query: Str, options: Options = Options {}) -> Adv
   claim terminates
 
   found = words.scan(query)
-  ending = typing.ending_of(query, found, @model, options)
-  typed = links.marked(query, found, ending, @model)
-  if is_too_long(typed) { return :leave_alone }
-  graph = Graph(typed, ending, @model, @trie, options)
+  if is_too_long(found) { return :leave_alone }
+  typed = TypedQuery(query, found, @model, options)
+  graph = Graph(typed, @model, @trie, options)
   typed_cost = search.path_cost(graph.as_typed, @model)
   proof edges_pay_for_their_keys(graph.layout, typed, @model, options)
   proof cost_splits(graph.as_typed, graph.layout, typed, @model, options)
-  prove keys_of(graph.as_typed, typed, @model) == typed.map(word => word.key)
+  prove keys_of(graph.as_typed, typed.words, @model) == typed.words.map(word => word.key)
   prove edits_cost(graph.as_typed) == 0
 
   // A tie doesn't beat the query, even with no margin.
   max_cost = typed_cost - max(options.margin, 1)
   var rewrites = List<Rewrite>()
-  phrases = search.best_phrases(graph, typed, @model, max_cost, options.max_rewrites)
+  phrases = search.best_phrases(graph, typed.words, @model, max_cost, options.max_rewrites)
   for index, phrase in phrases {
     invariant rewrites.size == index
       and every i, rewrite in rewrites { rewrite.gain == typed_cost - phrases[i].cost }
 
     invariant every i, rewrite in rewrites {
-      keys_of(phrases[i].edges, typed, @model) == changes.keys_after(typed, rewrite.changes)
+      keys_of(phrases[i].edges, typed.words, @model)
+          == changes.keys_after(typed.words, rewrite.changes)
         and rewrite.gain
-          == saving(typed, ending, rewrite.changes, @model, options) - edits_cost(phrases[i].edges)
+          == saving(typed.words, typed.ending, rewrite.changes, @model, options)
+            - edits_cost(phrases[i].edges)
         and edits_cost(phrases[i].edges) >= 0
     }
 
-    invariant if ending is :on_its_way(_) {
+    invariant if typed.ending is :on_its_way(_) {
       every rewrite in rewrites {
-        ends_with_last_word(changes.keys_after(typed, rewrite.changes), typed)
+        ends_with_last_word(changes.keys_after(typed.words, rewrite.changes), typed.words)
       }
     }
 
@@ -211,31 +210,32 @@ pub fn Corrector.correct(self, query: Str, options: Options = Options {}) -> Adv
     proof cost_splits(phrase.edges, graph.layout, typed, @model, options)
     proof open_word_survives(phrase.edges, graph.layout, typed, @model, options)
     proof paths_read_in_order(graph, phrase.edges, typed, @model, options)
-    var made = changes.of_path(phrase.edges, typed, @model, proof_only(options))
+    var made = changes.of_path(phrase.edges, typed, @model)
     spec spelled = made
     if options.match_case { made = changes.in_typed_case(made, query) }
-    proof changes.case_leaves_keys(typed, made, spelled)
+    proof changes.case_leaves_keys(typed.words, made, spelled)
 
     // The last word is a typed one or the model's, so it's no longer than a real text can be.
-    prove keys_of(phrase.edges, typed, @model).last() is some(key) and key.size <= Size.max_items()
-    prove changes.keys_after(typed, made) == keys_of(phrase.edges, typed, @model)
+    prove keys_of(phrase.edges, typed.words, @model).last() is some(key)
+      and key.size <= Size.max_items()
+    prove changes.keys_after(typed.words, made) == keys_of(phrase.edges, typed.words, @model)
     prove every change in made {
       not change.words.is_empty()
-        and changes.covers_free_words(change, typed, options)
+        and changes.covers_free_words(change, typed)
         and every word in change.words { @model.has_word(word) }
     }
 
     prove every change in made {
-      changes.is_whole(change, typed)
+      changes.is_whole(change, typed.words)
         and query.is_boundary(change.start)
         and query.is_boundary(change.end)
-        and (every word in typed {
-          if is_fixed(word, options) { change.avoids(word.start, word.end) }
+        and (every i, word in typed.words {
+          if typed.is_fixed[i] { change.avoids(word.start, word.end) }
         })
         and words.has_only_words_and_spaces(query, change.start, change.end)
         and not quotes.has_mark(query, change.start, change.end)
     } by {
-      changes.is_harmless(change, query, typed, options)
+      changes.is_harmless(change, query, typed)
       words.words_have_no_mark(query, change.start, change.end)
     }
 
@@ -245,7 +245,7 @@ pub fn Corrector.correct(self, query: Str, options: Options = Options {}) -> Adv
 
   prove every path: List<Edge> {
     if graph.has_path(path) {
-      is_given_its_due(path, rewrites, typed, ending, @model, options)
+      is_given_its_due(path, rewrites, typed.words, typed.ending, @model, options)
     }
   } by {
     paths_read_layout(graph, path, typed, @model, options)
@@ -254,14 +254,14 @@ pub fn Corrector.correct(self, query: Str, options: Options = Options {}) -> Adv
 
   prove every rewrite in rewrites {
     every change in rewrite.changes {
-      every i in 0..found.size - 1 {
-        if links.links_to_next(query, found, i, ending, @model) {
-          change.avoids(found[i].start, found[i + 1].end)
+      every i in 0..typed.words.size - 1 {
+        if links.links_to_next(query, typed.words, i, typed.ending, @model) {
+          change.avoids(typed.words[i].start, typed.words[i + 1].end)
         }
       }
     }
   } by {
-    changes.spares_neighbors(change, typed, i, options)
+    changes.spares_neighbors(change, typed, i)
   }
 
   if rewrites.is_empty() { :leave_alone } else { :did_you_mean(rewrites) }

@@ -1,9 +1,9 @@
 // Turns a path through the graph into changes to the query, and applies them.
 
 import ./casing
-import ./graph { Edge, is_fixed, keys_of, reads_in_order }
+import ./graph { Edge, keys_of, reads_in_order }
 import ./model { Model }
-import ./options { Options }
+import ./typed_query { TypedQuery }
 import ./words { Word }
 
 // Replaces the bytes query[start..end] with these words.
@@ -40,20 +40,15 @@ pub fn apply(query: Str, changes: [Change]) -> Text fails MisplacedChange {
 }
 
 // A change covers whole typed words, so edges that share a typed word go into the same one.
-pub fn of_path(
-  edges: [Edge],
-  typed: [Word],
-  model: Model,
-  options: ProofOnly<Options>,
-) -> List<Change> {
-  proved require words.are_in_order(typed) and reads_in_order(edges, typed.size)
-  proved require every edge in edges { edge.is_allowed(typed, model, options) }
+pub fn of_path(edges: [Edge], typed: TypedQuery, model: Model) -> List<Change> {
+  proved require words.are_in_order(typed.words) and reads_in_order(edges, typed.words.size)
+  proved require every edge in edges { edge.is_allowed(typed, model) }
   claim every change in result {
-    not change.words.is_empty() and covers_free_words(change, typed, options)
+    not change.words.is_empty() and covers_free_words(change, typed)
   }
 
   claim every i in 1..result.size { result[i - 1].end <= result[i].start }
-  claim keys_after(typed, result) == keys_of(edges, typed, model)
+  claim keys_after(typed.words, result) == keys_of(edges, typed.words, model)
   claim never panics
   claim every change in result {
     every word in change.words { model.has_spelling(word) }
@@ -62,21 +57,26 @@ pub fn of_path(
   var changes = List<Change>()
   for k, edge in edges {
     invariant every change in changes {
-      not change.words.is_empty() and covers_free_words(change, typed, options)
+      not change.words.is_empty() and covers_free_words(change, typed)
     }
 
     invariant every i in 1..changes.size { changes[i - 1].end <= changes[i].start }
-    invariant if k == 0 { changes.is_empty() } else { ends_with(changes, edges[k - 1], typed) }
-    invariant keys_after(typed[..words_read(edges[..k])], changes)
-      == keys_of(edges[..k], typed, model)
+    invariant if k == 0 {
+      changes.is_empty()
+    } else {
+      ends_with(changes, edges[k - 1], typed.words)
+    }
+
+    invariant keys_after(typed.words[..words_read(edges[..k])], changes)
+      == keys_of(edges[..k], typed.words, model)
 
     spec done = words_read(edges[..k])
     spec earlier = changes
-    prove keys_of(edges[..k + 1], typed, model)
-      == keys_of(edges[..k], typed, model) + [edge.key(typed, model)]
+    prove keys_of(edges[..k + 1], typed.words, model)
+      == keys_of(edges[..k], typed.words, model) + [edge.key(typed.words, model)]
     :replaced(id, range) = edge.reading else continue
-    var start = typed[range.first].start, spellings = List<Text>()
-    if changes.last()?.end == typed[range.first].end {
+    var start = typed.words[range.first].start, spellings = List<Text>()
+    if changes.last()?.end == typed.words[range.first].end {
       shared = changes.remove(changes.size - 1)
       start = shared.start
       spellings = shared.words
@@ -84,18 +84,18 @@ pub fn of_path(
 
     spec spellings_so_far = spellings
     spellings.push(model.entries[id].spelling)
-    changes.push(Change { start, end: typed[range.last].end, words: spellings })
-    spec first = typed.find_where(word => word.start == start) else 0
-    prove first <= range.first and typed[first].start == start
+    changes.push(Change { start, end: typed.words[range.last].end, words: spellings })
+    spec first = typed.words.find_where(word => word.start == start) else 0
+    prove first <= range.first and typed.words[first].start == start
     prove if range.first < done {
-      keys_after(typed[..done], earlier)
-        == keys_after(typed[..first], changes[..changes.size - 1])
+      keys_after(typed.words[..done], earlier)
+        == keys_after(typed.words[..first], changes[..changes.size - 1])
           + spellings_so_far.map(each => words.key(each))
     } by {
-      keys_of_last(typed, first, done, earlier)
+      keys_of_last(typed.words, first, done, earlier)
     }
 
-    proof keys_of_last(typed, first, range.last + 1, changes)
+    proof keys_of_last(typed.words, first, range.last + 1, changes)
   }
 
   changes
@@ -142,20 +142,20 @@ spec fn ends_with(changes: [Change], edge: Edge, typed: [Word]) -> Bool {
   if edge.reading is :kept(_) { end_of(changes) <= word.start } else { end_of(changes) == word.end }
 }
 
-pub spec fn covers_free_words(change: Change, typed: [Word], options: Options) -> Bool {
-  any first in 0..typed.size {
-    any last in 0..typed.size { covers(change, first, last, typed, options) }
+pub spec fn covers_free_words(change: Change, typed: TypedQuery) -> Bool {
+  any first in 0..typed.words.size {
+    any last in 0..typed.words.size { covers(change, first, last, typed) }
   }
 }
 
 // Whether the change replaces exactly these typed words, which are free to change and have only
 // whitespace between them.
-spec fn covers(change: Change, first: Int, last: Int, typed: [Word], options: Options) -> Bool {
-  0 <= first <= last < typed.size
-    and change.start == typed[first].start
-    and change.end == typed[last].end
-    and (every i in first..=last { not is_fixed(typed[i], options) })
-    and every i in first + 1..=last { typed[i].follows_space }
+spec fn covers(change: Change, first: Int, last: Int, typed: TypedQuery) -> Bool {
+  0 <= first <= last < typed.words.size
+    and change.start == typed.words[first].start
+    and change.end == typed.words[last].end
+    and (every i in first..=last { not typed.is_fixed[i] })
+    and every i in first + 1..=last { typed.words[i].follows_space }
 }
 
 // Whether the change begins where a word does, and ends where that word or a later one does.
@@ -166,33 +166,33 @@ pub spec fn is_whole(change: Change, typed: [Word]) -> Bool {
 }
 
 // What a change that covers free words does to the query itself.
-pub proof fn is_harmless(change: Change, query: Str, typed: [Word], options: Options) {
-  require words.are_found_in(typed, query), covers_free_words(change, typed, options)
-  claim is_whole(change, typed)
+pub proof fn is_harmless(change: Change, query: Str, typed: TypedQuery) {
+  require words.are_found_in(typed.words, query), covers_free_words(change, typed)
+  claim is_whole(change, typed.words)
     and query.is_boundary(change.start)
     and query.is_boundary(change.end)
-  claim every word in typed {
-    if is_fixed(word, options) { change.avoids(word.start, word.end) }
+  claim every i, word in typed.words {
+    if typed.is_fixed[i] { change.avoids(word.start, word.end) }
   }
 
   claim words.has_only_words_and_spaces(query, change.start, change.end)
 
-  prove every first in 0..typed.size {
-    every last in 0..typed.size {
-      if covers(change, first, last, typed, options) {
+  prove every first in 0..typed.words.size {
+    every last in 0..typed.words.size {
+      if covers(change, first, last, typed) {
         words.has_only_words_and_spaces(query, change.start, change.end)
       }
     }
   } by {
-    words.run_has_only_words_and_spaces(query, typed, first, last)
+    words.run_has_only_words_and_spaces(query, typed.words, first, last)
   }
 }
 
-// A change that spares two neighbors also spares what's between them.
-pub proof fn spares_neighbors(change: Change, typed: [Word], index: Int, options: Options) {
-  require words.are_in_order(typed), covers_free_words(change, typed, options)
-  require 0 <= index < typed.size - 1, typed[index].is_linked, typed[index + 1].is_linked
-  claim change.avoids(typed[index].start, typed[index + 1].end)
+// A change that spares two fixed neighbors also spares what's between them.
+pub proof fn spares_neighbors(change: Change, typed: TypedQuery, index: Int) {
+  require words.are_in_order(typed.words), covers_free_words(change, typed)
+  require 0 <= index < typed.words.size - 1, typed.is_fixed[index], typed.is_fixed[index + 1]
+  claim change.avoids(typed.words[index].start, typed.words[index + 1].end)
 }
 
 // Whether the change leaves the bytes from start to end alone.

@@ -1,6 +1,6 @@
 import ./graph { WordRange }
 import ./fixtures { model_of }
-import ./words
+import ./options { Options }
 
 fn change(start: Size, end: Size, replacement: Str) -> Change {
   Change { start, end, words: replacement.words().map(word => "{word}") }
@@ -26,6 +26,7 @@ test "edges that share a typed word make one change" {
   })
 
   path = [Edge { to: 0, word: none, cost: 0, reading: :kept(0) }] + edges
-  changes = of_path(path, words.scan("a piec eof caek"), model, proof_only(Options {}))
-  expect changes == [change(2, 10, "piece of"), change(11, 15, "Cake")]
+  query = "a piec eof caek"
+  typed = TypedQuery(query, words.scan(query), model, Options {})
+  expect of_path(path, typed, model) == [change(2, 10, "piece of"), change(11, 15, "Cake")]
 }

@@ -5,7 +5,8 @@ import ./graph { Graph }
 import ./model { Model }
 import ./options { Options }
 import ./trie { Trie }
-import ./words { Word }
+import ./typed_query { TypedQuery }
+import ./words
 
 pub fn every_char() -> List<Char> {
   List.filled_by(0x110000, code => Char.of(u32(code))).filter_map(c => c)
@@ -18,6 +19,7 @@ pub fn model_of(content: Str) -> Model {
   Model(counts)
 }
 
-pub fn graph_of(typed: [Word], model: Model, options: Options = Options {}) -> Graph {
-  Graph(typed, :closed, model, Trie(model.entries.map(entry => entry.key[..])), options)
+pub fn graph_of(query: Str, model: Model, options: Options = Options {}) -> Graph {
+  typed = TypedQuery(query, words.scan(query), model, options)
+  Graph(typed, model, Trie(model.entries.map(entry => entry.key[..])), options)
 }

@@ -11,6 +11,7 @@ import ./model { Beginning, Model, WordId, most_points, only_accents_differ }
 import ./options { Costs, Options }
 import ./prices
 import ./trie { Edits, Match, Stem, Trie }
+import ./typed_query { TypedQuery }
 import ./typing { Ending }
 import ./words { Word }
 
@@ -83,17 +84,12 @@ pub fn is_too_long(typed: [Word]) -> Bool {
 }
 
 // The trie has to hold the model's keys.
-pub fn Graph.new(
-  typed: [Word],
-  ending: Ending,
-  model: Model,
-  trie: Trie,
-  options: Options,
-) -> Graph {
+pub fn Graph.new(typed: TypedQuery, model: Model, trie: Trie, options: Options) -> Graph {
   proved require holds_keys(trie, model)
-  proved require not is_too_long(typed) and every word in typed { not word.key.is_empty() }
-  claim result.is_of(typed, model, options) and result.layout.ending == ending
-  claim result.as_typed.size == typed.size and every i, edge in result.as_typed {
+  proved require not is_too_long(typed.words)
+    and every word in typed.words { not word.key.is_empty() }
+  claim result.is_of(typed, model, options) and result.layout.ending == typed.ending
+  claim result.as_typed.size == typed.words.size and every i, edge in result.as_typed {
     edge.reading == :kept(i)
       and edge.is_sound(result.layout.starts[i], result.layout, typed, model, options)
   }
@@ -101,13 +97,12 @@ pub fn Graph.new(
   claim never panics
   claim terminates
 
-  fixed = typed.map(word => word.is_quoted or word.is_linked or options.protected.has_key(word.key))
-  layout = Layout(typed, ending)
+  layout = Layout(typed.words, typed.ending)
   var edges = List.filled(layout.letters.size + 1, List<Edge>()), as_typed = List<Edge>()
   var is_reached = List.filled(edges.size, false), run_end = 0
-  for index, word in typed {
-    invariant run_end <= fixed.size and every i in index..run_end { not fixed[i] }
-    invariant every i in index + 1..run_end { typed[i].follows_space }
+  for index, word in typed.words {
+    invariant run_end <= typed.words.size and every i in index..run_end { not typed.is_fixed[i] }
+    invariant every i in index + 1..run_end { typed.words[i].follows_space }
     invariant edges.size == layout.letters.size + 1 and is_reached.size == edges.size
     invariant every node, leaving in edges {
       every edge in leaving { edge.is_sound(node, layout, typed, model, options) }
@@ -122,9 +117,9 @@ pub fn Graph.new(
     prove kept.is_sound(start, layout, typed, model, options)
     as_typed.push(kept)
     edges[start].push(kept)
-    if fixed[index] or layout.is_on_its_way(index) { continue }
+    if typed.is_fixed[index] or layout.is_on_its_way(index) { continue }
 
-    if index >= run_end { run_end = end_of_run(typed, fixed, layout, index) }
+    if index >= run_end { run_end = end_of_run(typed, layout, index) }
 
     is_reached[start] = true
     for from in start..kept.to {
@@ -136,7 +131,7 @@ pub fn Graph.new(
         edges[from].push(edge)
       }
 
-      if ending is :mistyped and run_end == typed.size {
+      if typed.ending is :mistyped and run_end == typed.words.size {
         edges[from].append(completions(layout, model, trie, options, from, index))
       }
     }
@@ -203,19 +198,20 @@ fn kept_edge(layout: Layout, index: Size, word: WordId?, costs: Costs) -> Edge {
 }
 
 // Returns the index after the last word that the one at `first` could be joined with.
-fn end_of_run(typed: [Word], fixed: [Bool], layout: Layout, first: Size) -> Size {
-  require first < typed.size, fixed.size == typed.size
-  proved require layout.starts.size == typed.size + 1
-  claim first < result <= typed.size and every i in first + 1..result { not fixed[i] }
-  claim every i in first + 1..result { typed[i].follows_space }
+fn end_of_run(typed: TypedQuery, layout: Layout, first: Size) -> Size {
+  require first < typed.words.size
+  proved require layout.starts.size == typed.words.size + 1
+  claim first < result <= typed.words.size
+    and every i in first + 1..result { not typed.is_fixed[i] }
+  claim every i in first + 1..result { typed.words[i].follows_space }
   claim never panics
 
-  for index in first + 1..typed.size {
-    if fixed[index] or not typed[index].follows_space { return index }
+  for index in first + 1..typed.words.size {
+    if typed.is_fixed[index] or not typed.words[index].follows_space { return index }
     if layout.is_between_digits(layout.starts[index]) { return index }
   }
 
-  typed.size
+  typed.words.size
 }
 
 // Returns the vocabulary words that are near some letters that begin at `from`, in typed word
@@ -484,19 +480,15 @@ pub spec fn Edge.lies_at(self, from: Size, starts: [Size]) -> Bool {
 
 // Whether the edge's word is the one that it reads, and the typed words that it replaces are free
 // to change and have only whitespace between them.
-pub spec fn Edge.is_allowed(self, typed: [Word], model: Model, options: Options) -> Bool {
+pub spec fn Edge.is_allowed(self, typed: TypedQuery, model: Model) -> Bool {
   match @reading {
-    :kept(i) => i < typed.size and @word == model.find(typed[i].key)
+    :kept(i) => i < typed.words.size and @word == model.find(typed.words[i].key)
     :replaced(id, range) => @word == id
       and id < model.entries.size
-      and range.first <= range.last < typed.size
-      and (every i in range.first..=range.last { not is_fixed(typed[i], options) })
-      and every i in range.first + 1..=range.last { typed[i].follows_space }
+      and range.first <= range.last < typed.words.size
+      and (every i in range.first..=range.last { not typed.is_fixed[i] })
+      and every i in range.first + 1..=range.last { typed.words[i].follows_space }
   }
-}
-
-pub spec fn is_fixed(word: Word, options: Options) -> Bool {
-  word.is_quoted or word.is_linked or options.protected.has_key(word.key)
 }
 
 // Whether the edge's word has exactly the letters that it reads, if those are a piece that would be
@@ -572,8 +564,8 @@ pub spec fn Edge.cost_after(self, previous: WordId?, model: Model) -> Int {
 }
 
 // Whether the graph is of these words, and each of its edges keeps the rules.
-pub spec fn Graph.is_of(self, typed: [Word], model: Model, options: Options) -> Bool {
-  @layout.lays_out(typed)
+pub spec fn Graph.is_of(self, typed: TypedQuery, model: Model, options: Options) -> Bool {
+  @layout.lays_out(typed.words)
     and @edges.size == @layout.letters.size + 1
     and every from, leaving in @edges {
       every edge in leaving { edge.is_sound(from, @layout, typed, model, options) }
@@ -584,11 +576,11 @@ pub spec fn Edge.is_sound(
   self,
   from: Size,
   layout: Layout,
-  typed: [Word],
+  typed: TypedQuery,
   model: Model,
   options: Options,
 ) -> Bool {
-  @is_allowed(typed, model, options) and @keeps_rules(from, layout, model, options)
+  @is_allowed(typed, model) and @keeps_rules(from, layout, model, options)
 }
 
 // The rules that only depend on the letters.
@@ -672,13 +664,13 @@ pub spec fn reads_on(before: Edge, edge: Edge) -> Bool {
 pub proof fn paths_read_in_order(
   graph: Graph,
   path: [Edge],
-  typed: [Word],
+  typed: TypedQuery,
   model: Model,
   options: Options,
 ) {
   require graph.is_of(typed, model, options), graph.has_path(path)
-  claim reads_in_order(path, typed.size)
-  claim every edge in path { edge.is_allowed(typed, model, options) and edge.cost >= 0 }
+  claim reads_in_order(path, typed.words.size)
+  claim every edge in path { edge.is_allowed(typed, model) and edge.cost >= 0 }
 
   prove every i, edge in path {
     edge.lies_at(if i == 0 { 0 } else { path[i - 1].to }, graph.layout.starts)
@@ -706,11 +698,11 @@ pub spec fn edits_cost(path: [Edge]) -> Int {
 pub spec fn Layout.is_read_by(
   self,
   path: [Edge],
-  typed: [Word],
+  typed: TypedQuery,
   model: Model,
   options: Options,
 ) -> Bool {
-  @lays_out(typed) and node_after(path) == @letters.size and every i, edge in path {
+  @lays_out(typed.words) and node_after(path) == @letters.size and every i, edge in path {
     edge.is_sound(if i == 0 { 0 } else { path[i - 1].to }, self, typed, model, options)
   }
 }
@@ -719,7 +711,7 @@ pub spec fn Layout.is_read_by(
 pub proof fn paths_read_layout(
   graph: Graph,
   path: [Edge],
-  typed: [Word],
+  typed: TypedQuery,
   model: Model,
   options: Options,
 ) {
@@ -737,21 +729,26 @@ pub proof fn paths_read_layout(
 pub proof fn cost_splits(
   path: [Edge],
   layout: Layout,
-  typed: [Word],
+  typed: TypedQuery,
   model: Model,
   options: Options,
 ) {
   require layout.is_read_by(path, typed, model, options)
   claim cost_of(path, model)
-    == prices.reading(keys_of(path, typed, model), typed, layout.ending, model, options.costs)
-      + edits_cost(path)
+    == prices.reading(
+      keys_of(path, typed.words, model),
+      typed.words,
+      layout.ending,
+      model,
+      options.costs,
+    ) + edits_cost(path)
 
   if path.last() is some(last) {
     earlier = path[..path.size - 1]
     edges_pay_for_their_keys(layout, typed, model, options)
     prove every i, edge in earlier { edge.to < layout.letters.size and edge.begins is none }
-    finished_cost_splits(earlier, typed, model, options)
-    if last.begins is none { finished_cost_splits(path, typed, model, options) }
+    finished_cost_splits(earlier, typed.words, model, options)
+    if last.begins is none { finished_cost_splits(path, typed.words, model, options) }
     open_word_survives(path, layout, typed, model, options)
   }
 }
@@ -775,15 +772,15 @@ proof fn finished_cost_splits(path: [Edge], typed: [Word], model: Model, options
 pub proof fn open_word_survives(
   path: [Edge],
   layout: Layout,
-  typed: [Word],
+  typed: TypedQuery,
   model: Model,
   options: Options,
 ) {
   require layout.is_read_by(path, typed, model, options), path.size > 0
   claim if layout.ending is :on_its_way(_) {
-    ends_with_last_word(keys_of(path, typed, model), typed)
+    ends_with_last_word(keys_of(path, typed.words, model), typed.words)
       and (path[path.size - 1].reading is :kept(_))
-        == (keys_of(path, typed, model).last() == typed.last()?.key)
+        == (keys_of(path, typed.words, model).last() == typed.words.last()?.key)
   }
 }
 
@@ -803,15 +800,15 @@ pub spec fn Edge.pays_for_its_key(self, typed: [Word], model: Model, options: Op
 
 pub proof fn edges_pay_for_their_keys(
   layout: Layout,
-  typed: [Word],
+  typed: TypedQuery,
   model: Model,
   options: Options,
 ) {
-  require layout.lays_out(typed)
+  require layout.lays_out(typed.words)
   claim every from: Size {
     every edge: Edge {
       if edge.is_sound(from, layout, typed, model, options) {
-        edge.pays_for_its_key(typed, model, options)
+        edge.pays_for_its_key(typed.words, model, options)
       }
     }
   }

@@ -1,19 +1,14 @@
 import ./fixtures { graph_of, model_of }
-import ./options
-import ./protected
+import ./protected { Protected }
 
 // With these, each digit of a cost counts one kind of change.
 const countable_costs = Costs { edit: 1, split: 10, join: 100, unknown_letter: 1000 }
-
-const countable = Options {
-  protected: protected.Protected(["Acme", "wi-fi"]),
-  costs: countable_costs,
-}
+const countable = Options { protected: Protected(["Acme", "wi-fi"]), costs: countable_costs }
 
 // Lists each edge that changes something, with its nodes and its cost.
 fn new_edges(vocabulary: Str, query: Str) -> Text {
   model = model_of(vocabulary)
-  graph = graph_of(words.scan(query), model, countable)
+  graph = graph_of(query, model, countable)
   var lines = List<Text>()
   for from, edges in graph.edges {
     for edge in edges {
@@ -27,13 +22,13 @@ fn new_edges(vocabulary: Str, query: Str) -> Text {
 }
 
 test "the path as typed pays for the letters of unknown words" {
-  graph = graph_of(words.scan("Of caek"), model_of("of"), countable)
+  graph = graph_of("Of caek", model_of("of"), countable)
   expect graph.as_typed.map(edge => (edge.to, edge.word, edge.cost))
     == [(2, some(0), 0), (6, none, 4000)]
 }
 
 test "an unknown word's letters cost double after the twelfth" {
-  graph = graph_of(words.scan("abcdefghijkl abcdefghijklmn"), model_of("of"), countable)
+  graph = graph_of("abcdefghijkl abcdefghijklmn", model_of("of"), countable)
   expect graph.as_typed.map(edge => edge.cost) == [12_000, 16_000]
 }
 
@@ -62,14 +57,16 @@ test "a word is split, and a piece of four letters may have a typo" {
 test "words are joined across whitespace, and nothing else" {
   expect new_edges("tea", "t e  a") == "0-3 tea 200"
   expect new_edges("cake", "ca ek") == "0-4 cake 101"
-  expect new_edges("tea", each("t-ea", "t, ea")) == "1-3 tea 1"
+  expect new_edges("tea", "t, ea") == "1-3 tea 1"
+  expect new_edges("cake", "ca-ek") == ""
 }
 
 test "a misplaced space is a join and a split" {
   expect new_edges("to tea", "t otea") == "0-2 to 110, 1-5 tea 1, 2-5 tea 0"
 }
 
-test "no edge touches a quoted or a protected word" {
+test "no edge touches a quoted, a linked or a protected word" {
+  expect new_edges("tea", "t-ea") == ""
   expect new_edges("cake of", `"ofcake" "ca ke"`) == ""
   expect new_edges("acne me ac acmes sacme wife if", "s ACME s wi fi") == ""
 }

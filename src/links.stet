@@ -7,30 +7,8 @@ import ./quotes
 import ./typing { Ending }
 import ./words { Word }
 
-// Returns the query's words, each saying whether it's linked to a neighbor.
-pub fn marked(query: Str, typed: [Word], ending: Ending, model: Model) -> List<Word> {
-  proved require words.are_found_in(typed, query)
-  claim result.size == typed.size and every i, word in typed {
-    result[i] == Word {
-      ..word,
-      is_linked: links_to_next(query, typed, i - 1, ending, model)
-        or links_to_next(query, typed, i, ending, model),
-    }
-  }
-
-  claim words.are_found_in(result, query)
-  claim never panics
-  claim terminates
-
-  List.filled_by(typed.size, i => {
-    is_linked =
-      has_link(query, typed, i - 1, ending, model) or has_link(query, typed, i, ending, model)
-    Word { ..typed[i], is_linked }
-  })
-}
-
 // Whether a mark links the word at this index to the next.
-fn has_link(query: Str, typed: [Word], index: Int, ending: Ending, model: Model) -> Bool {
+pub fn has_link(query: Str, typed: [Word], index: Int, ending: Ending, model: Model) -> Bool {
   proved require words.are_found_in(typed, query)
   claim result == links_to_next(query, typed, index, ending, model)
   claim never panics

@@ -5,7 +5,7 @@ import ./fixtures { graph_of, model_of }
 fn phrases_of(content: Str, query: Str, max_cost: Int, count: Int) -> List<(Text, Int)> {
   model = model_of(content)
   typed = words.scan(query)
-  best_phrases(graph_of(typed, model), typed, model, max_cost, count).map(phrase => {
+  best_phrases(graph_of(query, model), typed, model, max_cost, count).map(phrase => {
     expect phrase.cost == path_cost(phrase.edges, model)
     (phrase.edges.map(edge => key_of(edge, typed, model)).join(" "), phrase.cost)
   })

@@ -5,15 +5,8 @@ import ./chars
 import ./quotes { Quote }
 
 // The word is text[start..end]. `follows_space` says that there's an earlier word, and that only
-// whitespace lies between the two. `is_linked` is only set for a query's words, by links.marked.
-pub data Word {
-  start: Size,
-  end: Size,
-  key: Text,
-  is_quoted: Bool,
-  follows_space: Bool,
-  is_linked: Bool = false,
-}
+// whitespace lies between the two.
+pub data Word { start: Size, end: Size, key: Text, is_quoted: Bool, follows_space: Bool }
 
 pub fn scan(text: Str) -> List<Word> {
   claim are_found_in(result, text)
