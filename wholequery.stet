@@ -10,8 +10,9 @@ import ./src/changes
 import ./src/counts
 import ./src/graph {
   Edge, Graph, cost_splits, edges_pay_for_their_keys, edits_cost, ends_with_last_word, holds_keys,
-  is_too_long, keys_of, open_word_survives, paths_read_in_order, paths_read_layout,
+  keys_of, open_word_survives, paths_read_in_order, paths_read_layout,
 }
+import ./src/layout { is_too_long }
 import ./src/links
 import ./src/model { Model }
 import ./src/options

@@ -1,4 +1,4 @@
-import ./graph { WordRange }
+import ./layout { WordRange }
 import ./fixtures { model_of }
 import ./options { Options }
 

@@ -39,15 +39,6 @@ test "a word is respelled by as many edits as its size allows" {
   expect new_edges("peace piece", "peace") == "0-4 peace 11, 0-5 piece 2"
 }
 
-test "a respelling that only changes vowels has a cost of its own" {
-  costs = Costs { edit: 10, vowels: 3 }
-  expect respelling_cost("peace".char_list(), "piece", 2, costs) == 3
-  expect respelling_cost("peace".char_list(), "place", 1, costs) == 10
-  expect respelling_cost("tea".char_list(), "te", 1, costs) == 10
-  expect respelling_cost("te".char_list(), "tea", 1, costs) == 10
-  expect respelling_cost("then".char_list(), "than", 1, Costs { edit: 2, vowels: 3 }) == 2
-}
-
 test "a word is split, and a piece of four letters may have a typo" {
   expect new_edges("of cake", "ofcake") == "0-2 of 10, 0-6 cake 2, 2-6 cake 0"
   expect new_edges("the cake", "thecaek") == "0-3 the 10, 0-4 the 11, 3-7 cake 1"

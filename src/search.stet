@@ -5,7 +5,8 @@
 
 part shortcut, proofs/search
 
-import ./graph { Edge, Graph, cost_of, keys_of, most_bytes, most_per_letter, node_after }
+import ./graph { Edge, Graph, cost_of, keys_of, node_after }
+import ./layout { most_bytes, most_per_letter }
 import ./model { Model, WordId, most_points, only_followers_gain }
 import ./visits { Visit, Visits }
 import ./words { Word }
