@@ -119,18 +119,11 @@ pub spec fn Edge.keeps_rules(
     and 0 <= @cost <= (@to - from) * most_per_letter
 }
 
-// Whether the edge puts a vocabulary word for these typed ones, and keeps the rules.
-spec fn Edge.replaces(
-  self,
-  from: Size,
-  typed_words: WordRange,
-  layout: Layout,
-  model: Model,
-  options: Options,
-) -> Bool {
+// Whether the edge puts a vocabulary word for letters from this place's run, and keeps the rules.
+spec fn Edge.replaces(self, place: Place, layout: Layout, model: Model, options: Options) -> Bool {
   @reading is :replaced(id, range)
     and @word == id
     and id < model.entries.size
-    and range == typed_words
-    and @keeps_rules(from, layout, model, options)
+    and place.word == range.first <= range.last < place.run_end
+    and @keeps_rules(place.node, layout, model, options)
 }

@@ -1,10 +1,17 @@
-// Makes each kind of edge, at its price.
+// Makes each kind of edge, at its price. Apart from kept_edge, each kind is asked for the edges
+// that leave one Place, and returns an empty list where it doesn't apply.
 
 part of graph
 
 // Few real words are longer than this, so each further letter of an unknown one costs double.
 // Otherwise a long phrase with no spaces would pass for one new word.
 const long_word_size = 12
+
+// One letter begins too many words for a completion to be more than a guess.
+const min_size_to_complete = 2
+
+// A node in typed word number `word`, which may be joined with those before number `run_end`.
+data Place { node: Size, word: Size, run_end: Size }
 
 fn kept_edge(layout: Layout, index: Size, word: WordId?, costs: Costs) -> Edge {
   proved require index + 1 < layout.starts.size
@@ -27,22 +34,37 @@ fn kept_edge(layout: Layout, index: Size, word: WordId?, costs: Costs) -> Edge {
   Edge { to: layout.starts[index + 1], word, cost, reading: :kept(index), begins }
 }
 
-// Returns the vocabulary words that are near some letters that begin at `from`, in typed word
-// `first`. Only a whole typed word may take two edits, so that slower search is made just once.
-fn candidates(layout: Layout, trie: Trie, from: Size, first: Size, run_end: Size) -> List<Match> {
-  proved require first < run_end < layout.starts.size
-    and layout.starts[first] <= from < layout.starts[first + 1]
+// Returns an edge for each word that some letters from here spell, exactly or with a few edits.
+fn near_word_edges(
+  place: Place,
+  layout: Layout,
+  model: Model,
+  trie: Trie,
+  options: Options,
+) -> List<Edge> {
+  proved require holds_keys(trie, model) and place.may_change(layout)
+  claim every edge in result { edge.replaces(place, layout, model, options) }
+  claim never panics
+  claim terminates
+
+  near_words(place, layout, trie)
+    .filter_map(found => near_word_edge(found, place, layout, model, options))
+}
+
+// Only a whole typed word may take two edits, so that slower search is made just once.
+fn near_words(place: Place, layout: Layout, trie: Trie) -> List<Match> {
+  proved require place.may_change(layout)
   claim every each in result {
-    each.is_right(trie.words, layout.letters[from..layout.starts[run_end]])
+    each.is_right(trie.words, layout.letters[place.node..layout.starts[place.run_end]])
   }
 
   claim never panics
   claim terminates
 
-  var found = trie.matches(layout.letters[from..layout.starts[run_end]], 1)
-  size = layout.word_size(first)
-  if from == layout.starts[first] and allowed_edits(size, true) == 2 {
-    for each in trie.matches(layout.letters[from..from + size], 2) {
+  var found = trie.matches(layout.letters[place.node..layout.starts[place.run_end]], 1)
+  size = layout.word_size(place.word)
+  if place.node == layout.starts[place.word] and allowed_edits(size, true) == 2 {
+    for each in trie.matches(layout.letters[place.node..place.node + size], 2) {
       if each.size == size and each.edits == 2 { found.push(each) }
     }
   }
@@ -50,106 +72,77 @@ fn candidates(layout: Layout, trie: Trie, from: Size, first: Size, run_end: Size
   found
 }
 
-// Returns the edge for a candidate, or none if it isn't allowed or would change nothing.
-fn new_edge(
+// Returns none if the edge isn't allowed, or would change nothing.
+fn near_word_edge(
+  found: Match,
+  place: Place,
   layout: Layout,
   model: Model,
   options: Options,
-  from: Size,
-  first: Size,
-  run_end: Size,
-  found: Match,
 ) -> Edge? {
-  proved require first < run_end < layout.starts.size
-    and layout.starts[first] <= from < layout.starts[first + 1]
-  proved require not layout.is_on_its_way(first)
-  proved require found.word < model.entries.size and 0 < found.size <= layout.starts[run_end] - from
+  proved require place.may_change(layout) and found.word < model.entries.size
+  proved require 0 < found.size <= layout.starts[place.run_end] - place.node
   proved require found.edits == prices.distance(
     model.entries[found.word].key.chars.remaining(),
-    layout.letters[from..from + found.size],
+    layout.letters[place.node..place.node + found.size],
   )
-  claim if result is some(edge) {
-    edge.reading is :replaced(id, range)
-      and first == range.first <= range.last < run_end
-      and id == found.word
-      and edge.word == id
-  }
-
-  claim if result is some(edge) { edge.lies_at(from, layout.starts) }
-  claim if result is some(edge) { edge.spares_names(from, layout, model, options) }
-  claim if result is some(edge) { edge.spares_open_word(from, layout, model) }
-  claim if result is some(edge) { edge.is_priced(from, layout, model, options.costs) }
-  claim if result is some(edge) { 0 <= edge.cost <= (edge.to - from) * most_per_letter }
+  claim if result is some(edge) { edge.replaces(place, layout, model, options) }
   claim never panics
   claim terminates
 
-  to = from + found.size
-  ends = layout.starts[first + 1..run_end + 1]
-  joins = ends.find_where(end => end >= to) else panic("a candidate ends inside its run")
-  last = first + joins
-  is_split = to < ends[joins]
-  if is_split and layout.is_between_digits(to) { return none }
-  if layout.is_on_its_way(last) and (is_split or found.edits > 0) { return none }
+  piece = place.piece_to(place.node + found.size, layout)
+  is_split = layout.ends_inside_word(piece)
+  if is_split and layout.is_between_digits(piece.to) { return none }
+  if layout.is_on_its_way(piece.words.last) and (is_split or found.edits > 0) { return none }
 
-  is_whole_word = from == layout.starts[first] and joins == 0 and not is_split
-  if found.edits == 0 and is_whole_word { return none }
-  if found.edits > allowed_edits(found.size, is_whole_word) { return none }
-  costs = options.costs
-  var cost = joins * costs.join + Int(is_split) * costs.split
-  if found.edits > 0 {
-    letters = layout.letters[from..to]
-    if not may_respell(layout, letters, WordRange { first, last }, is_whole_word, options) {
-      return none
-    }
-
-    cost += try respelling_cost(letters, model.entries[found.word].key, found.edits, costs)
+  letters = layout.letters[piece.from..piece.to]
+  key = model.entries[found.word].key
+  is_whole_word = layout.is_whole_word(piece)
+  if found.edits == 0 {
+    proof prices.no_edits_means_equal(key.chars.remaining(), letters)
+    if is_whole_word { return none }
+    return replacing_edge(piece, found.word, 0, layout, options.costs)
   }
 
-  proof prices.no_edits_means_equal(
-    model.entries[found.word].key.chars.remaining(),
-    layout.letters[from..to],
-  )
-  Edge { to, word: found.word, cost, reading: :replaced(found.word, WordRange { first, last }) }
+  if found.edits > allowed_edits(found.size, is_whole_word) { return none }
+  if not may_respell(piece, layout, options.protected) { return none }
+  price = respelling_cost(letters, key, found.edits, options.costs)
+  respelling_edge(piece, found.word, price, layout, model, options.costs)
 }
 
 // Returns an edge for each way that the letters from here to the end can begin a word. A word that
 // has several near beginnings gets an edge for each, and the search takes the cheapest.
-fn completions(
+fn completion_edges(
+  place: Place,
   layout: Layout,
   model: Model,
   trie: Trie,
   options: Options,
-  from: Size,
-  first: Size,
 ) -> List<Edge> {
-  proved require holds_keys(trie, model) and layout.ending is :mistyped
-  proved require first + 1 < layout.starts.size
-    and layout.starts[first] <= from < layout.starts[first + 1]
-  claim every edge in result {
-    edge.replaces(from, WordRange { first, last: layout.starts.size - 2 }, layout, model, options)
-  }
-
+  proved require holds_keys(trie, model) and place.may_change(layout)
+  claim every edge in result { edge.replaces(place, layout, model, options) }
   claim never panics
   claim terminates
 
-  letters = layout.letters[from..]
+  if layout.ending is not :mistyped or place.run_end + 1 < layout.starts.size { return [] }
+  letters = layout.letters[place.node..]
   if letters.size < min_size_to_complete { return [] }
-  stems = trie.stems(letters, Int(letters.size >= min_piece_size_for_an_edit))
-  range = WordRange { first, last: layout.starts.size - 2 }
-  is_whole_word = from == layout.starts[range.last]
-  if stems.is_empty() or not may_respell(layout, letters, range, is_whole_word, options) {
-    return []
-  }
+  stems = trie.stems(letters, allowed_edits(letters.size, false))
+  if stems.is_empty() { return [] }
+  piece = place.piece_to(layout.letters.size, layout)
+  if not may_respell(piece, layout, options.protected) { return [] }
 
   var edges = List<Edge>()
   for stem in stems {
-    price = stem_cost(letters, model.entries[stem.first].key, stem, options.costs) else continue
-    cost = (range.last - first) * options.costs.join + price
+    beginning = first_letters(model.entries[stem.first].key, stem.size)
+
+    // This only saves time, since each word that has this beginning would be refused below.
+    if not may_result_in(beginning) { continue }
+    price = respelling_cost(letters, beginning, stem.edits, options.costs)
     for id in stem.first..stem.end {
-      if not model.entries[id].key.chars.all(words.is_spelled) { continue }
-      edge = Edge { to: layout.letters.size, word: id, cost, reading: :replaced(id, range) }
-      prove edge.is_priced(from, layout, model, options.costs)
-      prove edge.replaces(from, range, layout, model, options)
+      edge = respelling_edge(piece, id, price, layout, model, options.costs) else continue
+      prove edge.is_priced(place.node, layout, model, options.costs)
+      prove edge.replaces(place, layout, model, options)
       edges.push(edge)
     }
   }
@@ -157,31 +150,73 @@ fn completions(
   edges
 }
 
-// Returns an edge for each word that differs from this typed one only in its accents. It costs one
-// edit, so the search takes it over any edge that pays for those accents one by one.
-fn accent_edges(layout: Layout, model: Model, options: Options, index: Size) -> List<Edge> {
-  proved require index + 1 < layout.starts.size and not layout.is_on_its_way(index)
-  claim every edge in result {
-    edge.replaces(
-      layout.starts[index],
-      WordRange { first: index, last: index },
-      layout,
-      model,
-      options,
-    )
-  }
+fn first_letters(key: Str, count: Size) -> Text {
+  proved require count <= key.chars.remaining().size
+  claim result.chars.remaining() == key.chars.remaining()[..count]
+  claim never panics
 
+  Text.from_chars(key.char_list()[..count])
+}
+
+// Returns an edge for each word that differs only in its accents from a typed word that starts
+// here. It costs one edit, so the search takes it over any edge that pays for those accents one by
+// one.
+fn accent_edges(place: Place, layout: Layout, model: Model, options: Options) -> List<Edge> {
+  proved require place.may_change(layout)
+  claim every edge in result { edge.replaces(place, layout, model, options) }
   claim never panics
   claim terminates
 
-  to = layout.starts[index + 1]
-  letters = layout.letters[layout.starts[index]..to]
-  range = WordRange { first: index, last: index }
-  if not may_respell(layout, letters, range, true, options) or not letters.all(words.is_spelled) {
+  piece = place.piece_to(layout.starts[place.word + 1], layout)
+  if not layout.is_whole_word(piece) or not may_respell(piece, layout, options.protected) {
     return []
   }
 
-  model.with_other_accents(Text.from_chars(letters)).map(id => {
-    Edge { to, word: id, cost: options.costs.edit, reading: :replaced(id, range) }
-  })
+  model.with_other_accents(Text.from_chars(layout.letters[piece.from..piece.to]))
+    .filter_map(id => respelling_edge(piece, id, options.costs.edit, layout, model, options.costs))
+}
+
+// Returns the edge that puts a word for a piece that may be respelled, or none if a respelling may
+// not result in that word.
+fn respelling_edge(
+  piece: Piece,
+  word: WordId,
+  price: Int,
+  layout: Layout,
+  model: Model,
+  costs: Costs,
+) -> Edge? {
+  proved require layout.has_piece(piece) and word < model.entries.size
+  proved require 0 <= price <= 2 * costs.edit
+
+  if not may_result_in(model.entries[word].key) { return none }
+  replacing_edge(piece, word, price, layout, costs)
+}
+
+// The edge pays this price for the word's letters, and also pays for the piece's joins and split.
+fn replacing_edge(piece: Piece, word: WordId, price: Int, layout: Layout, costs: Costs) -> Edge {
+  proved require layout.has_piece(piece) and 0 <= price <= 2 * costs.edit
+  claim 0 <= result.cost <= (piece.to - piece.from) * most_per_letter
+
+  joins = piece.words.last - piece.words.first
+  cost = price + joins * costs.join + Int(layout.ends_inside_word(piece)) * costs.split
+  Edge { to: piece.to, word, cost, reading: :replaced(word, piece.words) }
+}
+
+fn Place.piece_to(self, to: Size, layout: Layout) -> Piece {
+  proved require @may_change(layout) and @node < to <= layout.starts[@run_end]
+  claim layout.has_piece(result) and result.from == @node and result.to == to
+  claim result.words.first == @word and result.words.last < @run_end
+  claim never panics
+
+  ends = layout.starts[@word + 1..@run_end + 1]
+  joins = ends.find_where(end => end >= to) else panic("a piece ends inside its run")
+  Piece { from: @node, to, words: WordRange { first: @word, last: @word + joins } }
+}
+
+// Whether the node is in its word, and that word isn't on its way.
+spec fn Place.may_change(self, layout: Layout) -> Bool {
+  @word < @run_end < layout.starts.size
+    and layout.starts[@word] <= @node < layout.starts[@word + 1]
+    and not layout.is_on_its_way(@word)
 }

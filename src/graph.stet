@@ -8,14 +8,11 @@
 
 part edges, edge_rules, paths, proofs/graph
 
-import ./layout { Layout, WordRange, is_too_long, most_per_letter }
+import ./layout { Layout, Piece, WordRange, is_too_long, most_per_letter }
 import ./model { Beginning, Model, WordId, most_points, only_accents_differ }
 import ./options { Costs, Options }
 import ./prices
-import ./respelling {
-  allowed_edits, may_respell, min_piece_size_for_an_edit, min_size_to_complete, respelling_cost,
-  stem_cost,
-}
+import ./respelling { allowed_edits, may_respell, may_result_in, respelling_cost }
 import ./trie { Match, Trie }
 import ./typed_query { TypedQuery }
 import ./words { Word }
@@ -84,24 +81,16 @@ pub fn Graph.new(typed: TypedQuery, model: Model, trie: Trie, options: Options) 
 
     if index >= run_end { run_end = end_of_run(typed, layout, index) }
 
+    // A node inside a word only gets edges if some edge leads to it.
     is_reached[start] = true
-    for from in start..kept.to {
-      if not is_reached[from] { continue }
-      for found in candidates(layout, trie, from, index, run_end) {
-        edge = new_edge(layout, model, options, from, index, run_end, found) else continue
-        prove edge.is_sound(from, layout, typed, model, options)
-        is_reached[edge.to] = true
-        edges[from].push(edge)
-      }
-
-      if typed.ending is :mistyped and run_end == typed.words.size {
-        edges[from].append(completions(layout, model, trie, options, from, index))
-      }
+    for node in start..kept.to {
+      if not is_reached[node] { continue }
+      place = Place { node, word: index, run_end }
+      edges[node].append(near_word_edges(place, layout, model, trie, options))
+      edges[node].append(completion_edges(place, layout, model, trie, options))
+      edges[node].append(accent_edges(place, layout, model, options))
+      for edge in edges[node] { is_reached[edge.to] = true }
     }
-
-    accented = accent_edges(layout, model, options, index)
-    prove every edge in accented { edge.is_sound(start, layout, typed, model, options) }
-    edges[start].append(accented)
   }
 
   Graph { edges, as_typed, layout }

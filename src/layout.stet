@@ -13,6 +13,9 @@ pub const most_per_letter = 1 << 34
 // The typed words from first to last, inclusive.
 pub data WordRange { first: Size, last: Size }
 
+// The letters between two nodes, and the typed words that they come from.
+pub data Piece { from: Size, to: Size, words: WordRange }
+
 // Typed word i is letters[starts[i]..starts[i + 1]].
 pub type Layout {
   pub readonly letters: List<Char>,
@@ -66,6 +69,28 @@ pub fn Layout.is_on_its_way(self, index: Size) -> Bool {
 // A space is never added or removed here, since that would change a number.
 pub fn Layout.is_between_digits(self, at: Size) -> Bool {
   unicode.is_digit(@letters[at - 1]) and unicode.is_digit(@letters[at])
+}
+
+pub fn Layout.is_whole_word(self, piece: Piece) -> Bool {
+  proved require @has_piece(piece)
+
+  piece.from == @starts[piece.words.first] and piece.to == @starts[piece.words.first + 1]
+}
+
+pub fn Layout.ends_inside_word(self, piece: Piece) -> Bool {
+  proved require @has_piece(piece)
+
+  piece.to < @starts[piece.words.last + 1]
+}
+
+// Whether the piece begins in the first of its words, and ends in the last.
+pub spec fn Layout.has_piece(self, piece: Piece) -> Bool {
+  WordRange { first, last } = piece.words
+  first <= last
+    and last + 1 < @starts.size
+    and piece.from < piece.to <= @letters.size
+    and @starts[first] <= piece.from < @starts[first + 1]
+    and @starts[last] < piece.to <= @starts[last + 1]
 }
 
 // Whether each word has a letter.

@@ -1,69 +1,54 @@
 // Says which letters may be read as other letters, and what that costs.
 
-import ./layout { Layout, WordRange }
-import ./options { Costs, Options }
+import ./layout { Layout, Piece }
+import ./options { Costs }
 import ./prices
-import ./trie { Edits, Stem }
+import ./protected { Protected }
+import ./trie { Edits }
 import ./words
 
 // The shortest stretches that may take edits. A short one is near so many words that a correction
 // would be a guess, and all the more so when its ends are a guess too.
 const min_size_for_one_edit = 2
 const min_size_for_two_edits = 5
-pub const min_piece_size_for_an_edit = 4
-pub const min_size_to_complete = 2
+const min_piece_size_for_an_edit = 4
 
-// Whether these letters, which come from this range of typed words, may be read as other letters.
-pub fn may_respell(
-  layout: Layout,
-  letters: [Char],
-  range: WordRange,
-  is_whole_word: Bool,
-  options: Options,
-) -> Bool {
-  proved require range.last + 1 < layout.starts.size
-  claim if result { is_whole_word or not options.protected.has_piece(letters) }
+// Whether the piece may be read as other letters, by edits, accents or a completion.
+pub fn may_respell(piece: Piece, layout: Layout, protected: Protected) -> Bool {
+  proved require layout.has_piece(piece)
+  claim if result {
+    layout.is_whole_word(piece) or not protected.has_piece(layout.letters[piece.from..piece.to])
+  }
+
   claim never panics
 
   // Otherwise a join and an edit could drop the "b" from "plan b".
-  for index in range.first..=range.last {
+  for index in piece.words.first..=piece.words.last {
     if layout.word_size(index) == 1 { return false }
   }
 
-  is_whole_word or not options.protected.has_piece(letters)
+  // A digit or a symbol has to match exactly. A whole word that's protected gets no new edges.
+  letters = layout.letters[piece.from..piece.to]
+  letters.all(words.is_spelled)
+    and (layout.is_whole_word(piece) or not protected.has_piece(letters))
 }
+
+// Whether a respelling may result in this word. It never brings in a digit or a symbol.
+pub fn may_result_in(key: Str) -> Bool { key.chars.all(words.is_spelled) }
 
 pub fn allowed_edits(size: Int, is_whole_word: Bool) -> Edits {
   if not is_whole_word { return Int(size >= min_piece_size_for_an_edit) }
   Int(size >= min_size_for_one_edit) + Int(size >= min_size_for_two_edits)
 }
 
-// Returns none if either has a digit or a symbol, since those have to match exactly.
-pub fn respelling_cost(letters: [Char], key: Str, edits: Edits, costs: Costs) -> Int? {
+pub fn respelling_cost(letters: [Char], key: Str, edits: Edits, costs: Costs) -> Int {
   proved require edits == prices.distance(key.chars.remaining(), letters)
-  claim if result is some(cost) {
-    cost == prices.respelling(letters, key.chars.remaining(), costs)
-  }
-
-  if not letters.all(words.is_spelled) or not key.chars.all(words.is_spelled) { return none }
-  by_edits = edits * costs.edit
-  if differ_only_in_vowels(letters, key) { min(by_edits, costs.vowels) } else { by_edits }
-}
-
-// The same, for the beginning that a stem's words share. The key is that of any one of them.
-pub fn stem_cost(letters: [Char], key: Str, stem: Stem, costs: Costs) -> Int? {
-  proved require stem.size <= key.chars.remaining().size
-    and stem.edits == prices.distance(key.chars.remaining()[..stem.size], letters)
-  claim if result is some(cost) {
-    cost == prices.respelling(letters, key.chars.remaining()[..stem.size], costs)
-      and 0 <= cost <= 2 * costs.edit
-  }
-
+  claim result == prices.respelling(letters, key.chars.remaining(), costs)
+  claim 0 <= result <= 2 * costs.edit
   claim never panics
 
-  beginning = Text.from_chars(key.char_list()[..stem.size])
-  prove beginning.chars.remaining() == key.chars.remaining()[..stem.size]
-  respelling_cost(letters, beginning, stem.edits, costs)
+  by_edits = edits * costs.edit
+  if differ_only_in_vowels(letters, key) { min(by_edits, costs.vowels) } else { by_edits }
 }
 
 // Words such as "peace" and "piece" often sound alike, so they're easily mistaken for each other.
