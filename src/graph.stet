@@ -8,7 +8,7 @@
 
 part edges, edge_rules, paths, proofs/graph
 
-import ./layout { Layout, Piece, WordRange, is_too_long, most_per_letter }
+import ./layout { Layout, Piece, WordRange, is_too_long, most_bytes, most_per_letter }
 import ./model { Beginning, Model, WordId, most_points, only_accents_differ }
 import ./options { Costs, Options }
 import ./prices
@@ -48,12 +48,20 @@ pub fn Graph.new(typed: TypedQuery, model: Model, trie: Trie, options: Options) 
   proved require holds_keys(trie, model)
   proved require not is_too_long(typed.words)
     and every word in typed.words { not word.key.is_empty() }
+  proved require model.knows_beginning(typed.ending.beginning())
   claim result.is_of(typed, model, options) and result.layout.ending == typed.ending
   claim result.as_typed.size == typed.words.size and every i, edge in result.as_typed {
     edge.reading == :kept(i)
       and edge.is_sound(result.layout.starts[i], result.layout, typed, model, options)
   }
 
+  claim cost_of(result.as_typed, model) == words_cost(typed.keys(), typed, model, options.costs)
+  claim every path: List<Edge> {
+    if result.has_path(path) { is_reading(path, typed, model, options.costs) }
+  }
+
+  claim is_searchable(result, model) and keeps_only(result, typed.words.size)
+  claim words_match_keys(result, typed.words, model)
   claim never panics
   claim terminates
 
@@ -93,7 +101,11 @@ pub fn Graph.new(typed: TypedQuery, model: Model, trie: Trie, options: Options) 
     }
   }
 
-  Graph { edges, as_typed, layout }
+  graph = Graph { edges, as_typed, layout }
+  proof sound_graphs_are_searchable(graph, typed, model, options)
+  proof keeping_costs_its_words(graph.as_typed, graph.layout, typed, model, options)
+  proof paths_are_readings(graph, typed, model, options)
+  graph
 }
 
 // Returns the index after the last word that the one at `first` could be joined with.
@@ -134,4 +146,33 @@ pub spec fn Edge.cost_after(self, previous: WordId?, model: Model) -> Int {
 
   beginning = @begins else return model.cost_after(previous, @word) + @cost
   model.least_cost_after(previous, beginning.first, beginning.end) + @cost
+}
+
+pub spec fn is_searchable(graph: Graph, model: Model) -> Bool {
+  0 < graph.edges.size <= most_bytes + 1 and every from, leaving in graph.edges {
+    every edge in leaving { leads_on(edge, from, model) and edge.to < graph.edges.size }
+  }
+}
+
+// Whether an edge leads forward, names only words that the model has, and has a cost within bounds.
+pub spec fn leads_on(edge: Edge, from: Size, model: Model) -> Bool {
+  from < edge.to <= most_bytes
+    and 0 <= edge.cost <= (edge.to - from) * most_per_letter
+    and model.knows(edge.word)
+    and model.knows_beginning(edge.begins)
+    and if edge.reading is :replaced(id, _) { model.knows(id) }
+}
+
+pub spec fn keeps_only(graph: Graph, word_count: Int) -> Bool {
+  every leaving in graph.edges {
+    every edge in leaving {
+      if edge.reading is :kept(i) { i < word_count }
+    }
+  }
+}
+
+pub spec fn words_match_keys(graph: Graph, typed: [Word], model: Model) -> Bool {
+  every leaving in graph.edges {
+    every edge in leaving { edge.word == model.find(edge.key(typed, model)) }
+  }
 }

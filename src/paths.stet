@@ -35,6 +35,22 @@ pub spec fn Edge.typed_words(self) -> WordRange {
   }
 }
 
+// Whether the edges read the whole query, change only what they may, and cost what their words and
+// their edits do.
+pub spec fn is_reading(path: [Edge], typed: TypedQuery, model: Model, costs: Costs) -> Bool {
+  keys = keys_of(path, typed.words, model)
+  reads_in_order(path, typed.words.size)
+    and (every edge in path { edge.is_allowed(typed, model) })
+    and edits_cost(path) >= 0
+    and cost_of(path, model) == words_cost(keys, typed, model, costs) + edits_cost(path)
+    and if typed.ending is :on_its_way(_) { ends_with_last_word(keys, typed.words) }
+}
+
+// What a reading's words cost, before any edits.
+pub spec fn words_cost(keys: [Text], typed: TypedQuery, model: Model, costs: Costs) -> Int {
+  prices.reading(keys, typed.words, typed.ending, model, costs)
+}
+
 // Whether the edges read all the typed words in order. Only new words can share a typed one.
 pub spec fn reads_in_order(path: [Edge], word_count: Size) -> Bool {
   path.first()?.typed_words().first == 0

@@ -5,7 +5,9 @@
 
 part shortcut, proofs/search
 
-import ./graph { Edge, Graph, cost_of, keys_of, node_after }
+import ./graph {
+  Edge, Graph, cost_of, is_searchable, keeps_only, keys_of, leads_on, node_after, words_match_keys,
+}
 import ./layout { most_bytes, most_per_letter }
 import ./model { Model, WordId, most_points, only_followers_gain }
 import ./visits { Visit, Visits }
@@ -294,38 +296,9 @@ fn path_to(steps: [Step], last: Size) -> List<Edge> {
 // The most that a path can cost for each letter that it reads.
 const most_per_node = most_per_letter + 2 * most_points
 
-pub spec fn is_searchable(graph: Graph, model: Model) -> Bool {
-  0 < graph.edges.size <= most_bytes + 1 and every from, leaving in graph.edges {
-    every edge in leaving { leads_on(edge, from, model) and edge.to < graph.edges.size }
-  }
-}
-
-// Whether an edge leads forward, names only words that the model has, and has a cost within bounds.
-pub spec fn leads_on(edge: Edge, from: Size, model: Model) -> Bool {
-  from < edge.to <= most_bytes
-    and 0 <= edge.cost <= (edge.to - from) * most_per_letter
-    and model.knows(edge.word)
-    and model.knows_beginning(edge.begins)
-    and if edge.reading is :replaced(id, _) { model.knows(id) }
-}
-
-pub spec fn keeps_only(graph: Graph, word_count: Int) -> Bool {
-  every leaving in graph.edges {
-    every edge in leaving {
-      if edge.reading is :kept(i) { i < word_count }
-    }
-  }
-}
-
 pub spec fn are_cheapest_first(phrases: [Phrase]) -> Bool {
   every j in 0..phrases.size {
     every i in 0..j { phrases[i].cost <= phrases[j].cost }
-  }
-}
-
-pub spec fn words_match_keys(graph: Graph, typed: [Word], model: Model) -> Bool {
-  every leaving in graph.edges {
-    every edge in leaving { edge.word == model.find(edge.key(typed, model)) }
   }
 }
 

@@ -44,3 +44,5 @@ pub fn TypedQuery.new(
 
   TypedQuery { words: found, is_fixed, ending }
 }
+
+pub spec fn TypedQuery.keys(self) -> [Text] { @words.map(word => word.key) }

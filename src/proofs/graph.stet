@@ -2,7 +2,53 @@
 
 part of graph
 
-pub proof fn paths_read_in_order(
+proof fn paths_are_readings(graph: Graph, typed: TypedQuery, model: Model, options: Options) {
+  require graph.is_of(typed, model, options), graph.layout.ending == typed.ending
+  claim every path: List<Edge> {
+    if graph.has_path(path) { is_reading(path, typed, model, options.costs) }
+  } by {
+    paths_read_in_order(graph, path, typed, model, options)
+    paths_read_layout(graph, path, typed, model, options)
+    cost_splits(path, graph.layout, typed, model, options)
+    open_word_survives(path, graph.layout, typed, model, options)
+  }
+}
+
+proof fn sound_graphs_are_searchable(
+  graph: Graph,
+  typed: TypedQuery,
+  model: Model,
+  options: Options,
+) {
+  require graph.is_of(typed, model, options), model.knows_beginning(graph.layout.ending.beginning())
+  claim is_searchable(graph, model) and keeps_only(graph, typed.words.size)
+  claim words_match_keys(graph, typed.words, model)
+
+  edges_pay_for_their_keys(graph.layout, typed, model, options)
+}
+
+// The path that keeps each word has no edits to pay for.
+proof fn keeping_costs_its_words(
+  path: [Edge],
+  layout: Layout,
+  typed: TypedQuery,
+  model: Model,
+  options: Options,
+) {
+  require layout.lays_out(typed.words), layout.ending == typed.ending
+  require path.size == typed.words.size,
+    every i, edge in path {
+      edge.reading == :kept(i) and edge.is_sound(layout.starts[i], layout, typed, model, options)
+    }
+
+  claim cost_of(path, model) == words_cost(typed.keys(), typed, model, options.costs)
+
+  cost_splits(path, layout, typed, model, options)
+  prove keys_of(path, typed.words, model) == typed.keys()
+  prove edits_cost(path) == 0
+}
+
+proof fn paths_read_in_order(
   graph: Graph,
   path: [Edge],
   typed: TypedQuery,
@@ -19,7 +65,7 @@ pub proof fn paths_read_in_order(
 }
 
 // Whether the edges keep the rules, and lead on from each other through all the letters.
-pub spec fn reads_layout(
+spec fn reads_layout(
   path: [Edge],
   layout: Layout,
   typed: TypedQuery,
@@ -34,7 +80,7 @@ pub spec fn reads_layout(
 }
 
 // A graph's paths keep the rules, since each of its edges does.
-pub proof fn paths_read_layout(
+proof fn paths_read_layout(
   graph: Graph,
   path: [Edge],
   typed: TypedQuery,
@@ -52,7 +98,7 @@ pub proof fn paths_read_layout(
 }
 
 // A path costs what its phrase does, and its edits.
-pub proof fn cost_splits(
+proof fn cost_splits(
   path: [Edge],
   layout: Layout,
   typed: TypedQuery,
@@ -95,7 +141,7 @@ proof fn finished_cost_splits(path: [Edge], typed: [Word], model: Model, options
 
 // A path ends with the letters of a word that's on its way, and has more before them unless it
 // keeps that word.
-pub proof fn open_word_survives(
+proof fn open_word_survives(
   path: [Edge],
   layout: Layout,
   typed: TypedQuery,
@@ -110,14 +156,14 @@ pub proof fn open_word_survives(
   }
 }
 
-pub spec fn Edge.pays_for_its_key(self, typed: [Word], model: Model, options: Options) -> Bool {
+spec fn Edge.pays_for_its_key(self, typed: [Word], model: Model, options: Options) -> Bool {
   key = @key(typed, model)
   if @word != model.find(key) { return false }
   if @reading is :replaced(_, _) { return @word is not none }
   @cost == @letters_cost(utf8_chars(key).size, options.costs)
 }
 
-pub proof fn edges_pay_for_their_keys(
+proof fn edges_pay_for_their_keys(
   layout: Layout,
   typed: TypedQuery,
   model: Model,
