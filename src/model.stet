@@ -97,8 +97,6 @@ pub fn Model.new(counts: Counts) -> Model {
   }
 
   for id, pairs in pairs_by_first_word(counts, ids) {
-    invariant every entry in entries { are_sorted(entry.followers) }
-
     // If the pairs add up to less than the word's count, as they do when a service drops its rare
     // ones, then the rest is also weight for followers that weren't counted.
     paired = pairs.sum(pair => pair.count)
@@ -238,7 +236,6 @@ pub fn Model.least_cost(self, previous: WordId?, beginning: Beginning) -> Int {
 
   // A word that was passed over pays the full backoff, and the commonest pays no more.
   prove every id in beginning.first..beginning.end { least <= @cost_after(previous, id) } by {
-    only_followers_gain(self, previous else 0, id)
     only_followers_gain(self, previous else 0, beginning.commonest)
   }
 
@@ -258,7 +255,7 @@ pub spec fn Model.least_cost_after(self, previous: WordId?, first: WordId, end: 
 }
 
 // A word costs the backoff more after another than it does alone, or less if it's a follower.
-pub proof fn only_followers_gain(model: Model, previous: WordId, word: WordId?) {
+proof fn only_followers_gain(model: Model, previous: WordId, word: WordId?) {
   require previous < model.entries.size
 
   spec unpaired = model.entries[previous].backoff + model.cost_after(none, word)

@@ -9,7 +9,7 @@ import ./graph {
   Edge, Graph, cost_of, is_searchable, keeps_only, keys_of, leads_on, node_after, words_match_keys,
 }
 import ./layout { most_bytes, most_per_letter }
-import ./model { Model, WordId, most_points, only_followers_gain }
+import ./model { Model, WordId, most_points }
 import ./visits { Visit, Visits }
 import ./words { Word }
 import ./work

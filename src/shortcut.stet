@@ -57,10 +57,7 @@ fn Shortcut.cheapest(self, exits: [Exit], previous: WordId, model: Model) -> Int
   }
 
   // An exit that was passed over pays the full backoff, and the cheapest alone pays no more.
-  prove every exit in exits { least <= exit.cost_after(previous, model) } by {
-    only_followers_gain(model, previous, exit.edge.word)
-    only_followers_gain(model, previous, exits[@cheapest_alone].edge.word)
-  }
+  prove every exit in exits { least <= exit.cost_after(previous, model) }
 
   least
 }

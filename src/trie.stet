@@ -159,11 +159,6 @@ pub fn Trie.new(words: [Str]) -> Trie {
         prefixes[child] == prefixes[parent] + [nodes[child].letter]
       }
 
-      invariant nodes.size == first_child
-        or queue.items().last() is some(last)
-          and last.0 == nodes.size - 1
-          and from <= last.1 < last.2 <= word
-
       letter = rests[word].next() else {
         nodes[parent].word = word
         continue

@@ -40,7 +40,6 @@ pub fn scan(text: Str) -> List<Word> {
       at = end
     } else {
       open_quote = quotes.after(open_quote, c, text, at)
-      proof quotes.only_marks_count(text, at + 1, at + c.utf8_size())
       follows_space = follows_space and c.is_space()
       at += c.utf8_size()
     }
@@ -119,6 +118,8 @@ pub fn key(word: Str) -> Text {
   claim never panics
   claim terminates
 
+  // Most words only need lowering. The backtick is the one ASCII character that needs more, since
+  // it's read as an apostrophe.
   if word.bytes.is_ascii() and not word.has('`') { return word.lower_ascii() }
 
   var plain = ""
