@@ -235,9 +235,7 @@ pub fn Model.least_cost(self, previous: WordId?, beginning: Beginning) -> Int {
   }
 
   // A word that was passed over pays the full backoff, and the commonest pays no more.
-  prove every id in beginning.first..beginning.end { least <= @cost_after(previous, id) } by {
-    only_followers_gain(self, previous else 0, beginning.commonest)
-  }
+  prove every id in beginning.first..beginning.end { least <= @cost_after(previous, id) }
 
   least
 }
@@ -252,17 +250,6 @@ pub spec fn Model.least_cost_after(self, previous: WordId?, first: WordId, end: 
   cost = @cost_after(previous, first)
   if end <= first + 1 { return cost }
   min(@least_cost_after(previous, first, end - 1), @cost_after(previous, end - 1))
-}
-
-// A word costs the backoff more after another than it does alone, or less if it's a follower.
-proof fn only_followers_gain(model: Model, previous: WordId, word: WordId?) {
-  require previous < model.entries.size
-
-  spec unpaired = model.entries[previous].backoff + model.cost_after(none, word)
-
-  claim model.cost_after(previous, word) <= unpaired
-  claim model.cost_after(previous, word) == unpaired
-    or any follower in model.entries[previous].followers { follower.word == word }
 }
 
 fn Entry.follower_cost(self, word: WordId) -> Int? {

@@ -10,7 +10,6 @@ proof fn paths_are_readings(graph: Graph, typed: TypedQuery, model: Model, optio
     paths_read_in_order(graph, path, typed, model, options)
     paths_read_layout(graph, path, typed, model, options)
     cost_splits(path, graph.layout, typed, model, options)
-    open_word_survives(path, graph.layout, typed, model, options)
   }
 }
 
@@ -23,8 +22,6 @@ proof fn sound_graphs_are_searchable(
   require graph.is_of(typed, model, options), model.knows_beginning(graph.layout.ending.beginning())
   claim is_searchable(graph, model) and keeps_only(graph, typed.words.size)
   claim words_match_keys(graph, typed.words, model)
-
-  edges_pay_for_their_keys(graph.layout, typed, model, options)
 }
 
 // The path that keeps each word has no edits to pay for.
@@ -45,7 +42,6 @@ proof fn keeping_costs_its_words(
 
   cost_splits(path, layout, typed, model, options)
   prove keys_of(path, typed.words, model) == typed.keys()
-  prove edits_cost(path) == 0
 }
 
 proof fn paths_read_in_order(

@@ -46,6 +46,7 @@ proof fn free_words_are_safe_to_change(
       }
     }
   } by {
+    // Both words are fixed, so a change can't reach the mark between them either.
     changes.spares_neighbors(change, typed, i)
   }
 }
