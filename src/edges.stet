@@ -87,6 +87,7 @@ fn near_word_edge(
     layout.letters[place.node..place.node + found.size],
   )
   claim if result is some(edge) { edge.replaces(place, layout, model, options) }
+  claim if result is some(edge) { edge.word == found.word }
   claim never panics
   claim terminates
 
@@ -121,6 +122,7 @@ fn completion_edges(
 ) -> List<Edge> {
   proved require holds_keys(trie, model) and place.may_change(layout)
   claim every edge in result { edge.replaces(place, layout, model, options) }
+  claim every edge in result { edge.typed_words().last == layout.starts.size - 2 }
   claim never panics
   claim terminates
 
@@ -164,6 +166,7 @@ fn first_letters(key: Str, count: Size) -> Text {
 fn accent_edges(place: Place, layout: Layout, model: Model, options: Options) -> List<Edge> {
   proved require place.may_change(layout)
   claim every edge in result { edge.replaces(place, layout, model, options) }
+  claim every edge in result { edge.typed_words().last == place.word }
   claim never panics
   claim terminates
 
