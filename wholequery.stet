@@ -13,7 +13,6 @@ import ./src/counts
 import ./src/graph {
   Edge, Graph, edits_cost, ends_with_last_word, holds_keys, is_reading, keys_of, words_cost,
 }
-import ./src/layout { is_too_long }
 import ./src/links
 import ./src/model { Model }
 import ./src/options
@@ -22,8 +21,8 @@ import ./src/quotes
 import ./src/search
 import ./src/trie { Trie }
 import ./src/typed_query { TypedQuery }
-import ./src/typing { Ending }
-import ./src/words { Word }
+import ./src/typing
+import ./src/words
 
 pub type Counts = counts.Counts
 pub type CountError = counts.CountError
@@ -58,8 +57,7 @@ pub fn Corrector.new(counts: Counts) -> Corrector {
 // Returns the likeliest phrases that the user meant, or advises leaving the query alone.
 pub fn Corrector.correct(self, query: Str, options: Options = Options {}) -> Advice {
   // These are the same values as in the body. src/promises.stet spells out each promise.
-  spec found = words.scan(query)
-  spec typed = TypedQuery(query, found, @model, options)
+  spec typed = TypedQuery(query, @model, options)
   spec graph = Graph(typed, @model, @trie, options)
   spec rewrites = result.rewrites()
 
@@ -69,14 +67,14 @@ pub fn Corrector.correct(self, query: Str, options: Options = Options {}) -> Adv
   claim every rewrite in rewrites { rewrite.has_better_words(typed, @model, options) }
 
   // Quoted, protected and linked words never change.
-  claim every rewrite in rewrites { rewrite.spares_quoted_and_protected(query, found, options) }
-  claim every rewrite in rewrites { rewrite.spares_links(query, found, typed.ending, @model) }
-  claim is_too_long(found) or respells_no_protected_piece(graph, @model, options)
+  claim every rewrite in rewrites { rewrite.spares_quoted_and_protected(query, options) }
+  claim every rewrite in rewrites { rewrite.spares_links(query, typed, @model) }
+  claim typed.is_too_long or respells_no_protected_piece(graph, @model, options)
 
   // Nor is a last word respelled, split or completed while it could still become a known one.
-  claim is_too_long(found) or respells_no_word_on_its_way(graph, @model)
-  claim if typing.is_on_its_way(query, found, @model, options) {
-    every rewrite in rewrites { ends_with_last_word(rewrite.keys(typed), found) }
+  claim typed.is_too_long or respells_no_word_on_its_way(graph, @model)
+  claim if typing.is_on_its_way(query, typed.words, @model, options) {
+    every rewrite in rewrites { ends_with_last_word(rewrite.keys(typed), typed.words) }
   }
 
   // The changes put the service's words for whole typed ones, and give exactly the text.
@@ -88,15 +86,14 @@ pub fn Corrector.correct(self, query: Str, options: Options = Options {}) -> Adv
   // The best comes first, none is listed twice, and no better one is left out.
   claim are_best_first(rewrites)
   claim have_different_words(rewrites, typed)
-  claim is_too_long(found) or leave_out_none_better(rewrites, graph, typed, @model, options)
+  claim typed.is_too_long or leave_out_none_better(rewrites, graph, typed, @model, options)
   claim rewrites.size <= options.max_rewrites
   claim (result is :leave_alone) == rewrites.is_empty()
   claim never panics
   claim terminates
 
-  found = words.scan(query)
-  if is_too_long(found) { return :leave_alone }
-  typed = TypedQuery(query, found, @model, options)
+  typed = TypedQuery(query, @model, options)
+  if typed.is_too_long { return :leave_alone }
   graph = Graph(typed, @model, @trie, options)
 
   // A tie doesn't beat the query, even with no margin.

@@ -26,7 +26,6 @@ test "edges that share a typed word make one change" {
   })
 
   path = [Edge { to: 0, word: none, cost: 0, reading: :kept(0) }] + edges
-  query = "a piec eof caek"
-  typed = TypedQuery(query, words.scan(query), model, Options {})
+  typed = TypedQuery("a piec eof caek", model, Options {})
   expect of_path(path, typed, model) == [change(2, 10, "piece of"), change(11, 15, "Cake")]
 }

@@ -6,7 +6,6 @@ import ./model { Model }
 import ./options { Options }
 import ./trie { Trie }
 import ./typed_query { TypedQuery }
-import ./words
 
 pub fn every_char() -> List<Char> {
   List.filled_by(0x110000, code => Char.of(u32(code))).filter_map(c => c)
@@ -20,6 +19,6 @@ pub fn model_of(content: Str) -> Model {
 }
 
 pub fn graph_of(query: Str, model: Model, options: Options = Options {}) -> Graph {
-  typed = TypedQuery(query, words.scan(query), model, options)
+  typed = TypedQuery(query, model, options)
   Graph(typed, model, Trie(model.entries.map(entry => entry.key[..])), options)
 }

@@ -8,7 +8,7 @@
 
 part edges, edge_rules, paths, proofs/graph
 
-import ./layout { Layout, Piece, WordRange, is_too_long, most_bytes, most_per_letter }
+import ./layout { Layout, Piece, WordRange, most_bytes, most_per_letter }
 import ./model { Beginning, Model, WordId, most_points, only_accents_differ }
 import ./options { Costs, Options }
 import ./prices
@@ -46,8 +46,7 @@ pub type Graph {
 // The trie has to hold the model's keys.
 pub fn Graph.new(typed: TypedQuery, model: Model, trie: Trie, options: Options) -> Graph {
   proved require holds_keys(trie, model)
-  proved require not is_too_long(typed.words)
-    and every word in typed.words { not word.key.is_empty() }
+  proved require not typed.is_too_long and every word in typed.words { not word.key.is_empty() }
   proved require model.knows_beginning(typed.ending.beginning())
   claim result.is_of(typed, model, options) and result.layout.ending == typed.ending
   claim result.as_typed.size == typed.words.size and every i, edge in result.as_typed {

@@ -37,14 +37,9 @@ spec fn Rewrite.has_better_words(self, typed: TypedQuery, model: Model, options:
   saving(@keys(typed), typed, model, options.costs) >= max(options.margin, 1)
 }
 
-spec fn Rewrite.spares_quoted_and_protected(
-  self,
-  query: Str,
-  found: [Word],
-  options: Options,
-) -> Bool {
+spec fn Rewrite.spares_quoted_and_protected(self, query: Str, options: Options) -> Bool {
   every change in @changes {
-    every word in found {
+    every word in words.scan(query) {
       if quotes.is_quoted(query, word.start) or options.protected.has_key(word.key) {
         change.avoids(word.start, word.end)
       }
@@ -53,17 +48,11 @@ spec fn Rewrite.spares_quoted_and_protected(
 }
 
 // Whether it changes neither of two linked words, nor the mark between them.
-spec fn Rewrite.spares_links(
-  self,
-  query: Str,
-  found: [Word],
-  ending: Ending,
-  model: Model,
-) -> Bool {
+spec fn Rewrite.spares_links(self, query: Str, typed: TypedQuery, model: Model) -> Bool {
   every change in @changes {
-    every i in 0..found.size - 1 {
-      if links.links_to_next(query, found, i, ending, model) {
-        change.avoids(found[i].start, found[i + 1].end)
+    every i in 0..typed.words.size - 1 {
+      if links.links_to_next(query, typed.words, i, typed.ending, model) {
+        change.avoids(typed.words[i].start, typed.words[i + 1].end)
       }
     }
   }

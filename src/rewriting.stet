@@ -10,12 +10,11 @@ fn rewrite_of(
   model: Model,
   options: Options,
 ) -> Rewrite {
-  proved require words.are_found_in(typed.words, query)
-    and fixes_words(typed, query, model, options)
+  proved require typed.words == words.scan(query) and fixes_words(typed, query, model, options)
   proved require is_reading(path, typed, model, options.costs)
   claim result.gain == gain and result.keys(typed) == keys_of(path, typed.words, model)
-  claim result.spares_quoted_and_protected(query, typed.words, options)
-  claim result.spares_links(query, typed.words, typed.ending, model)
+  claim result.spares_quoted_and_protected(query, options)
+  claim result.spares_links(query, typed, model)
   claim result.has_only_supplied_words(model, options)
   claim result.changes_only_whole_words(query, typed)
   claim result.has_changes_that_fit(query)
