@@ -34,7 +34,10 @@ pub fn may_respell(piece: Piece, layout: Layout, protected: Protected) -> Bool {
 }
 
 // Whether a respelling may result in this word. It never brings in a digit or a symbol.
-pub fn may_result_in(key: Str) -> Bool { key.chars.all(words.is_spelled) }
+pub fn may_result_in(key: Str) -> Bool {
+  // One keystroke can ask this of tens of thousands of words, and ASCII letters are quick to test.
+  key.bytes.all(byte => byte.is_letter()) or key.chars.all(words.is_spelled)
+}
 
 pub fn allowed_edits(size: Int, is_whole_word: Bool) -> Edits {
   if not is_whole_word { return Int(size >= min_piece_size_for_an_edit) }
